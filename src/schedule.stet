@@ -1,0 +1,62 @@
+// The broadcast schedule, and the rule that credits an order to one of its segments.
+import ./korean_time { Time }
+
+// A product's position in the list of products.
+pub type ProductId = Size
+
+pub type Kind = live | rerun
+
+// A segment is on air from `start` until just before `end`.
+pub data Segment { id: Text, product: ProductId, kind: Kind, start: Time, end: Time }
+  where start < end
+
+// How long a segment goes on earning orders after it ends, in seconds.
+pub type Tail = Int where 0 <= it <= 1 << 40
+
+pub type Schedule { pub readonly segments: List<Segment> }
+  // The segments are in order, and only one is on air at a time.
+  claim every later in 0..@segments.size {
+    every earlier in 0..later { @segments[earlier].end <= @segments[later].start }
+  }
+
+pub data Overlap { first: Text, second: Text }
+
+pub fn Schedule.new(take segments: List<Segment>) -> Schedule {
+  segments.sort_by_int(segment => segment.start)
+  for at in 1..segments.size {
+    invariant every later in 0..min(at, segments.size) {
+      every earlier in 0..later { segments[earlier].end <= segments[later].start }
+    }
+
+    if segments[at].start < segments[at - 1].end {
+      fail Overlap { first: segments[at - 1].id, second: segments[at].id }
+    }
+  }
+
+  Schedule { segments }
+}
+
+pub spec fn could_earn(segment: Segment, product: Int, placed: Int, tail: Int) -> Bool {
+  segment.product == product and segment.start <= placed < segment.end + tail
+}
+
+// Returns the position of the segment that earns an order, or none for background demand.
+pub fn Schedule.credit(self, product: ProductId, placed: Time, tail: Tail) -> Size? {
+  // The segment sold this product, had already begun, and was on air or had only just ended.
+  claim if result is some(at) {
+    at < @segments.size and could_earn(@segments[at], product, placed, tail)
+  }
+
+  // The latest such segment wins, so an order is background demand only if there's none.
+  claim every other in 0..@segments.size {
+    if could_earn(@segments[other], product, placed, tail) { result is some(at) and other <= at }
+  }
+
+  begun = @segments.partition_point(segment => segment.start <= placed)
+  for at in reverse 0..begun {
+    if @segments[at].end + tail <= placed { return none }
+    if @segments[at].product == product { return at }
+  }
+
+  none
+}

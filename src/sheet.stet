@@ -1,0 +1,70 @@
+// Reads the cells of a CSV file by their column names, and says where any mistake is.
+import csv
+import unicode
+import ./korean_time { Stamp, Time }
+
+pub data Mistake { file: Text, line: Int? = none, message: Text }
+
+pub fn Mistake.describe(self) -> Text {
+  if @line is some(line) { "{@file}, line {line}: {@message}" } else { "{@file}: {@message}" }
+}
+
+pub type Sheet { file: Text, reader: csv.Reader }
+
+fn csv_mistake(file: Str, error: csv.ParseError) -> Mistake {
+  Mistake { file, line: error.line, message: "{error.kind.message()}" }
+}
+
+pub fn Sheet.new(file: Str, text: Str, required_columns: [Str]) -> Sheet {
+  var reader = csv.named_reader(text, ',') catch e { fail csv_mistake(file, e) }
+  reader.rename_columns(name => unicode.name_key(name)) catch e { fail csv_mistake(file, e) }
+  for column in required_columns {
+    if not reader.names.has(column) {
+      fail Mistake { file, message: "there's no column named {column}" }
+    }
+  }
+
+  Sheet { file, reader }
+}
+
+// Moves to the next row, past any that a spreadsheet saved as just commas.
+pub fn Sheet.next(edit self) -> Bool {
+  loop {
+    has_row = @reader.next() catch e { fail csv_mistake(@file, e) }
+    if not has_row or @reader.row.any(cell => not cell.is_blank()) { return has_row }
+  }
+}
+
+pub fn Sheet.mistake(self, message: Str) -> Mistake {
+  Mistake { file: @file, line: @reader.line, message }
+}
+
+// An optional column that the file lacks reads as empty.
+pub fn Sheet.cell(self, column: Str) -> Str { unicode.trim(@reader.get(column) else "") }
+
+pub fn Sheet.misfit(self, column: Str, expected: Str) -> Mistake {
+  @mistake("{column} must be {expected}, but is \"{@cell(column)}\"")
+}
+
+pub fn Sheet.id(self, column: Str) -> Str {
+  id = @cell(column)
+  if id.is_empty() { fail @mistake("{column} is empty") }
+  id
+}
+
+// Reads 12000 or 12,000, but not 12,00, whose comma may be a decimal mark.
+pub fn Sheet.number(self, column: Str, low: Int, high: Int) -> Int {
+  claim if succeeds { low <= result <= high }
+
+  written = @cell(column)
+  if written.replace(",", "").to_int() is some(number) and low <= number <= high {
+    if not written.has(',') or number.with_commas() == written { return number }
+  }
+
+  fail @misfit(column, "a whole number from {low.with_commas()} to {high.with_commas()}")
+}
+
+pub fn Sheet.time(self, column: Str) -> Stamp {
+  if korean_time.parse(@cell(column)) is some(stamp) and stamp.has_time_of_day { return stamp }
+  fail @misfit(column, "a time such as 2025-03-04 21:30")
+}

@@ -1,11 +1,25 @@
 // Turns the input files into checked values.
 import ./korean_time { Time }
-import ./sales { Product, max_won }
+import ./sales { Order, Product, Return, max_quantity, max_won }
 import ./schedule { Kind, ProductId, Schedule, Segment }
 import ./sheet { Mistake, Sheet }
 
 pub const margins_file = "margins.csv"
 pub const schedule_file = "schedule.csv"
+pub const orders_file = "orders.csv"
+pub const returns_file = "returns.csv"
+
+// The text of each file.
+pub data Files { margins: Text, schedule: Text, orders: Text, returns: Text }
+
+pub data Books {
+  products: List<Product>,
+  schedule: Schedule,
+  orders: List<Order>,
+  // Rows of returns for orders that aren't in the file. An export by date always has some, for
+  // orders from before it begins.
+  unmatched_returns: Int,
+}
 
 type Catalog { products: List<Product> = [], ids: Map<Text, ProductId> = Map() }
 
@@ -59,4 +73,64 @@ fn read_schedule(text: Str, catalog: Catalog) -> Schedule {
       message: "segments {overlap.first} and {overlap.second} are on air at the same time",
     }
   }
+}
+
+// One mistyped year would make every order look too old to come back.
+fn refuse_future(row: Sheet, column: Str, at: Time, now: Time) {
+  if at > korean_time.end_of_day(now) { fail row.misfit(column, "today or earlier") }
+}
+
+type OrderBook { orders: List<Order> = [], positions: Map<Text, Size> = Map() }
+
+fn read_orders(text: Str, catalog: Catalog, now: Time) -> OrderBook {
+  var row = Sheet(orders_file, text, ["order", "product", "placed", "quantity"])
+  var book = OrderBook {}
+  while row.next() {
+    id = row.id("order")
+    if book.positions.has(id) { fail row.mistake("order {id} is listed twice") }
+    placed = row.time("placed").at
+    refuse_future(row, "placed", placed, now)
+    book.positions[id] = book.orders.size
+    book.orders.push(Order {
+      id,
+      product: catalog.product_in(row),
+      placed,
+      quantity: row.number("quantity", 1, max_quantity),
+    })
+  }
+
+  book
+}
+
+// Adds each return to its order, and counts the rows that have none.
+fn OrderBook.read_returns(edit self, text: Str, now: Time) -> Int {
+  var row = Sheet(returns_file, text, ["order", "returned", "quantity"]), unmatched = 0
+  while row.next() {
+    id = row.id("order")
+    quantity = row.number("quantity", 1, max_quantity)
+    returned = korean_time.parse(row.cell("returned"))
+      else fail row.misfit("returned", "a date such as 2025-03-04")
+    refuse_future(row, "returned", returned.at, now)
+    position = @positions.get(id) else {
+      unmatched += 1
+      continue
+    }
+
+    edit order = @orders[position]
+    days_after = Size.of(order.age(returned.at))
+      else fail row.mistake("order {id} is returned before it was placed")
+    if not order.add_return(Return { days_after, quantity }) {
+      fail row.mistake("order {id} has more units returned than the {order.quantity} sold")
+    }
+  }
+
+  unmatched
+}
+
+pub fn read(files: Files, now: Time) -> Books {
+  catalog = read_margins(files.margins)
+  schedule = read_schedule(files.schedule, catalog)
+  var book = read_orders(files.orders, catalog, now)
+  unmatched_returns = book.read_returns(files.returns, now)
+  Books { products: catalog.products, schedule, orders: book.orders, unmatched_returns }
 }

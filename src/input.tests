@@ -66,3 +66,58 @@ test "a mistake in the schedule is refused, with its place" {
   expect schedule_mistake("a,pan,live,2025-03-04 10:00:00.5,2025-03-04 11:00")
     == `schedule.csv, line 2: start must be in whole seconds, but is "2025-03-04 10:00:00.5"`
 }
+
+const order = "o1,coat,1970-01-02 23:00,3"
+
+// It's now the start of 1970-01-11.
+fn read_sales(orders: Str, returns: Str) -> Books {
+  files = Files {
+    margins,
+    schedule: "segment,product,kind,start,end",
+    orders: "order,product,placed,quantity\n{orders}",
+    returns: "order,returned,quantity\n{returns}",
+  }
+
+  read(files, 10 * korean_time.day)
+}
+
+fn sales_mistake(orders: Str, returns: Str) -> Text {
+  _ = read_sales(orders, returns) catch mistake { return mistake.describe() }
+  "no mistake"
+}
+
+test "an order may come back in parts, from the same day until today" {
+  books = read_sales(order, "o1,1970-01-02,1\no1,1970-01-11 23:59,2")
+  returns: List<Return> = [
+    Return { days_after: 0, quantity: 1 },
+    Return { days_after: 9, quantity: 2 },
+  ]
+  expect books.orders == [Order { id: "o1", product: 1, placed: 47 * 3600, quantity: 3, returns }]
+  expect books.unmatched_returns == 0
+}
+
+test "a return for an order that isn't in the file is counted apart" {
+  books = read_sales(order, "o0,1970-01-03,1")
+  expect books.unmatched_returns == 1 and books.orders[0].returned() == 0
+}
+
+test "a mistake in the orders is refused, with its place" {
+  expect sales_mistake("{order}\n{order}", "") == "orders.csv, line 3: order o1 is listed twice"
+  expect sales_mistake("o1,hat,1970-01-02 23:00,1", "")
+    == "orders.csv, line 2: product hat isn't in margins.csv"
+  expect sales_mistake("o1,pan,1970-01-02 23:00,0", "")
+    == `orders.csv, line 2: quantity must be a whole number from 1 to 1,000,000, but is "0"`
+  expect sales_mistake("o1,pan,1970-01-12 00:00,1", "")
+    == `orders.csv, line 2: placed must be today or earlier, but is "1970-01-12 00:00"`
+}
+
+test "a mistake in the returns is refused, with its place" {
+  expect sales_mistake(order, "o1,1970-01-03,2\no1,1970-01-04,2")
+    == "returns.csv, line 3: order o1 has more units returned than the 3 sold"
+  expect sales_mistake(order, "o1,1970-01-01,1")
+    == "returns.csv, line 2: order o1 is returned before it was placed"
+  expect sales_mistake(order, "o1,2070-01-03,1")
+    == `returns.csv, line 2: returned must be today or earlier, but is "2070-01-03"`
+  expect sales_mistake(order, "o1,,1")
+    == `returns.csv, line 2: returned must be a date such as 2025-03-04, but is ""`
+}

@@ -1,11 +1,39 @@
 // What was sold, and what has come back.
+import ./korean_time { Time }
+import ./schedule { ProductId }
 
 // These two limits are far above any real sale. They let every total fit in an i128.
 pub const max_won = 1_000_000_000_000
 pub const max_quantity = 1_000_000
 
+pub type Quantity = Int where 1 <= it <= max_quantity
 pub type Margin = Int where -max_won <= it <= max_won
 pub type Cost = Int where 0 <= it <= max_won
 
 // Both amounts are in won for each unit. A returned unit loses its margin and costs `return_cost`.
 pub data Product { code: Text, name: Text, margin: Margin, return_cost: Cost }
+
+// `days_after` counts calendar days from the order, so it's 0 on the same day.
+pub data Return { days_after: Size, quantity: Quantity }
+
+pub data Order {
+  id: Text,
+  product: ProductId,
+  placed: Time,
+  quantity: Quantity,
+  returns: List<Return> = [],
+} where returns.sum(each => Int(each.quantity)) <= quantity
+
+pub fn Order.returned(self) -> Int { @returns.sum(each => Int(each.quantity)) }
+
+// Returns false if more would come back than was sold.
+pub fn Order.add_return(edit self, arrived: Return) -> Bool {
+  if @returned() + arrived.quantity > @quantity { return false }
+  @returns.push(arrived)
+  true
+}
+
+// Calendar days from the order until `at`, which is negative if that's an earlier day.
+pub fn Order.age(self, at: Time) -> Int {
+  korean_time.day_number(at) - korean_time.day_number(@placed)
+}

@@ -91,12 +91,8 @@ fn read_orders(text: Str, catalog: Catalog, now: Time) -> OrderBook {
     placed = row.time("placed").at
     refuse_future(row, "placed", placed, now)
     book.positions[id] = book.orders.size
-    book.orders.push(Order {
-      id,
-      product: catalog.product_in(row),
-      placed,
-      quantity: row.number("quantity", 1, max_quantity),
-    })
+    quantity = row.number("quantity", 1, max_quantity)
+    book.orders.push(Order(id, catalog.product_in(row), placed, quantity))
   }
 
   book

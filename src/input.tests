@@ -88,11 +88,10 @@ fn sales_mistake(orders: Str, returns: Str) -> Text {
 
 test "an order may come back in parts, from the same day until today" {
   books = read_sales(order, "o1,1970-01-02,1\no1,1970-01-11 23:59,2")
-  returns: List<Return> = [
-    Return { days_after: 0, quantity: 1 },
-    Return { days_after: 9, quantity: 2 },
-  ]
-  expect books.orders == [Order { id: "o1", product: 1, placed: 47 * 3600, quantity: 3, returns }]
+  var expected = Order("o1", 1, 47 * korean_time.hour, 3)
+  expect expected.add_return(Return { days_after: 0, quantity: 1 })
+  expect expected.add_return(Return { days_after: 9, quantity: 2 })
+  expect books.orders == [expected]
   expect books.unmatched_returns == 0
 }
 

@@ -16,13 +16,19 @@ pub data Product { code: Text, name: Text, margin: Margin, return_cost: Cost }
 // `days_after` counts calendar days from the order, so it's 0 on the same day.
 pub data Return { days_after: Size, quantity: Quantity }
 
-pub data Order {
-  id: Text,
-  product: ProductId,
-  placed: Time,
-  quantity: Quantity,
-  returns: List<Return> = [],
-} where returns.sum(each => Int(each.quantity)) <= quantity
+pub type Order {
+  pub readonly id: Text,
+  pub readonly product: ProductId,
+  pub readonly placed: Time,
+  pub readonly quantity: Quantity,
+  pub readonly returns: List<Return>,
+}
+  // No more comes back than was sold.
+  claim @returns.sum(each => Int(each.quantity)) <= @quantity
+
+pub fn Order.new(id: Str, product: ProductId, placed: Time, quantity: Quantity) -> Order {
+  Order { id, product, placed, quantity, returns: [] }
+}
 
 pub fn Order.returned(self) -> Int { @returns.sum(each => Int(each.quantity)) }
 

@@ -1,0 +1,111 @@
+// Learns from older orders how many recent ones will come back.
+//
+// For each day after an order, it finds what share of the units that customers still had came back
+// that day. An order teaches only about the days that it has lived through, so a recent one isn't
+// mistaken for one that was kept.
+import ./korean_time { Time }
+import ./sales { Order }
+
+// Expected returns are counted in millionths of a unit.
+pub const one_unit = 1_000_000
+type Chance = Int where 0 <= it <= one_unit
+
+// A day isn't forecast until this many orders have lived through it. Otherwise one stray old order
+// would set the rate for all the others.
+pub const min_orders = 30
+
+// How much evidence a product needs before its own record counts as much as the channel's.
+const returns_to_trust_level = 5.0
+const units_to_trust_day = 100.0
+
+// Of the units that customers `held` as one day after their order began, some were `returned`.
+data Day { held: Int = 0, returned: Int = 0 }
+
+pub type Forecast {
+  as_of: Time,
+  // Returns are forecast up to this many days after an order.
+  pub readonly days: Size,
+  // By product and then by an order's age, the chance that a unit that's still held will come back.
+  chances: List<List<Chance>>,
+}
+
+fn days_of_history(orders: [Order], as_of: Time) -> Size {
+  var ages = orders.map(order => order.age(as_of))
+  if ages.size < min_orders { return 0 }
+  ages.sort()
+  ages[ages.size - min_orders]
+}
+
+// Returns each product's record for the days from 0 to `last_day`.
+fn histories(orders: [Order], products: Size, as_of: Time, last_day: Size) -> List<List<Day>> {
+  var by_product = List.filled(products, List.filled(last_day + 1, Day {}))
+
+  // Each unit is first counted on the last day that it was held, and then on all the days before.
+  for order in orders {
+    edit days = by_product[order.product]
+    var held: Int = order.quantity
+    for back in order.returns {
+      if back.days_after > last_day { continue }
+      days[back.days_after].held += back.quantity
+      days[back.days_after].returned += back.quantity
+      held -= back.quantity
+    }
+
+    days[min(order.age(as_of), last_day)].held += held
+  }
+
+  for edit days in by_product {
+    for day in reverse 0..last_day { days[day].held += days[day + 1].held }
+  }
+
+  by_product
+}
+
+fn channel_rate(by_product: [List<Day>], day: Size) -> F64 {
+  held = by_product.sum(days => days[day].held)
+  if held == 0 { 0.0 } else { F64(by_product.sum(days => days[day].returned)) / F64(held) }
+}
+
+// Where a product has little history of its own, it follows the channel's timing, scaled by how
+// much more or less often it has come back so far. So a new product's first week tells on its last.
+fn chances_by_age(days: [Day], channel_rates: [F64]) -> List<Chance> {
+  var returned = 0.0, usual = 0.0
+  for at, day in days {
+    returned += F64(day.returned)
+    usual += F64(day.held) * channel_rates[at]
+  }
+
+  level = (returned + returns_to_trust_level) / (usual + returns_to_trust_level)
+  var chances = List<Chance>(), kept = 1.0
+  for at, day in reverse days {
+    chance = ((1.0 - kept) * F64(one_unit)).round().to_int(0, one_unit)
+      else panic("a chance is from 0 to 1")
+    chances.push(chance)
+    guess = min(level * channel_rates[at], 1.0)
+    rate = (F64(day.returned) + units_to_trust_day * guess) / (F64(day.held) + units_to_trust_day)
+    kept *= 1.0 - rate
+  }
+
+  chances.reversed()
+}
+
+// No order or return may be from after `as_of`.
+pub fn learn(orders: [Order], products: Size, as_of: Time, return_days: Size) -> Forecast {
+  claim result.days <= return_days
+
+  days = min(return_days, days_of_history(orders, as_of))
+  by_product = histories(orders, products, as_of, days)
+  channel_rates = List.filled_by(days + 1, day => channel_rate(by_product, day))
+  Forecast { as_of, days, chances: by_product.map(own => chances_by_age(own, channel_rates)) }
+}
+
+// The returns that have yet to arrive for an order, in millionths of a unit.
+pub fn Forecast.expected_returns(self, order: Order) -> Int {
+  // With those that have arrived, they never exceed what was sold.
+  claim 0 <= result <= (order.quantity - order.returns.sum(back => Int(back.quantity))) * one_unit
+  claim if order.age(@as_of) >= @days { result == 0 }
+
+  age = order.age(@as_of)
+  if age >= @days { return 0 }
+  (order.quantity - order.returned()) * @chances[order.product][age]
+}

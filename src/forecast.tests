@@ -1,0 +1,90 @@
+import ./sales { Quantity, Return }
+
+const today: Time = 100 * korean_time.day
+
+// `returns` has pairs of the days after the order and a quantity.
+fn order(product: Size, age: Int, quantity: Quantity, returns: [(Int, Int)] = []) -> Order {
+  var made = Order("", product, today - age * korean_time.day, quantity)
+  for (days_after, back) in returns {
+    expect made.add_return(Return { days_after, quantity: back })
+  }
+
+  made
+}
+
+// Of every 100 units, 10 come back on day 3 and 10 more on day 10.
+fn history() -> List<Order> { List.filled(30, order(0, 40, 100, [(3, 10), (10, 10)])) }
+
+fn expected_units(orders: [Order], recent: Order, return_days: Size = 30) -> Text {
+  forecast = learn(orders + [recent], 2, today, return_days)
+  (F64(forecast.expected_returns(recent)) / F64(one_unit)).to_fixed(1)
+}
+
+test "the older an order is, the less of it is still to come back" {
+  expect expected_units(history(), order(0, each(0, 2), 100)) == "20.0"
+  expect expected_units(history(), order(0, each(3, 9), 100, [(3, 10)])) == "10.0"
+  expect expected_units(history(), order(0, each(10, 30, 31), 100, [(3, 10)])) == "0.0"
+}
+
+test "what has come back isn't expected again" {
+  expect expected_units(history(), order(0, 1, 100, [(0, 100)])) == "0.0"
+}
+
+test "a flood of new orders doesn't dilute the rate" {
+  flood = List.filled(1000, order(0, 1, 100))
+  expect expected_units(history() + flood, order(0, 0, 100)) == "20.0"
+}
+
+test "a product with no history follows the channel" {
+  expect expected_units(history(), order(1, 0, 100)) == "20.0"
+}
+
+test "a product with a long history follows its own" {
+  never_returned = List.filled(30, order(1, 40, 100))
+  expect expected_units(history() + never_returned, order(1, 0, 100)) == "0.0"
+  expect expected_units(history() + never_returned, order(0, 0, 100)) == "20.0"
+}
+
+test "a new product that comes back early is expected to come back later too" {
+  // The channel's rate for day 3 is now 330 in 3,100, so the level is 35 / 15.6, or 2.24. That
+  // scales the channel's 1 in 9 on day 10, for the 70 units that are still held.
+  expect expected_units(history(), order(1, 5, 100, [(3, 30)])) == "17.4"
+}
+
+test "returns after the last day for returns aren't forecast" {
+  expect expected_units(history(), order(0, 0, 100), 10) == "20.0"
+  expect expected_units(history(), order(0, 0, 100), 9) == "10.0"
+  expect expected_units(history(), order(0, 0, 100), 0) == "0.0"
+}
+
+test "a few old orders are too little to learn from" {
+  few = List.filled(min_orders - 1, order(0, 40, 1, [(20, 1)]))
+  expect learn(few + [order(0, 6, 1)], 1, today, 30).days == 6
+  expect expected_units(few, order(0, 6, 100)) == "0.0"
+  expect learn([], 0, today, 30).days == 0
+}
+
+type Few = Int where 0 <= it <= 6
+data Sale { is_first_product: Bool, age: Few, kept: Few, returned: Few, wait: Few }
+
+test "the histories match a count of each day" (sales: List<Sale>, last_day: Few) {
+  orders = sales.map(
+    sale => order(
+      if sale.is_first_product { 0 } else { 1 },
+      sale.age,
+      sale.kept + sale.returned + 1,
+      [(min(sale.wait, sale.age), sale.returned + 1)],
+    )
+  )
+
+  for product, days in histories(orders, 2, today, last_day) {
+    for at, day in days {
+      seen = orders.filter(each => each.product == product and each.age(today) >= at)
+      backs = seen.flat_map(each => each.returns)
+      gone = backs.sum(back => if back.days_after < at { Int(back.quantity) } else { 0 })
+      expect day.held == seen.sum(each => Int(each.quantity)) - gone
+      expect day.returned
+        == backs.sum(back => if back.days_after == at { Int(back.quantity) } else { 0 })
+    }
+  }
+}

@@ -43,3 +43,14 @@ pub fn Order.add_return(edit self, arrived: Return) -> Bool {
 pub fn Order.age(self, at: Time) -> Int {
   korean_time.day_number(at) - korean_time.day_number(@placed)
 }
+
+pub fn Order.drop_returns_after(edit self, as_of: Time) {
+  age = @age(as_of)
+  @returns.retain(back => back.days_after <= age)
+}
+
+// The end of the last day on which the order was placed or any of it came back.
+pub fn Order.last_active(self) -> Time {
+  days = @returns.map(back => back.days_after).max() else 0
+  korean_time.end_of_day(@placed) + days * korean_time.day
+}

@@ -1,5 +1,6 @@
 // Times as a clock in Korea shows them. Korea has had no clock changes since 1988, so every day has
 // 24 hours.
+import time
 import zone
 
 pub const minute = 60
@@ -31,6 +32,8 @@ pub fn of_moment(moment: Moment) -> Time? { Time.of(moment.seconds() + utc_offse
 pub fn day_number(at: Time) -> Int { at.floor_div(day) }
 
 pub fn end_of_day(at: Time) -> Time { (day_number(at) + 1) * day - 1 }
+
+pub fn end_of_date(date: time.Date) -> Time { end_of_day(date.day_number() * day) }
 
 pub fn date_text(at: Time) -> Text { zone.format("%Y-%m-%d", Moment.from_seconds(at)) }
 

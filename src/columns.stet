@@ -1,0 +1,51 @@
+// The columns that reports are made of, and their layout for a terminal.
+import unicode { Align }
+
+pub table Column   | title: Str         | is_number: Bool {
+  rank             | "Rank"             | true
+  product          | "Product"          | false
+  product_name     | "Name"             | false
+  minutes          | "Minutes"          | true
+  units            | "Units sold"       | true
+  actual_returns   | "Actual returns"   | true
+  expected_returns | "Expected returns" | true
+  profit           | "Expected profit"  | true
+  rate             | "Profit /minute"   | true
+  usual            | "Slot /minute"     | true
+  lift             | "Above slot"       | true
+  basis            | "Slot basis"       | false
+}
+
+// Writes `amount / unit` to two decimal places.
+pub fn two_places(amount: i128, unit: Int) -> Text {
+  require amount >= 0 and unit >= 1
+
+  hundredths = (amount * 100).div_round(unit, :half_even) else never
+  "{hundredths / 100}.{Int(hundredths % 100).zero_pad(2)}"
+}
+
+// A title of two words takes two lines, to keep the table narrow.
+pub fn layout(columns: [Column], take rows: List<List<Text>>) -> Text {
+  for edit row in rows {
+    for at, column in columns {
+      if column.is_number { row[at] = row[at].with_commas() }
+    }
+  }
+
+  var upper = List<Text>(), lower = List<Text>()
+  for column in columns {
+    (first, second) = column.title.cut(' ')
+    upper.push(if second is none { "" } else { first })
+    lower.push(second else first)
+  }
+
+  rows.insert(0, lower)
+  rows.insert(0, upper)
+  alignments = columns.map(column => if column.is_number { Align.right } else { Align.left })
+  unicode.format_table(rows, alignments)
+}
+
+expect two_places(2, 3) == "0.67" and two_places(1999, 1000) == "2.00"
+
+expect layout([:product_name, :profit], [["팬", "-1234567"], ["1000\n", ""]])
+  == "         Expected\nName       profit\n팬     -1,234,567\n1000\u{fffd}\n"

@@ -3,12 +3,22 @@ import unicode { Align }
 
 pub table Column   | title: Str         | is_number: Bool {
   rank             | "Rank"             | true
+  order            | "Order"            | false
+  placed           | "Placed"           | false
+  segment          | "Segment"          | false
+  start            | "Start"            | false
+  weekday          | "Day"              | false
+  source           | "Source"           | false
   product          | "Product"          | false
   product_name     | "Name"             | false
   minutes          | "Minutes"          | true
+  orders           | "Orders"           | true
   units            | "Units sold"       | true
   actual_returns   | "Actual returns"   | true
   expected_returns | "Expected returns" | true
+  margin           | "Gross margin"     | true
+  actual_loss      | "Actual loss"      | true
+  expected_loss    | "Expected loss"    | true
   profit           | "Expected profit"  | true
   rate             | "Profit /minute"   | true
   usual            | "Slot /minute"     | true

@@ -37,4 +37,6 @@ pub fn end_of_date(date: time.Date) -> Time { end_of_day(date.day_number() * day
 
 pub fn date_text(at: Time) -> Text { zone.format("%Y-%m-%d", Moment.from_seconds(at)) }
 
+pub fn weekday_text(at: Time) -> Text { zone.format("%a", Moment.from_seconds(at)) }
+
 pub fn text(at: Time) -> Text { zone.format("%Y-%m-%d %H:%M:%S", Moment.from_seconds(at)) }

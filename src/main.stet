@@ -6,19 +6,22 @@ import time
 import ./analysis { Settings }
 import ./input { Files }
 import ./korean_time { Time }
-import ./report
+import ./report { View }
 import ./sheet { Mistake }
 
 // Ranks a home shopping channel's products by expected profit per minute of airtime, against what
 // their time slots usually earn. FOLDER has schedule.csv, orders.csv, margins.csv and returns.csv.
 data Options {
   folder: cli.File,
+  show: View = :products,  // which report to print
   as_of: time.Date?,       // the last day that the files cover in full; anything later is ignored
   tail_minutes: u32 = 30,  // how long after it ends a segment still earns orders
   return_days: u16 = 30,   // how many days after an order a return can be expected
 }
 
-Options is cli.Cli { folder as "FOLDER", as_of as "--as-of DATE" }
+Options is cli.Cli {
+  folder as "FOLDER", show as "--show", as_of as "--as-of DATE"
+}
 
 fn read_file(folder: cli.File, name: Str) -> Text {
   io.read_text("{folder.path()}/{name}") catch io.Error { reason: :not_utf8, .. } {
@@ -55,7 +58,7 @@ fn main() -> u8 {
     }
   }
 
-  io.with_stdout(write => write(report.for_terminal(found))) catch e {
+  io.with_stdout(write => write(report.for_terminal(found, options.show))) catch e {
     return io.report(3, "airtime: the output is incomplete: {e}")
   }
 

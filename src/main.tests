@@ -62,6 +62,53 @@ test "ranks the products" with scenarios {
   })
 }
 
+// The rows of a report, with one space between cells.
+fn rows_of(view: Str) -> List<Text> {
+  result = run_command("in --as-of 2025-03-03 --show {view}")
+  expect result.exit_code == 0
+  result.stdout.lines()[3..].map(line => line.words().list().join(" "))
+}
+
+test "ranks the segments" with scenarios {
+  with_tool(() => {
+    expect rows_of("segments")[2..] == [
+      "1 s2 Mon 2025-01-13 21:00:00 rerun coat 30 4 2 0.00 48,000 1,600 1,000 600 weekday and hour",
+      "1 s3 Mon 2025-03-03 21:00:00 live coat 60 8 0 4.00 96,000 1,600 1,000 600 weekday and hour",
+      "3 s1 Mon 2025-01-06 21:00:00 live pan 60 20 10 0.00 60,000 1,000 1,600 -600 weekday and hour",
+    ]
+  })
+}
+
+test "adds up each product's orders by their source" with scenarios {
+  with_tool(() => {
+    expect rows_of("sources") == [
+      "Units Actual Expected Gross Actual Expected Expected",
+      "Product Name Source Orders sold returns returns margin loss loss profit",
+      "pan 프라이팬 live 1 20 10 0.00 120,000 60,000 0 60,000",
+      "coat =Coat live 1 8 0 4.00 240,000 0 144,000 96,000",
+      "coat =Coat rerun 1 4 2 0.00 120,000 72,000 0 48,000",
+      "coat =Coat background 1 2 0 1.00 60,000 0 36,000 24,000",
+      "tea Tea background 30 60 30 0.00 60,000 30,000 0 30,000",
+      "total 34 94 42 5.00 600,000 162,000 180,000 258,000",
+    ]
+  })
+}
+
+test "lists each order's credit" with scenarios {
+  with_tool(() => {
+    rows = rows_of("orders")[2..]
+    expect rows.size == 34
+    expect rows[..4] == [
+      "a 2025-01-06 21:00:00 pan live s1 20 10 0.00 120,000 60,000 0 60,000",
+      "b 2025-01-13 21:59:00 coat rerun s2 4 2 0.00 120,000 72,000 0 48,000",
+      "c 2025-03-03 20:59:59 coat background 2 0 1.00 60,000 0 36,000 24,000",
+      "d 2025-03-03 21:10:00 coat live s3 8 0 4.00 240,000 0 144,000 96,000",
+    ]
+
+    expect rows_of("orders --tail-minutes 29")[3].contains(" coat background 4 ")
+  })
+}
+
 test "notes go to standard error" with scenarios {
   with_tool(() => {
     result = run_command("in")

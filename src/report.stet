@@ -5,12 +5,37 @@ import ./forecast { one_unit }
 import ./korean_time { minute }
 import ./ledger { Tally }
 import ./ranking { Standing }
+import ./schedule { Kind }
+
+pub table View | heading: Str {
+  products     | "Products by expected profit per minute, against their slots"
+  segments     | "Segments by expected profit per minute, against their slots"
+  sources      | "Each product's orders, from live segments, reruns and background demand"
+  orders       | "Each order, and what it's credited to"
+}
+
+type Source = live | rerun | background
+
+fn source_of(kind: Kind) -> Source {
+  match kind {
+    :live => :live
+    :rerun => :rerun
+  }
+}
 
 // Every report shows its returns through these columns, so it always has both kinds, apart.
 const unit_columns: List<Column> = [:units, :actual_returns, :expected_returns]
 
 fn unit_cells(tally: Tally) -> List<Text> {
   ["{tally.units}", "{tally.actual_returns}", two_places(tally.expected_returns, one_unit)]
+}
+
+const account_columns: List<Column> =
+  unit_columns + [:margin, :actual_loss, :expected_loss, :profit]
+
+fn account_cells(tally: Tally) -> List<Text> {
+  unit_cells(tally)
+    + ["{tally.margin}", "{tally.actual_loss}", "{tally.expected_loss}", "{tally.profit()}"]
 }
 
 const standing_columns: List<Column> =
@@ -41,11 +66,83 @@ fn product_rows<E>(analysis: Analysis, add: fn(List<Text>) fails E) {
   }
 }
 
-pub fn for_terminal(analysis: Analysis) -> Text {
+fn segment_rows<E>(analysis: Analysis, add: fn(List<Text>) fails E) {
+  places = ranking.places(analysis.ranking.segments)
+  for at, standing in analysis.ranking.segments {
+    segment = analysis.books.schedule.segments[standing.id]
+    cells: List<Text> = [
+      place_cell(places[at]),
+      segment.id,
+      korean_time.weekday_text(segment.start),
+      korean_time.text(segment.start),
+      segment.kind.name,
+      analysis.books.products[segment.product].code,
+    ]
+
+    add(cells + standing_cells(standing))
+  }
+}
+
+// This has every order, even those of segments that aren't ranked. The totals have no product.
+fn source_rows<E>(analysis: Analysis, add: fn(List<Text>) fails E) {
+  var tallies = analysis.ledger.background.map(background => [Tally {}, Tally {}, background])
+  for at, segment in analysis.books.schedule.segments {
+    edit tally = tallies[segment.product][Int(source_of(segment.kind))]
+    tally = tally.plus(analysis.ledger.by_segment[at])
+  }
+
+  var total = Tally {}
+  for at, product in analysis.books.products {
+    for source in Source.all {
+      tally = tallies[at][Int(source)]
+      if tally.orders == 0 { continue }
+      add([product.code, product.name, source.name, "{tally.orders}"] + account_cells(tally))
+      total = total.plus(tally)
+    }
+  }
+
+  add(["", "", "total", "{total.orders}"] + account_cells(total))
+}
+
+fn order_rows<E>(analysis: Analysis, add: fn(List<Text>) fails E) {
+  for at, order in analysis.books.orders {
+    product = analysis.books.products[order.product]
+    var cells: List<Text> = [order.id, korean_time.text(order.placed), product.code]
+    if analysis.ledger.credits[at] is some(position) {
+      segment = analysis.books.schedule.segments[position]
+      cells.append([source_of(segment.kind).name, segment.id])
+    } else {
+      cells.append([Source.background.name, ""])
+    }
+
+    add(cells + account_cells(ledger.tally_of(order, product, analysis.forecast)))
+  }
+}
+
+fn View.columns(self) -> List<Column> {
+  claim result.has(:actual_returns) and result.has(:expected_returns)
+
+  match self {
+    :products => [Column.rank, :product, :product_name] + standing_columns
+    :segments => [Column.rank, :segment, :weekday, :start, :source, :product] + standing_columns
+    :sources => [Column.product, :product_name, :source, :orders] + account_columns
+    :orders => [Column.order, :placed, :product, :source, :segment] + account_columns
+  }
+}
+
+fn View.each_row<E>(self, analysis: Analysis, add: fn(List<Text>) fails E) {
+  match self {
+    :products => product_rows(analysis, add)
+    :segments => segment_rows(analysis, add)
+    :sources => source_rows(analysis, add)
+    :orders => order_rows(analysis, add)
+  }
+}
+
+pub fn for_terminal(analysis: Analysis, view: View) -> Text {
   var rows = List<List<Text>>()
-  product_rows(analysis, row => rows.push(row))
-  heading = "Products by expected profit per minute, against their slots"
+  view.each_row(analysis, row => rows.push(row))
   date = korean_time.date_text(analysis.as_of)
-  body = columns.layout([Column.rank, :product, :product_name] + standing_columns, rows)
-  "{heading}\nAs of {date}. Money is in won, and returns are in units.\n\n{body}"
+  body = columns.layout(view.columns(), rows)
+  "{view.heading}\nAs of {date}. Money is in won, and returns are in units.\n\n{body}"
 }

@@ -1,29 +1,35 @@
 // The columns that reports are made of, and their layout for a terminal.
+import csv
 import unicode { Align }
 
-pub table Column   | title: Str         | is_number: Bool {
-  rank             | "Rank"             | true
-  order            | "Order"            | false
-  placed           | "Placed"           | false
-  segment          | "Segment"          | false
-  start            | "Start"            | false
-  weekday          | "Day"              | false
-  source           | "Source"           | false
-  product          | "Product"          | false
-  product_name     | "Name"             | false
-  minutes          | "Minutes"          | true
-  orders           | "Orders"           | true
-  units            | "Units sold"       | true
-  actual_returns   | "Actual returns"   | true
-  expected_returns | "Expected returns" | true
-  margin           | "Gross margin"     | true
-  actual_loss      | "Actual loss"      | true
-  expected_loss    | "Expected loss"    | true
-  profit           | "Expected profit"  | true
-  rate             | "Profit /minute"   | true
-  usual            | "Slot /minute"     | true
-  lift             | "Above slot"       | true
-  basis            | "Slot basis"       | false
+pub table Column    | title: Str         | is_number: Bool {
+  rank              | "Rank"             | true
+  order             | "Order"            | false
+  placed            | "Placed"           | false
+  segment           | "Segment"          | false
+  start             | "Start"            | false
+  weekday           | "Day"              | false
+  source            | "Source"           | false
+  product           | "Product"          | false
+  product_name      | "Name"             | false
+  minutes           | "Minutes"          | true
+  orders            | "Orders"           | true
+  units             | "Units sold"       | true
+  actual_returns    | "Actual returns"   | true
+  expected_returns  | "Expected returns" | true
+  gross_margin      | "Gross margin"     | true
+  actual_loss       | "Actual loss"      | true
+  expected_loss     | "Expected loss"    | true
+  expected_profit   | "Expected profit"  | true
+  profit_per_minute | "Profit /minute"   | true
+  slot_per_minute   | "Slot /minute"     | true
+  above_slot        | "Above slot"       | true
+  slot_basis        | "Slot basis"       | false
+}
+
+// A spreadsheet should read numbers and times as such, and leave names and codes as they are.
+pub fn Column.csv_format(self) -> csv.ColumnFormat {
+  if @is_number or self is :placed | :start { :general } else { :words }
 }
 
 // Writes `amount / unit` to two decimal places.
@@ -57,5 +63,5 @@ pub fn layout(columns: [Column], take rows: List<List<Text>>) -> Text {
 
 expect two_places(2, 3) == "0.67" and two_places(1999, 1000) == "2.00"
 
-expect layout([:product_name, :profit], [["팬", "-1234567"], ["1000\n", ""]])
+expect layout([:product_name, :expected_profit], [["팬", "-1234567"], ["1000\n", ""]])
   == "         Expected\nName       profit\n팬     -1,234,567\n1000\u{fffd}\n"

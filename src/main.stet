@@ -3,7 +3,7 @@ import cli
 import io
 import system
 import time
-import ./analysis { Settings }
+import ./analysis { Analysis, Settings }
 import ./input { Files }
 import ./korean_time { Time }
 import ./report { View }
@@ -14,6 +14,7 @@ import ./sheet { Mistake }
 data Options {
   folder: cli.File,
   show: View = :products,  // which report to print
+  csv: Bool,               // print it as CSV, for a spreadsheet
   as_of: time.Date?,       // the last day that the files cover in full; anything later is ignored
   tail_minutes: u32 = 30,  // how long after it ends a segment still earns orders
   return_days: u16 = 30,   // how many days after an order a return can be expected
@@ -38,6 +39,16 @@ fn read_files(folder: cli.File) -> Files {
   }
 }
 
+fn print_report(found: Analysis, options: Options) {
+  io.with_stdout(write => {
+    if options.csv {
+      report.for_spreadsheet(found, options.show, write)
+    } else {
+      write(report.for_terminal(found, options.show))
+    }
+  })
+}
+
 fn main() -> u8 {
   options = cli.read<Options>("airtime") catch e { return cli.report(e) }
   now = korean_time.of_moment(Clock.now()) else panic("the clock is in the years 0 to 9999")
@@ -58,7 +69,7 @@ fn main() -> u8 {
     }
   }
 
-  io.with_stdout(write => write(report.for_terminal(found, options.show))) catch e {
+  print_report(found, options) catch e {
     return io.report(3, "airtime: the output is incomplete: {e}")
   }
 

@@ -109,6 +109,19 @@ test "lists each order's credit" with scenarios {
   })
 }
 
+// The writer quotes a whole row if any of its cells begins with a sign.
+test "CSV has plain numbers, and no name runs as a formula" with scenarios {
+  expected = "\u{feff}rank,product,product_name,minutes,units,actual_returns,expected_returns,"
+    + "expected_profit,profit_per_minute,slot_per_minute,above_slot,slot_basis\r\n"
+    + `"1","coat","'=Coat","90","12","2","4.00","144000","1600","1000","600","weekday and hour"`
+    + "\r\n"
+    + `"2","pan","프라이팬","60","20","10","0.00","60000","1000","1600","-600","weekday and hour"`
+    + "\r\n"
+  with_tool(() => {
+    expect run_command("in --as-of 2025-03-03 --csv") == CommandResult { stdout: expected }
+  })
+}
+
 test "notes go to standard error" with scenarios {
   with_tool(() => {
     result = run_command("in")

@@ -1,4 +1,5 @@
 // The reports that the command prints.
+import csv
 import ./analysis { Analysis }
 import ./columns { Column, two_places }
 import ./forecast { one_unit }
@@ -31,15 +32,16 @@ fn unit_cells(tally: Tally) -> List<Text> {
 }
 
 const account_columns: List<Column> =
-  unit_columns + [:margin, :actual_loss, :expected_loss, :profit]
+  unit_columns + [:gross_margin, :actual_loss, :expected_loss, :expected_profit]
 
 fn account_cells(tally: Tally) -> List<Text> {
   unit_cells(tally)
     + ["{tally.margin}", "{tally.actual_loss}", "{tally.expected_loss}", "{tally.profit()}"]
 }
 
-const standing_columns: List<Column> =
-  [Column.minutes] + unit_columns + [:profit, :rate, :usual, :lift, :basis]
+const standing_columns: List<Column> = [Column.minutes]
+  + unit_columns
+  + [:expected_profit, :profit_per_minute, :slot_per_minute, :above_slot, :slot_basis]
 
 fn standing_cells(standing: Standing) -> List<Text> {
   var cells: List<Text> = [two_places(standing.seconds, minute).without_trailing_zeros()]
@@ -145,4 +147,16 @@ pub fn for_terminal(analysis: Analysis, view: View) -> Text {
   date = korean_time.date_text(analysis.as_of)
   body = columns.layout(view.columns(), rows)
   "{view.heading}\nAs of {date}. Money is in won, and returns are in units.\n\n{body}"
+}
+
+// Writes a row at a time. Without the byte-order mark, Excel would garble Korean names.
+pub fn for_spreadsheet<E>(analysis: Analysis, view: View, write: fn([u8]) fails E) {
+  shown = view.columns()
+  var sheet = csv.Writer.for_people(',', shown.map(column => column.csv_format()))
+  sheet.write_row(shown.map(column => column.name))
+  write("\u{feff}{sheet.take_text()}")
+  view.each_row(analysis, row => {
+    sheet.write_row(row)
+    write(sheet.take_text())
+  })
 }

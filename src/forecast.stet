@@ -18,8 +18,9 @@ pub const min_orders = 30
 const returns_to_trust_level = 5.0
 const units_to_trust_day = 100.0
 
-// Of the units that customers `held` as one day after their order began, some were `returned`.
-data Day { held: Int = 0, returned: Int = 0 }
+// One day after an order. Of the units `sold` at least that long ago, customers still `held` some
+// as the day began, and `returned` some of those during it.
+data Day { sold: Int = 0, held: Int = 0, returned: Int = 0 }
 
 pub type Forecast {
   as_of: Time,
@@ -40,7 +41,7 @@ fn days_of_history(orders: [Order], as_of: Time) -> Size {
 fn histories(orders: [Order], products: Size, as_of: Time, last_day: Size) -> List<List<Day>> {
   var by_product = List.filled(products, List.filled(last_day + 1, Day {}))
 
-  // Each unit is first counted on the last day that it was held, and then on all the days before.
+  // Each unit is first counted on the last day that it belongs to, and then on all the days before.
   for order in orders {
     edit days = by_product[order.product]
     var held: Int = order.quantity
@@ -51,38 +52,65 @@ fn histories(orders: [Order], products: Size, as_of: Time, last_day: Size) -> Li
       held -= back.quantity
     }
 
-    days[min(order.age(as_of), last_day)].held += held
+    edit latest = days[min(order.age(as_of), last_day)]
+    latest.sold += order.quantity
+    latest.held += held
   }
 
   for edit days in by_product {
-    for day in reverse 0..last_day { days[day].held += days[day + 1].held }
+    for day in reverse 0..last_day {
+      days[day].sold += days[day + 1].sold
+      days[day].held += days[day + 1].held
+    }
   }
 
   by_product
 }
 
-fn channel_rate(by_product: [List<Day>], day: Size) -> F64 {
-  held = by_product.sum(days => days[day].held)
-  if held == 0 { 0.0 } else { F64(by_product.sum(days => days[day].returned)) / F64(held) }
+// For each day, the share of all units sold that comes back on that day.
+fn channel_shares(by_product: [List<Day>], last_day: Size) -> List<F64> {
+  var shares = List<F64>(), kept = 1.0
+  for day in 0..=last_day {
+    held = by_product.sum(days => days[day].held)
+    returned = by_product.sum(days => days[day].returned)
+    share = if held == 0 { 0.0 } else { kept * (F64(returned) / F64(held)) }
+    shares.push(share)
+    kept -= share
+  }
+
+  shares
 }
 
-// Where a product has little history of its own, it follows the channel's timing, scaled by how
-// much more or less often it has come back so far. So a new product's first week tells on its last.
-fn chances_by_age(days: [Day], channel_rates: [F64]) -> List<Chance> {
+// Guesses a product's rate for each day from the channel's timing, scaled by how much more or less
+// often it has come back so far. So a new product's first week tells on its later ones.
+fn guessed_rates(days: [Day], shares: [F64]) -> List<F64> {
   var returned = 0.0, usual = 0.0
   for at, day in days {
     returned += F64(day.returned)
-    usual += F64(day.held) * channel_rates[at]
+    usual += F64(day.sold) * shares[at]
   }
 
   level = (returned + returns_to_trust_level) / (usual + returns_to_trust_level)
+  var rates = List<F64>(), kept = 1.0
+  for channel_share in shares {
+    share = min(level * channel_share, kept)  // A high level can use up all the units.
+    rates.push(if share == 0.0 { 0.0 } else { share / kept })
+    kept -= share
+  }
+
+  rates
+}
+
+// Each day's rate is the guess at first, and the product's own as its history grows.
+fn chances_by_age(days: [Day], shares: [F64]) -> List<Chance> {
+  guesses = guessed_rates(days, shares)
   var chances = List<Chance>(), kept = 1.0
   for at, day in reverse days {
     chance = ((1.0 - kept) * F64(one_unit)).round().to_int(0, one_unit)
       else panic("a chance is from 0 to 1")
     chances.push(chance)
-    guess = min(level * channel_rates[at], 1.0)
-    rate = (F64(day.returned) + units_to_trust_day * guess) / (F64(day.held) + units_to_trust_day)
+    returned = F64(day.returned) + units_to_trust_day * guesses[at]
+    rate = returned / (F64(day.held) + units_to_trust_day)
     kept *= 1.0 - rate
   }
 
@@ -95,8 +123,8 @@ pub fn learn(orders: [Order], products: Size, as_of: Time, return_days: Size) ->
 
   days = min(return_days, days_of_history(orders, as_of))
   by_product = histories(orders, products, as_of, days)
-  channel_rates = List.filled_by(days + 1, day => channel_rate(by_product, day))
-  Forecast { as_of, days, chances: by_product.map(own => chances_by_age(own, channel_rates)) }
+  shares = channel_shares(by_product, days)
+  Forecast { as_of, days, chances: by_product.map(own => chances_by_age(own, shares)) }
 }
 
 // The returns that have yet to arrive for an order, in millionths of a unit.

@@ -46,9 +46,13 @@ test "a product with a long history follows its own" {
 }
 
 test "a new product that comes back early is expected to come back later too" {
-  // The channel's rate for day 3 is now 330 in 3,100, so the level is 35 / 15.6, or 2.24. That
-  // scales the channel's 1 in 9 on day 10, for the 70 units that are still held.
-  expect expected_units(history(), order(1, 5, 100, [(3, 30)])) == "17.4"
+  // The channel's shares are now 10.6% on day 3 and 9.9% on day 10, and the level is 35 / 15.6.
+  // So the guess for day 10 is 22.2% out of the 76.2% left, applied to the 70 units still held.
+  expect expected_units(history(), order(1, 5, 100, [(3, 30)])) == "20.4"
+}
+
+test "a product that comes back far more than the channel's is expected back in full, at most" {
+  expect expected_units(history(), order(1, 5, 1000, [(3, 990)])) == "10.0"
 }
 
 test "returns after the last day for returns aren't forecast" {
@@ -82,9 +86,23 @@ test "the histories match a count of each day" (sales: List<Sale>, last_day: Few
       seen = orders.filter(each => each.product == product and each.age(today) >= at)
       backs = seen.flat_map(each => each.returns)
       gone = backs.sum(back => if back.days_after < at { Int(back.quantity) } else { 0 })
-      expect day.held == seen.sum(each => Int(each.quantity)) - gone
+      expect day.sold == seen.sum(each => Int(each.quantity))
+      expect day.held == day.sold - gone
       expect day.returned
         == backs.sum(back => if back.days_after == at { Int(back.quantity) } else { 0 })
     }
+  }
+}
+
+test "any history gives chances that fall as an order ages" (sales: List<Sale>) {
+  var orders = List.filled(min_orders, order(0, 6, 1, [(sales.size % 7, 1)]))
+  for sale in sales {
+    back = 100 * sale.returned + 1
+    product = if sale.is_first_product { 0 } else { 1 }
+    orders.push(order(product, sale.age, sale.kept + back, [(min(sale.wait, sale.age), back)]))
+  }
+
+  for chances in learn(orders, 2, today, 30).chances {
+    expect chances.reversed().is_sorted() and chances.last() == 0
   }
 }

@@ -81,13 +81,13 @@ def expect_near(what, found, truth, share):
 total = list(report("sources"))[-1]
 assert int(total["orders"]) == order_count, total
 assert int(total["actual_returns"]) == arrived, total
-expect_near("all returns to come", float(total["expected_returns"]), sum(to_come.values()), 0.1)
+expect_near("all returns to come", float(total["expected_returns"]), sum(to_come.values()), 0.05)
 
 products = list(report("products"))
 assert products[0]["product"] == "star", products[0]
 assert max(products, key=lambda row: int(row["profit_per_minute"]))["product"] != "dud"
 dud = next(row for row in products if row["product"] == "dud")
-expect_near("the dud's", float(dud["expected_returns"]), to_come["dud"], 0.25)
+expect_near("the dud's", float(dud["expected_returns"]), to_come["dud"], 0.1)
 assert int(dud["above_slot"]) < 0, dud
 
 # The last segment's tail runs past the last order.

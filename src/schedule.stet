@@ -22,6 +22,8 @@ pub type Schedule { pub readonly segments: List<Segment> }
 pub data Overlap { first: Text, second: Text }
 
 pub fn Schedule.new(take segments: List<Segment>) -> Schedule {
+  claim if succeeds { is_permutation(result.segments, old segments) }
+
   segments.sort_by_int(segment => segment.start)
   for at in 1..segments.size {
     invariant every later in 0..min(at, segments.size) {

@@ -16,3 +16,19 @@ SPEC.md is a short brief, so these were decided without the owner.
 4. Nothing is expected back that has already come back: actual and expected returns together never exceed what was sold.
 5. A product is never judged against a slot average that includes its own segments.
 6. A product that beats its slots by more is never ranked below one that beats them by less.
+
+## Other rules
+- An order has one product, and its id appears once. Give each line of a mixed order its own id. Ids and product codes have to match exactly, apart from spaces around them.
+- Every product in the schedule or the orders has to be in margins.csv. It has one margin for the whole period, which may be negative.
+- Amounts are whole won up to a trillion, and a quantity is from 1 to a million. `12,000` is read as 12000.
+- A segment's times are in whole seconds. An order at its very start is its own, and one at the very end of its tail isn't.
+- An order, a return or `--as-of` dated after today in Korea is refused. So are a return from a day before its order, more returns than were sold, and a file with no orders.
+- An order may come back in several rows. A return whose order isn't in orders.csv is left out, with a note.
+- A segment is ranked, and counts toward slot averages, only if the orders cover it. It has to start on or after the first order's day, and end after that order. Its tail has to end by the last order or, with `--as-of`, by the end of that day or the last order's, whichever is earlier. Other segments keep their orders in the sources and orders reports.
+- A product with no ranked segment is only in those two reports. If just one product is ranked, it has no place and no slot average.
+- Ties share a place, and are listed in the order in which they first aired.
+- "Slot basis" shows the widest stand-in that any of the row's airtime needed.
+- Returns on a given day after an order are forecast only once 30 orders are that old. Until then a note says that expected returns are too low.
+- A return that takes longer than `--return-days` is an actual return, but teaches the forecast nothing. A note counts them.
+- A product's own returns are part of the channel's pattern, which feeds other products' expected returns. So they can nudge its slot average, though its segments are never in it.
+- Expected losses are rounded to a won for each order, and rates to a won per minute at each step, with halves going to the even number.

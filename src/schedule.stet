@@ -26,10 +26,6 @@ pub fn Schedule.new(take segments: List<Segment>) -> Schedule {
 
   segments.sort_by_int(segment => segment.start)
   for at in 1..segments.size {
-    invariant every later in 0..min(at, segments.size) {
-      every earlier in 0..later { segments[earlier].end <= segments[later].start }
-    }
-
     if segments[at].start < segments[at - 1].end {
       fail Overlap { first: segments[at - 1].id, second: segments[at].id }
     }

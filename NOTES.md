@@ -22,6 +22,7 @@ SPEC.md is a short brief, so these were decided without the owner.
 - Every product in the schedule or the orders has to be in margins.csv. It has one margin for the whole period, which may be negative.
 - Amounts are whole won up to a trillion, and a quantity is from 1 to a million. `12,000` is read as 12000.
 - A segment's times are in whole seconds. An order at its very start is its own, and one at the very end of its tail isn't.
+- A leap second, such as 08:59:60, is read as 08:59:59. A segment can't start or end in one.
 - An order, a return or `--as-of` dated after today in Korea is refused. So are a return from a day before its order, more returns than were sold, and a file with no orders.
 - An order may come back in several rows. A return whose order isn't in orders.csv is left out, with a note.
 - A segment is ranked, and counts toward slot averages, only if the orders cover it. It has to start on or after the first order's day, and end after that order. Its tail has to end by the last order or, with `--as-of`, by the end of that day or the last order's, whichever is earlier. Other segments keep their orders in the sources and orders reports.

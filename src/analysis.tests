@@ -46,6 +46,10 @@ test "a segment from before the orders begin isn't ranked, but keeps its orders"
   expect analysis.ledger.by_segment[0].orders == 1
 }
 
+test "an order in a leap second isn't credited to the segment that begins after it" {
+  expect sell(["04 09:59:60", "04 10:00:00"], plain).ledger.credits == [none, some(2)]
+}
+
 test "a date vouches for the rest of the last order's day, and for no later one" {
   expect sell(["04 10:05"], as_of(each("2025-03-04", "2025-04-01"))).ranked() == "coat pan"
 }

@@ -11,19 +11,33 @@ const utc_offset = 9 * hour
 // Seconds since 1970-01-01 00:00 on a Korean clock, in the years 0 to 9999.
 pub type Time = Int where -62_167_219_200 <= it <= 253_402_300_799
 
-// A time from a file. Its fraction of a second is dropped.
+// A time from a file. Its fraction of a second is dropped, and a leap second counts as a fraction
+// of the second before.
 pub data Stamp { at: Time, has_time_of_day: Bool, has_fraction: Bool }
+
+// True if the seconds of a valid ISO 8601 time are 60.
+fn is_leap_second(text: Str) -> Bool {
+  date_end = text.find_in(ends_date) else return false
+  clock = text.bytes[date_end + 1..].filter(byte => byte != ':')
+  clock[..] is [_, _, _, _, '6', '0', ..] and clock[..4].all(byte => byte.is_digit())
+}
+
+const ends_date = ascii_set("Tt ")
 
 // Reads an ISO 8601 date or time, such as 2025-03-04 21:30. It's Korean time unless it has an
 // offset.
 pub fn parse(text: Str) -> Stamp? {
   parsed = try zone.parse_iso8601(text)
   written = parsed.local_time()
-  seconds = written.date.at(written.time).seconds()
+  var seconds = written.date.at(written.time).seconds()
+
+  // The parser puts a leap second in the next minute, where a later segment could earn its orders.
+  is_leap = seconds % minute == 0 and is_leap_second(text)
+  if is_leap { seconds -= 1 }
   Stamp {
     at: try Time.of(seconds + utc_offset - (parsed.offset else utc_offset)),
     has_time_of_day: text.has(':') or text.has('T'),
-    has_fraction: written.time.ms != 0 or parsed.extra_nanos != 0,
+    has_fraction: is_leap or written.time.ms != 0 or parsed.extra_nanos != 0,
   }
 }
 

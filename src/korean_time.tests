@@ -15,6 +15,13 @@ test "a fraction of a second is dropped, and never rounded up" {
   expect parse("2025-03-04 21:29:59.000")?.has_fraction == false
 }
 
+test "a leap second stays in its own minute" {
+  leap = each("2017-01-01 08:59:60", "2016-12-31t23:59:60.5Z", "20170101T085960+0900")
+  expect read_back(leap) == "2017-01-01 08:59:59" and parse(leap)?.has_fraction == true
+  expect read_back(each("1960-01-01T06+0600", "19600101T0600+0600", "1960-001 09:00:00.000060"))
+    == "1960-01-01 09:00:00"
+}
+
 test "a date alone is told apart from midnight" {
   expect parse("2025-03-04")?.has_time_of_day == false
   expect parse("2025-03-04 00:00")?.has_time_of_day == true

@@ -1,0 +1,223 @@
+// A slow model of the reports, from README.md and NOTES.md. It shares no code with the program.
+import ./worlds { Item, Sale, Show, World, day }
+
+// One row of a report, by the names of its CSV columns.
+pub type Row = Map<Text, Text>
+
+// An order, the segment that earned it, and the millionths of a unit that have yet to come back.
+data Entry { sale: Sale, earner: Show?, expected: Int }
+
+// `ranked` has the segments that the orders cover.
+pub data Model { last_day: Int, entries: List<Entry>, ranked: List<Show> }
+
+// There's no report if there are no orders by the last day.
+pub fn Model.new(world: World) -> Model? {
+  times = world.sales.map(sale => sale.placed)
+  (first_order, last_order) = (try times.min(), try times.max())
+  return_days = world.sales.flat_map(sale => sale.backs.map(back => back.day))
+  last_day = world.last_day else max(last_order / day, return_days.max() else 0)
+  if first_order / day > last_day { return none }
+
+  sales = world.sales
+    .filter(sale => sale.placed / day <= last_day)
+    .map(sale => Sale { ..sale, backs: sale.backs.filter(back => back.day <= last_day) })
+  entries = sales.map(sale => {
+    earner = world.shows
+      .filter(show => show.item == sale.item and show.start <= sale.placed < show.end + world.tail)
+      .last()
+    Entry { sale, earner, expected: 0 }
+  })
+
+  ranked = world.shows.filter(show => {
+    last_second = show.end + world.tail - 1
+    is_over = if world.last_day is none {
+      last_second <= last_order
+    } else {
+      last_second / day <= min(last_day, last_order / day)
+    }
+
+    show.start / day >= first_order / day and show.end > first_order and is_over
+  })
+
+  Model { last_day, entries, ranked }
+}
+
+// The nearest whole number, or the even one of two that are as near.
+fn mean(total: Int, count: Int) -> Int {
+  below = total.floor_div(count)
+  twice_the_rest = 2 * (total - below * count)
+  if twice_the_rest > count or (twice_the_rest == count and below % 2 != 0) { return below + 1 }
+  below
+}
+
+fn two_places(total: Int, count: Int) -> Text {
+  (F64(mean(total * 100, count)) / 100.0).to_fixed(2)
+}
+
+fn clock(time: Int) -> Text {
+  "{Moment.from_seconds(time)}".replace("T", " ").trim_suffix(".000Z")
+}
+
+pub fn Model.date(self) -> Text { clock(@last_day * day).trim_suffix(" 00:00:00") }
+
+fn Entry.returned(self) -> Int { @sale.backs.sum(back => back.quantity) }
+fn Entry.loss_per_unit(self) -> Int { @sale.item.margin + @sale.item.return_cost }
+fn Entry.expected_loss(self) -> Int { mean(@expected * @loss_per_unit(), 1_000_000) }
+fn Entry.source(self) -> Text { @earner?.kind else "background" }
+
+fn Entry.profit(self) -> Int {
+  kept = @sale.quantity - @returned()
+  kept * @sale.item.margin - @returned() * @sale.item.return_cost - @expected_loss()
+}
+
+fn unit_row(entries: [Entry]) -> Row {
+  var row = Row()
+  row["units"] = "{entries.sum(each => each.sale.quantity)}"
+  row["actual_returns"] = "{entries.sum(each => each.returned())}"
+  row["expected_returns"] = two_places(entries.sum(each => each.expected), 1_000_000)
+  row["expected_profit"] = "{entries.sum(each => each.profit())}"
+  row
+}
+
+fn account_row(entries: [Entry], product: Str, source: Str) -> Row {
+  var row = unit_row(entries)
+  row["product"] = product
+  row["source"] = source
+  row["gross_margin"] = "{entries.sum(each => each.sale.quantity * each.sale.item.margin)}"
+  row["actual_loss"] = "{entries.sum(each => each.returned() * each.loss_per_unit())}"
+  row["expected_loss"] = "{entries.sum(each => each.expected_loss())}"
+  row
+}
+
+pub fn Model.orders(self) -> List<Row> {
+  @entries.map(entry => {
+    var row = account_row([entry], entry.sale.item.name, entry.source())
+    row["order"] = entry.sale.id
+    row["placed"] = clock(entry.sale.placed)
+    row["segment"] = entry.earner?.id else ""
+    row
+  })
+}
+
+fn source_row(entries: [Entry], product: Str, name: Str, source: Str) -> Row {
+  var row = account_row(entries, product, source)
+  row["product_name"] = name
+  row["orders"] = "{entries.size}"
+  row
+}
+
+pub fn Model.sources(self) -> List<Row> {
+  var rows = List<Row>()
+  for item in Item.all {
+    for source in ["live", "rerun", "background"] {
+      own = @entries.filter(each => each.sale.item == item and each.source() == source)
+      if not own.is_empty() {
+        rows.push(source_row(own, item.name, "A {item.name}", source))
+      }
+    }
+  }
+
+  rows + [source_row(@entries, "", "", "total")]
+}
+
+fn Model.earned_by(self, shows: [Show]) -> List<Entry> {
+  @entries.filter(each => each.earner is some(show) and shows.has(show))
+}
+
+fn Model.rate(self, shows: [Show]) -> Int {
+  profit = @earned_by(shows).sum(each => each.profit())
+  mean(profit * 60, shows.sum(show => show.end - show.start))
+}
+
+// How long a segment was on air in one hour of the clock.
+data Spell { show: Show, rate: Int, hour: Int, seconds: Int }
+
+fn Model.spells(self) -> List<Spell> {
+  @ranked.flat_map(show => {
+    var counts = Map<Int, Int>()
+    for second in show.start..show.end { counts.increment(second / 3600) }
+    counts.map((hour, seconds) => Spell { show, rate: @rate([show]), hour, seconds })
+  })
+}
+
+const bases = ["weekday and hour", "hour only", "whole channel"]
+
+// Returns the basis's position and the rate.
+fn slot_average(all: [Spell], judged: Spell) -> (Int, Int)? {
+  channel = all.filter(other => other.show.item != judged.show.item)
+  same_hour = channel.filter(other => other.hour % 24 == judged.hour % 24)
+  same_weekday = same_hour.filter(other => other.hour / 24 % 7 == judged.hour / 24 % 7)
+  for basis, rivals in [same_weekday, same_hour, channel] {
+    if rivals.is_empty() { continue }
+    weighted = rivals.sum(each => each.rate * each.seconds)
+    return (basis, mean(weighted, rivals.sum(each => each.seconds)))
+  }
+
+  none
+}
+
+// With no `lift`, the rate gives the order.
+data Standing { row: Row, rate: Int, lift: Int? }
+
+fn Model.standing(self, shows: [Show], all: [Spell]) -> Standing {
+  var row = unit_row(@earned_by(shows))
+  seconds = shows.sum(show => show.end - show.start)
+  rate = @rate(shows)
+  row["product"] = shows[0].item.name
+  row["minutes"] = two_places(seconds, 60).without_trailing_zeros()
+  row["profit_per_minute"] = "{rate}"
+
+  var weighted = 0, widest = 0
+  for spell in all.filter(each => shows.has(each.show)) {
+    (basis, average) = slot_average(all, spell) else {
+      for column in ["slot_per_minute", "above_slot"] { row[column] = "" }
+      row["slot_basis"] = "no other product"
+      return Standing { row, rate, lift: none }
+    }
+
+    weighted += average * spell.seconds
+    widest = max(widest, basis)
+  }
+
+  usual = mean(weighted, seconds)
+  row["slot_per_minute"] = "{usual}"
+  row["above_slot"] = "{rate - usual}"
+  row["slot_basis"] = bases[widest]
+  Standing { row, rate, lift: rate - usual }
+}
+
+// The standings are in the order in which they first aired.
+fn in_order(standings: [Standing]) -> List<Row> {
+  standings.sorted_by(each => -(each.lift else each.rate)).map(standing => {
+    var row = copy standing.row
+    row["rank"] = if standing.lift is some(own) {
+      "{1 + standings.count(other => other.lift is some(lift) and lift > own)}"
+    } else {
+      ""
+    }
+
+    row
+  })
+}
+
+pub fn Model.segments(self) -> List<Row> {
+  all = @spells()
+  in_order(@ranked.map(show => {
+    var standing = @standing([show], all)
+    standing.row["segment"] = show.id
+    standing.row["weekday"] =
+      ["Thu", "Fri", "Sat", "Sun", "Mon", "Tue", "Wed"][show.start / day % 7]
+    standing.row["start"] = clock(show.start)
+    standing.row["source"] = show.kind
+    standing
+  }))
+}
+
+pub fn Model.products(self) -> List<Row> {
+  all = @spells()
+  in_order(@ranked.group_by(show => show.item).map((item, shows) => {
+    var standing = @standing(shows, all)
+    standing.row["product_name"] = "A {item.name}"
+    standing
+  }))
+}

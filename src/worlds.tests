@@ -1,0 +1,167 @@
+// Small made-up channels for tests to draw. Their times are picked to fall on the rules' edges.
+import ./analysis { Analysis, Settings }
+import ./input { Files }
+
+pub table Item | margin: Int | return_cost: Int {
+  pan          | 7001        | 0
+  coat         | 30_011      | 2500
+  gift         | -900        | 100
+}
+
+// Times are in seconds and days since the start of 1970, on a Korean clock.
+pub data Show { id: Text, item: Item, kind: Text, start: Int, end: Int }
+pub data Back { day: Int, quantity: Int }
+pub data Sale { id: Text, item: Item, placed: Int, quantity: Int, backs: List<Back> = [] }
+
+pub data World {
+  shows: List<Show>,
+  sales: List<Sale>,
+  tail: Int,
+  last_day: Int?,  // --as-of
+  return_days: Int = 0,
+}
+
+pub const day = 86_400
+const first_day = 20_150  // 2025-03-03
+
+// These make segments touch, cross hours and midnight, and meet again a day or a week later.
+table Opening | seconds: Int {
+  evening     | 19 * 3600
+  last_hour   | 23 * 3600
+  half_past   | 23 * 3600 + 1800
+}
+
+table Gap   | seconds: Int {
+  at_once   | 0
+  a_second  | 1
+  soon      | 600
+  next_day  | 23 * 3600
+  next_week | 167 * 3600
+}
+
+table Length | seconds: Int {
+  one_hour   | 3600
+  short      | 1200
+  long       | 4200
+  uneven     | 1807
+  blink      | 1
+}
+
+table Tail | seconds: Int {
+  usual    | 1800
+  nothing  | 0
+  brief    | 60
+  a_day    | day
+}
+
+// When an order is placed, beside a segment.
+type Timing = prompt | early | midway | closing | ended | last_chance | missed | just_short
+
+fn Timing.beside(self, show: Show, tail: Int) -> Int {
+  match self {
+    :early => show.start - 1
+    :prompt => show.start
+    :midway => (show.start + show.end) / 2
+    :closing => show.end - 1
+    :ended => show.end
+    :just_short => show.end + tail - 2
+    :last_chance => show.end + tail - 1
+    :missed => show.end + tail
+  }
+}
+
+table Days | count: Int {
+  two      | 2
+  zero     | 0
+  one      | 1
+  seven    | 7
+  eight    | 8
+}
+
+pub type Few = Int where 0 <= it <= 2
+data Parcel { wait: Days, extra_units: Few }
+type Parcels = List<Parcel> where it.size <= 2
+
+// With no `item`, it's for the segment's own product.
+data Purchase { item: Item?, timing: Timing, kept: Few, parcels: Parcels }
+type Purchases = List<Purchase> where it.size <= 4
+data Plan { item: Item, is_live: Bool, gap: Gap, length: Length, purchases: Purchases }
+type Plans = List<Plan> where it.size <= 7
+
+// The report is as of a day that's counted from the start of one of the segments.
+data Cutoff { segments_from_last: Few, later: Days }
+
+pub data Recipe {
+  plans: Plans,
+  opening: Opening,
+  tail: Tail,
+  cutoff: Cutoff?,
+  // Otherwise an order comes before the whole schedule, and another after it.
+  starts_late: Bool,
+  stops_early: Bool,
+}
+
+fn World.sell(edit self, item: Item, placed: Int, kept: Int, parcels: [Parcel] = []) {
+  backs = parcels.map(parcel => Back {
+    day: placed / day + parcel.wait.count,
+    quantity: parcel.extra_units + 1,
+  })
+
+  quantity = max(kept + backs.sum(back => back.quantity), 1)
+  @sales.push(Sale { id: "o{@sales.size}", item, placed, quantity, backs })
+}
+
+pub fn World.new(recipe: Recipe) -> World {
+  var world = World { shows: [], sales: [], tail: recipe.tail.seconds, last_day: none }
+  var now = first_day * day + recipe.opening.seconds
+  for at, plan in recipe.plans {
+    start = now + plan.gap.seconds
+    now = start + plan.length.seconds
+    kind = if plan.is_live { "live" } else { "rerun" }
+    show = Show { id: "s{at}", item: plan.item, kind, start, end: now }
+    world.shows.push(show)
+    for Purchase { item, timing, kept, parcels } in plan.purchases {
+      world.sell(item else show.item, timing.beside(show, world.tail), kept, parcels)
+    }
+  }
+
+  if not recipe.starts_late { world.sell(:pan, first_day * day, 1) }
+  if not recipe.stops_early { world.sell(:pan, now + world.tail + 600, 1) }
+  if recipe.cutoff is some(cutoff) {
+    start = world.shows.reversed().get(cutoff.segments_from_last)?.start else first_day * day
+    world.last_day = start / day + cutoff.later.count
+  }
+
+  world
+}
+
+fn in_utc(korean: Int) -> Text { "{Moment.from_seconds(korean - 9 * 3600)}" }
+
+// Runs the real code, on files whose schedule is backward and whose times are in UTC.
+pub fn World.analyze(self) -> Analysis {
+  var files = Files {
+    margins: "product,name,margin,return_cost\n",
+    schedule: "segment,product,kind,start,end\n",
+    orders: "order,product,placed,quantity\n",
+    returns: "order,returned,quantity\n",
+  }
+
+  for item in Item.all {
+    files.margins.add("{item.name},A {item.name},{item.margin},{item.return_cost}\n")
+  }
+
+  for Show { id, item, kind, start, end } in @shows.reversed() {
+    files.schedule.add("{id},{item.name},{kind},{in_utc(start)},{in_utc(end)}\n")
+  }
+
+  for Sale { id, item, placed, quantity, backs } in @sales {
+    files.orders.add("{id},{item.name},{in_utc(placed)},{quantity}\n")
+    for back in backs {
+      files.returns.add("{id},{in_utc(back.day * day)},{back.quantity}\n")
+    }
+  }
+
+  as_of = @last_day.map(last => (last + 1) * day - 1)
+  settings = Settings { as_of, tail: @tail, return_days: @return_days }
+  analysis.analyze(input.read(files, (first_day + 365) * day), settings)
+}

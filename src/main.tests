@@ -109,6 +109,15 @@ test "lists each order's credit" with scenarios {
   })
 }
 
+test "nothing is expected back after --return-days" with scenarios {
+  with_tool(() => {
+    expect rows_of("sources --return-days 5").last()
+      == "total 34 94 42 5.00 600,000 162,000 180,000 258,000"
+    expect rows_of("sources --return-days 4").last()
+      == "total 34 94 42 0.00 600,000 162,000 0 438,000"
+  })
+}
+
 // The writer quotes a whole row if any of its cells begins with a sign.
 test "CSV has plain numbers, and no name runs as a formula" with scenarios {
   expected = "\u{feff}rank,product,product_name,minutes,units,actual_returns,expected_returns,"

@@ -1,4 +1,5 @@
 // A slow model of the reports, from README.md and NOTES.md. It shares no code with the program.
+import ./model_forecast { History }
 import ./worlds { Item, Sale, Show, World, day }
 
 // One row of a report, by the names of its CSV columns.
@@ -21,11 +22,12 @@ pub fn Model.new(world: World) -> Model? {
   sales = world.sales
     .filter(sale => sale.placed / day <= last_day)
     .map(sale => Sale { ..sale, backs: sale.backs.filter(back => back.day <= last_day) })
+  history = History(sales, last_day, world.return_days)
   entries = sales.map(sale => {
     earner = world.shows
       .filter(show => show.item == sale.item and show.start <= sale.placed < show.end + world.tail)
       .last()
-    Entry { sale, earner, expected: 0 }
+    Entry { sale, earner, expected: history.expected(sale) }
   })
 
   ranked = world.shows.filter(show => {

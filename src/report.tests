@@ -40,7 +40,8 @@ fn slot_averages_of_coats(world: World, view: View) -> List<Text> {
 }
 
 test "selling more of a product never moves the slot average that it's judged by" (recipe: Recipe) {
-  world = World(recipe)
+  // With a forecast, its returns could nudge the others' expected returns, as NOTES.md says.
+  world = World { ..World(recipe), return_days: 0 }
   if Model(world) is none { return }
   var boom = copy world
   for edit sale in boom.sales {

@@ -18,7 +18,7 @@ pub data World {
   sales: List<Sale>,
   tail: Int,
   last_day: Int?,  // --as-of
-  return_days: Int = 0,
+  return_days: Int,
 }
 
 pub const day = 86_400
@@ -91,7 +91,26 @@ type Plans = List<Plan> where it.size <= 7
 // The report is as of a day that's counted from the start of one of the segments.
 data Cutoff { segments_from_last: Few, later: Days }
 
+// Orders to learn from. Nothing is forecast for an age that fewer than 30 orders have reached.
+data Crowd { size: CrowdSize, days_before: Days, one_return_in: Few, delay: Few }
+
+table CrowdSize | orders: Int {
+  plenty        | 40
+  enough        | 30
+  nearly        | 28
+  nobody        | 0
+}
+
+table Window | days: Int {
+  month      | 30
+  week       | 7
+  two_days   | 2
+  same_day   | 0
+}
+
 pub data Recipe {
+  crowd: Crowd,
+  window: Window,
   plans: Plans,
   opening: Opening,
   tail: Tail,
@@ -111,9 +130,21 @@ fn World.sell(edit self, item: Item, placed: Int, kept: Int, parcels: [Parcel] =
   @sales.push(Sale { id: "o{@sales.size}", item, placed, quantity, backs })
 }
 
+fn World.sell_to(edit self, crowd: Crowd, opening: Int) {
+  for at in 0..crowd.size.orders {
+    placed = opening - crowd.days_before.count * day + 60 * at
+    wait = Days.all[(at + crowd.delay) % Days.all.size]
+    is_returned = at % (crowd.one_return_in + 2) == 0
+    parcels: List<Parcel> = if is_returned { [Parcel { wait, extra_units: at % 3 }] } else { [] }
+    @sell(Item.all[at / 2 % 3], placed, at % 4, parcels)
+  }
+}
+
 pub fn World.new(recipe: Recipe) -> World {
-  var world = World { shows: [], sales: [], tail: recipe.tail.seconds, last_day: none }
+  tail = recipe.tail.seconds
+  var world = World { shows: [], sales: [], tail, last_day: none, return_days: recipe.window.days }
   var now = first_day * day + recipe.opening.seconds
+  world.sell_to(recipe.crowd, now)
   for at, plan in recipe.plans {
     start = now + plan.gap.seconds
     now = start + plan.length.seconds
@@ -121,12 +152,12 @@ pub fn World.new(recipe: Recipe) -> World {
     show = Show { id: "s{at}", item: plan.item, kind, start, end: now }
     world.shows.push(show)
     for Purchase { item, timing, kept, parcels } in plan.purchases {
-      world.sell(item else show.item, timing.beside(show, world.tail), kept, parcels)
+      world.sell(item else show.item, timing.beside(show, tail), kept, parcels)
     }
   }
 
   if not recipe.starts_late { world.sell(:pan, first_day * day, 1) }
-  if not recipe.stops_early { world.sell(:pan, now + world.tail + 600, 1) }
+  if not recipe.stops_early { world.sell(:pan, now + tail + 600, 1) }
   if recipe.cutoff is some(cutoff) {
     start = world.shows.reversed().get(cutoff.segments_from_last)?.start else first_day * day
     world.last_day = start / day + cutoff.later.count

@@ -1,0 +1,77 @@
+// A slow model of the forecast, which counts the orders again for each day and product. It has the
+// program's formulas, so it can't show that they forecast well. test/year.py tries that.
+import ./worlds { Item, Sale, day }
+
+// `rates` has, for each day after an order, the share of the units still out that comes back.
+pub type History { today: Int, rates: Map<Item, List<F64>> }
+
+fn age(sale: Sale, today: Int) -> Int { today - sale.placed / day }
+
+// Of the orders that are at least `wait` days old: the units sold, those that were still out as
+// that day began, and those that came back on it.
+data Counts { sold: F64, held: F64, returned: F64 }
+
+fn Counts.new(sales: [Sale], today: Int, wait: Int) -> Counts {
+  var sold = 0, gone = 0, returned = 0
+  for sale in sales {
+    if age(sale, today) < wait { continue }
+    sold += sale.quantity
+    for back in sale.backs {
+      if back.day < sale.placed / day + wait { gone += back.quantity }
+      if back.day == sale.placed / day + wait { returned += back.quantity }
+    }
+  }
+
+  Counts { sold: F64(sold), held: F64(sold - gone), returned: F64(returned) }
+}
+
+// A product's own record counts as much as the channel's at 5 returns in all, or 100 units a day.
+fn rates_of(own: [Counts], channel_shares: [F64]) -> List<F64> {
+  var returned = 0.0, usual = 0.0
+  for wait, counts in own {
+    returned += counts.returned
+    usual += counts.sold * channel_shares[wait]
+  }
+
+  var rates = List<F64>(), left = 1.0
+  for wait, counts in own {
+    share = min((returned + 5.0) / (usual + 5.0) * channel_shares[wait], left)
+    guess = if share > 0.0 { share / left } else { 0.0 }
+    rates.push((counts.returned + 100.0 * guess) / (counts.held + 100.0))
+    left -= share
+  }
+
+  rates
+}
+
+pub fn History.new(sales: [Sale], today: Int, return_days: Int) -> History {
+  var waits: List<Int> = [0]
+  for wait in 1..=return_days {
+    if sales.count(sale => age(sale, today) >= wait) >= 30 { waits.push(wait) }
+  }
+
+  var shares = List<F64>(), left = 1.0
+  for wait in waits {
+    counts = Counts(sales, today, wait)
+    shares.push(if counts.held > 0.0 { left * (counts.returned / counts.held) } else { 0.0 })
+    left -= shares[wait]
+  }
+
+  rates = Map.of(Item.all, item => {
+    own = sales.filter(sale => sale.item == item)
+    (item, rates_of(waits.map(wait => Counts(own, today, wait)), shares))
+  })
+
+  History { today, rates }
+}
+
+// In millionths of a unit.
+pub fn History.expected(self, sale: Sale) -> Int {
+  var kept = 1.0
+  for wait, rate in reverse @rates[sale.item] {
+    if wait > age(sale, @today) { kept *= 1.0 - rate }
+  }
+
+  chance = ((1.0 - kept) * 1_000_000.0).round().to_int() else panic("it's a number")
+  (sale.quantity - sale.backs.sum(back => back.quantity)) * chance
+}

@@ -127,8 +127,17 @@ pub fn learn(orders: [Order], products: Size, as_of: Time, return_days: Size) ->
   Forecast { as_of, days, chances: by_product.map(own => chances_by_age(own, shares)) }
 }
 
+// The chance that a unit of this order will come back, if its customer still has it.
+pub spec fn Forecast.chance(self, order: Order) -> Int {
+  age = order.age(@as_of)
+  by_age = @chances.get(order.product) else return 0
+  if age >= @days { 0 } else { by_age.get(age) else 0 }
+}
+
 // The returns that have yet to arrive for an order, in millionths of a unit.
 pub fn Forecast.expected_returns(self, order: Order) -> Int {
+  claim result == (order.quantity - order.returns.sum(back => Int(back.quantity))) * @chance(order)
+
   // With those that have arrived, they never exceed what was sold.
   claim 0 <= result <= (order.quantity - order.returns.sum(back => Int(back.quantity))) * one_unit
   claim if order.age(@as_of) >= @days { result == 0 }

@@ -1,5 +1,6 @@
 // Credits every order, and adds up what each segment and each product's background demand earned.
 import ./forecast { Forecast, one_unit }
+import ./rounding { divide, nearest }
 import ./sales { Order, Product }
 import ./schedule { Schedule, Tail }
 
@@ -14,7 +15,33 @@ pub data Tally {
   expected_loss: i128 = 0,     // won
 }
 
+// Names a field of a Tally, so that one claim can cover them all.
+pub type Figure =
+  | orders
+  | units
+  | margin
+  | actual_returns
+  | actual_loss
+  | expected_returns
+  | expected_loss
+
+pub spec fn Tally.figure(self, figure: Figure) -> Int {
+  match figure {
+    :orders => @orders
+    :units => @units
+    :margin => @margin
+    :actual_returns => @actual_returns
+    :actual_loss => @actual_loss
+    :expected_returns => @expected_returns
+    :expected_loss => @expected_loss
+  }
+}
+
 pub fn Tally.plus(self, other: Tally) -> Tally {
+  claim every figure: Figure {
+    result.figure(figure) == @figure(figure) + other.figure(figure)
+  }
+
   Tally {
     orders: @orders + other.orders,
     units: @units + other.units,
@@ -28,8 +55,27 @@ pub fn Tally.plus(self, other: Tally) -> Tally {
 
 pub fn Tally.profit(self) -> i128 { @margin - @actual_loss - @expected_loss }
 
+// What one order adds to a figure. The forecast has no part in the actual ones.
+pub spec fn share(figure: Figure, order: Order, product: Product, forecast: Forecast) -> Int {
+  returned = order.returns.sum(back => Int(back.quantity))
+  expected = (order.quantity - returned) * forecast.chance(order)
+  match figure {
+    :orders => 1
+    :units => order.quantity
+    :margin => order.quantity * product.margin
+    :actual_returns => returned
+    :actual_loss => returned * (product.margin + product.return_cost)
+    :expected_returns => expected
+    :expected_loss => nearest(expected * (product.margin + product.return_cost), one_unit)
+  }
+}
+
 // The expected loss is rounded to a won here, for each order, so that all reports add up alike.
 pub fn tally_of(order: Order, product: Product, forecast: Forecast) -> Tally {
+  claim every figure: Figure {
+    result.figure(figure) == share(figure, order, product, forecast)
+  }
+
   claim result.orders == 1 and result.units == order.quantity
   claim result.actual_returns == order.returns.sum(back => Int(back.quantity))
   claim result.expected_returns >= 0
@@ -45,7 +91,7 @@ pub fn tally_of(order: Order, product: Product, forecast: Forecast) -> Tally {
     actual_returns,
     actual_loss: loss_per_unit * actual_returns,
     expected_returns,
-    expected_loss: (loss_per_unit * expected_returns).div_round(one_unit, :half_even) else never,
+    expected_loss: divide(loss_per_unit * expected_returns, one_unit),
   }
 }
 
@@ -55,6 +101,52 @@ pub data Ledger {
   background: List<Tally>,  // by product
 }
 
+// What a ledger is posted from.
+pub spec data Journal {
+  orders: List<Order>,
+  products: List<Product>,
+  schedule: Schedule,
+  tail: Int,
+  forecast: Forecast,
+}
+
+pub spec fn Journal.earner(self, order: Order) -> Int? {
+  @schedule.earner(order.product, order.placed, @tail)
+}
+
+pub spec fn Journal.share(self, figure: Figure, order: Order) -> Int {
+  product = @products.get(order.product) else return 0
+  share(figure, order, product, @forecast)
+}
+
+pub spec fn Journal.of_segment(self, figure: Figure, position: Int) -> Int {
+  @orders.sum(order => if @earner(order) == position { @share(figure, order) } else { 0 })
+}
+
+pub spec fn Journal.of_background(self, figure: Figure, product: Int) -> Int {
+  @orders.sum(order => {
+    if @earner(order) is none and order.product == product { @share(figure, order) } else { 0 }
+  })
+}
+
+// Each order has its one credit, and each tally has every figure of just its own orders.
+pub spec fn Ledger.agrees_with(self, journal: Journal) -> Bool {
+  @credits.size == journal.orders.size
+    and @by_segment.size == journal.schedule.segments.size
+    and @background.size == journal.products.size
+    and (every at, order in journal.orders { @credits[at] == journal.earner(order) })
+    and every figure: Figure {
+      (every at, tally in @by_segment { tally.figure(figure) == journal.of_segment(figure, at) })
+        and every at, tally in @background {
+          tally.figure(figure) == journal.of_background(figure, at)
+        }
+    }
+}
+
+pub spec fn Ledger.total(self, figure: Figure) -> Int {
+  @by_segment.sum(tally => tally.figure(figure)) + @background.sum(tally => tally.figure(figure))
+}
+
 pub fn post(
   orders: [Order],
   products: [Product],
@@ -62,6 +154,14 @@ pub fn post(
   tail: Tail,
   forecast: Forecast,
 ) -> Ledger {
+  spec journal = Journal { orders, products, schedule, tail, forecast }
+  claim result.agrees_with(journal)
+
+  // No won and no expected return is lost or counted twice.
+  claim every figure: Figure {
+    result.total(figure) == orders.sum(order => journal.share(figure, order))
+  }
+
   // Each order has one credit, which is the one that the schedule gives it.
   claim result.credits.size == orders.size
   claim every at, order in orders {
@@ -86,7 +186,29 @@ pub fn post(
   var credits = List<Size?>()
   var by_segment = List.filled(schedule.segments.size, Tally {})
   var background = List.filled(products.size, Tally {})
-  for order in orders {
+  for done, order in orders {
+    spec so_far = Journal { ..journal, orders: orders[..done] }
+
+    invariant every figure: Figure {
+      every at, tally in by_segment { tally.figure(figure) == so_far.of_segment(figure, at) }
+    }
+
+    invariant every figure: Figure {
+      every at, tally in background { tally.figure(figure) == so_far.of_background(figure, at) }
+    }
+
+    invariant every figure: Figure {
+      by_segment.sum(each => each.figure(figure)) + background.sum(each => each.figure(figure))
+        == orders[..done].sum(order => journal.share(figure, order))
+    }
+
+    invariant by_segment.sum(each => each.orders) + background.sum(each => each.orders) == done
+    invariant by_segment.sum(each => each.units) + background.sum(each => each.units)
+      == orders[..done].sum(order => Int(order.quantity))
+    invariant by_segment.sum(each => each.actual_returns)
+        + background.sum(each => each.actual_returns)
+      == orders[..done].sum(order => order.returns.sum(back => Int(back.quantity)))
+
     credit = schedule.credit(order.product, order.placed, tail)
     tally = tally_of(order, products[order.product], forecast)
     match credit {

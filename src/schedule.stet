@@ -38,6 +38,11 @@ pub spec fn could_earn(segment: Segment, product: Int, placed: Int, tail: Int) -
   segment.product == product and segment.start <= placed < segment.end + tail
 }
 
+// The latest segment that could earn an order.
+pub spec fn Schedule.earner(self, product: Int, placed: Int, tail: Int) -> Int? {
+  @segments.find_last_where(segment => could_earn(segment, product, placed, tail))
+}
+
 // Returns the position of the segment that earns an order, or none for background demand.
 pub fn Schedule.credit(self, product: ProductId, placed: Time, tail: Tail) -> Size? {
   // The segment sold this product, had already begun, and was on air or had only just ended.
@@ -49,6 +54,8 @@ pub fn Schedule.credit(self, product: ProductId, placed: Time, tail: Tail) -> Si
   claim every other in 0..@segments.size {
     if could_earn(@segments[other], product, placed, tail) { result is some(at) and other <= at }
   }
+
+  claim result == @earner(product, placed, tail)
 
   begun = @segments.partition_point(segment => segment.start <= placed)
   for at in reverse 0..begun {

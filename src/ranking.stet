@@ -1,8 +1,9 @@
 // Ranks segments and products by expected profit per minute, against what their slots usually earn.
 import ./korean_time { minute }
 import ./ledger { Tally }
-import ./schedule { ProductId, Segment }
-import ./slots { Airing, Basis, Usual }
+import ./rounding { divide }
+import ./schedule { Segment }
+import ./slots { Airing, Averages, Basis, Usual }
 
 // A segment, or all of one product's segments. `id` is the segment's position or the product's.
 pub data Standing {
@@ -20,8 +21,10 @@ pub data Ranking { products: List<Standing>, segments: List<Standing> }
 
 pub data Aired { position: Size, segment: Segment, tally: Tally }
 
-fn per_minute(won: i128, seconds: Int) -> i128 {
-  (won * minute).div_round(seconds, :half_even) else panic("a segment has airtime")
+fn per_minute(won: i128, seconds: Int) -> i128 { divide(won * minute, seconds) }
+
+fn Aired.airings(self) -> List<Airing> {
+  slots.airings_of(@segment, per_minute(@tally.profit(), @segment.end - @segment.start))
 }
 
 // The running totals for one standing. `usual` adds up the slots' rates for each second.
@@ -35,15 +38,22 @@ fn Score.add_airtime(edit self, seconds: Int, usual: Usual?) {
   @basis = slot.basis
 }
 
+fn Score.add(edit self, aired: Aired, averages: Averages) {
+  @tally = @tally.plus(aired.tally)
+  for airing in aired.airings() { @add_airtime(airing.seconds, averages.usual(airing)) }
+}
+
 // Either all airtime has a slot average or none does, since the whole channel is the last resort.
-fn Score.standing(self, id: Size) -> Standing {
-  usual_rate = @usual.div_round(@seconds, :half_even) else panic("a segment has airtime")
+fn Standing.new(id: Size, own: [Aired], averages: Averages) -> Standing {
+  var score = Score {}
+  for aired in own { score.add(aired, averages) }
+  usual_rate = divide(score.usual, score.seconds)
   Standing {
     id,
-    tally: @tally,
-    seconds: @seconds,
-    rate: per_minute(@tally.profit(), @seconds),
-    usual: @basis.map(basis => Usual { basis, rate: usual_rate }),
+    tally: score.tally,
+    seconds: score.seconds,
+    rate: per_minute(score.tally.profit(), score.seconds),
+    usual: score.basis.map(basis => Usual { basis, rate: usual_rate }),
   }
 }
 
@@ -63,25 +73,11 @@ fn best_first(standings: [Standing]) -> List<Standing> {
 pub fn rank(aired: [Aired]) -> Ranking {
   claim is_best_first(result.products) and is_best_first(result.segments)
 
-  var airings = List<Airing>(), owners = List<Size>()
-  var by_segment = Map<Size, Score>(), by_product = Map<ProductId, Score>()
-  for Aired { position, segment, tally } in aired {
-    by_segment[position] = Score { tally }
-    edit product = by_product.get_or_insert(segment.product, Score {})
-    product.tally = product.tally.plus(tally)
-    rate = per_minute(tally.profit(), segment.end - segment.start)
-    airings.append(slots.airings_of(segment, rate))
-    owners.grow_to(airings.size, position)
-  }
-
-  for at, usual in slots.usual_earnings(airings) {
-    by_segment[owners[at]].add_airtime(airings[at].seconds, usual)
-    by_product[airings[at].product].add_airtime(airings[at].seconds, usual)
-  }
-
+  averages = Averages(aired.flat_map(each => each.airings()))
+  by_product = aired.group_by(each => each.segment.product)
   Ranking {
-    products: best_first(by_product.map((id, score) => score.standing(id))),
-    segments: best_first(by_segment.map((id, score) => score.standing(id))),
+    products: best_first(by_product.map((id, own) => Standing(id, own, averages))),
+    segments: best_first(aired.map(each => Standing(each.position, [each], averages))),
   }
 }
 

@@ -1,5 +1,6 @@
 // What an hour and weekday usually earn, leaving out the product that's being judged.
 import ./korean_time
+import ./rounding { divide }
 import ./schedule { ProductId, Segment }
 
 // The part of a segment that falls in one hour of the clock. `hour` counts from the start of 1970,
@@ -117,30 +118,42 @@ fn Pool.usual(self, judged: Airing) -> Usual? {
   own = @own.get((judged.product, slot)) else Total {}
   seconds = everyone.seconds - own.seconds
   if seconds <= 0 { return none }
-  rate = (everyone.weighted - own.weighted).div_round(seconds, :half_even) else never
+  rate = divide(everyone.weighted - own.weighted, seconds)
   Usual { basis: @basis, rate }
 }
 
-// Returns what each airing's slot usually earns, or none if no other product has aired at all.
-pub fn usual_earnings(airings: [Airing]) -> List<Usual?> {
-  claim result.size == airings.size
+// The totals of every slot of every basis.
+pub type Averages {
+  pub readonly airings: ProofOnly<List<Airing>>,
+  week: Pool,
+  day: Pool,
+  channel: Pool,
+}
+  claim @week.basis == :weekday_hour and @day.basis == :hour and @channel.basis == :channel
+  claim @week.airings == @airings and @day.airings == @airings and @channel.airings == @airings
 
-  // It's the average of the other products alone.
-  claim every at, judged in airings {
-    if result[at] is some(usual) { is_rival_average(usual, airings, judged) }
+pub fn Averages.new(airings: [Airing]) -> Averages {
+  claim result.airings == airings
+
+  Averages {
+    airings: proof_only(airings),
+    week: Pool(:weekday_hour, airings),
+    day: Pool(:hour, airings),
+    channel: Pool(:channel, airings),
   }
+}
+
+// Returns what an airing's slot usually earns, or none if no other product has aired at all.
+pub fn Averages.usual(self, judged: Airing) -> Usual? {
+  // It's the average of the other products alone.
+  claim if result is some(usual) { is_rival_average(usual, @airings, judged) }
 
   // It's for that hour and weekday if it can be, and otherwise for the narrowest basis that can.
-  claim every at, judged in airings {
-    every basis: Basis {
-      if has_rivals(airings, judged, basis) {
-        result[at] is some(usual) and usual.basis.period >= basis.period
-      }
+  claim every basis: Basis {
+    if has_rivals(@airings, judged, basis) {
+      result is some(usual) and usual.basis.period >= basis.period
     }
   }
 
-  week = Pool(:weekday_hour, airings)
-  day = Pool(:hour, airings)
-  channel = Pool(:channel, airings)
-  airings.map(judged => week.usual(judged) else day.usual(judged) else channel.usual(judged))
+  @week.usual(judged) else @day.usual(judged) else @channel.usual(judged)
 }

@@ -4,6 +4,11 @@ fn airing(product: ProductId, hour: Int, minutes: Int, rate: Int) -> Airing {
 
 fn usual(basis: Basis, rate: Int) -> Usual? { Usual { basis, rate } }
 
+fn usual_earnings(airings: [Airing]) -> List<Usual?> {
+  averages = Averages(airings)
+  airings.map(judged => averages.usual(judged))
+}
+
 test "a segment is split at each hour of the clock" {
   segment = Segment { id: "", product: 7, kind: :live, start: -600, end: 3600 + 1200 }
   expect airings_of(segment, 5) == [airing(7, -1, 10, 5), airing(7, 0, 60, 5), airing(7, 1, 20, 5)]

@@ -1,9 +1,11 @@
 // Ranks segments and products by expected profit per minute, against what their slots usually earn.
+part ranking_rules
+
 import ./korean_time { minute }
-import ./ledger { Tally }
-import ./rounding { divide }
+import ./ledger { Figure, Tally }
+import ./rounding { divide, nearest }
 import ./schedule { Segment }
-import ./slots { Airing, Averages, Basis, Usual }
+import ./slots { Airing, Averages, Basis, Usual, hours_of, seconds_in, seconds_in_slot }
 
 // A segment, or all of one product's segments. `id` is the segment's position or the product's.
 pub data Standing {
@@ -24,7 +26,66 @@ pub data Aired { position: Size, segment: Segment, tally: Tally }
 fn per_minute(won: i128, seconds: Int) -> i128 { divide(won * minute, seconds) }
 
 fn Aired.airings(self) -> List<Airing> {
+  claim slots.is_cut_from(result, @segment, @rate())
+
   slots.airings_of(@segment, per_minute(@tally.profit(), @segment.end - @segment.start))
+}
+
+// For each product and slot, the airings have the same airtime and earnings as the segments.
+spec fn are_airings_of(airings: [Airing], aired: [Aired]) -> Bool {
+  every judged: Airing, basis: Basis {
+    rivals = rivals_of(aired, judged.product)
+    slot = basis.slot(judged.hour)
+    slots.rival_seconds(airings, judged.product, basis, slot) == airtime(rivals, basis, judged.hour)
+      and slots.rival_weighted(airings, judged.product, basis, slot)
+        == earnings(rivals, basis, judged.hour)
+  }
+}
+
+proof fn one_more_segment(airings: [Airing], aired: [Aired], cut: [Airing], next: Aired) {
+  require are_airings_of(airings, aired), slots.is_cut_from(cut, next.segment, next.rate())
+  claim are_airings_of(airings + cut, aired + [next])
+
+  prove every judged: Airing, basis: Basis {
+    rivals = rivals_of(aired + [next], judged.product)
+    slot = basis.slot(judged.hour)
+    slots.rival_seconds(airings + cut, judged.product, basis, slot)
+        == airtime(rivals, basis, judged.hour)
+      and slots.rival_weighted(airings + cut, judged.product, basis, slot)
+        == earnings(rivals, basis, judged.hour)
+  } by {
+    slots.rivals_in_segment(cut, next.segment, next.rate(), judged, basis)
+  }
+}
+
+// The slot averages of all the segments that are ranked.
+type Channel { aired: ProofOnly<List<Aired>>, averages: Averages }
+  claim are_airings_of(@averages.airings, @aired)
+
+fn Channel.new(aired: [Aired]) -> Channel {
+  claim result.aired == aired
+
+  var airings = List<Airing>()
+  for done, each in aired {
+    invariant are_airings_of(airings, aired[..done])
+
+    cut = each.airings()
+    proof one_more_segment(airings, aired[..done], cut, each)
+    airings.append(cut)
+  }
+
+  Channel { aired: proof_only(aired), averages: Averages(airings) }
+}
+
+fn Channel.usual(self, judged: Airing) -> Usual? {
+  spec rivals = rivals_of(@aired, judged.product)
+  claim (result is none) == rivals.is_empty()
+  claim if result is some(usual) {
+    usual.basis == basis_for(rivals, judged.hour)
+      and usual.rate == slot_average(rivals, judged.hour)
+  }
+
+  @averages.usual(judged)
 }
 
 // The running totals for one standing. `usual` adds up the slots' rates for each second.
@@ -38,15 +99,72 @@ fn Score.add_airtime(edit self, seconds: Int, usual: Usual?) {
   @basis = slot.basis
 }
 
-fn Score.add(edit self, aired: Aired, averages: Averages) {
+fn Score.add(edit self, aired: Aired, channel: Channel) {
+  claim every figure: Figure {
+    @tally.figure(figure) == (old @tally).figure(figure) + aired.tally.figure(figure)
+  }
+
+  claim @seconds == old @seconds + aired.seconds()
+  claim @usual == old @usual + usual_total(aired, channel.aired)
+  claim (@basis is not none) == (old @basis is not none or has_rival(aired, channel.aired))
+  claim if old @basis is some(was) { @basis is some(widest) and widest.period <= was.period }
+  claim every basis: Basis {
+    if needs_basis(aired, channel.aired, basis) {
+      @basis is some(widest) and widest.period <= basis.period
+    }
+  }
+
+  claim if @basis is some(widest) {
+    @basis == old @basis or needs_basis(aired, channel.aired, widest)
+  }
+
   @tally = @tally.plus(aired.tally)
-  for airing in aired.airings() { @add_airtime(airing.seconds, averages.usual(airing)) }
+  spec rivals = rivals_of(channel.aired, aired.segment.product)
+  spec hours = hours_of(aired.segment)
+  spec added = @tally
+  airings = aired.airings()
+  for done, airing in airings {
+    invariant @tally == added
+    invariant @seconds == old @seconds + airings[..done].sum(each => Int(each.seconds))
+    invariant @usual
+      == old @usual
+        + hours[..done].sum(hour => slot_average(rivals, hour) * seconds_in(aired.segment, hour))
+    invariant (@basis is not none)
+      == (old @basis is not none or (done > 0 and not rivals.is_empty()))
+    invariant if old @basis is some(was) { @basis is some(widest) and widest.period <= was.period }
+    invariant if not rivals.is_empty() {
+      every hour in hours[..done] {
+        @basis is some(widest) and widest.period <= basis_for(rivals, hour).period
+      }
+    }
+
+    invariant if @basis is some(widest) {
+      @basis == old @basis or needs_basis(aired, channel.aired, widest)
+    }
+
+    @add_airtime(airing.seconds, channel.usual(airing))
+  }
 }
 
 // Either all airtime has a slot average or none does, since the whole channel is the last resort.
-fn Standing.new(id: Size, own: [Aired], averages: Averages) -> Standing {
+fn Standing.new(id: Size, own: [Aired], channel: Channel) -> Standing {
+  claim result.id == id and result.is_of(own, channel.aired)
+
   var score = Score {}
-  for aired in own { score.add(aired, averages) }
+  for done, aired in own {
+    invariant every figure: Figure {
+      score.tally.figure(figure) == own[..done].sum(each => each.tally.figure(figure))
+    }
+
+    invariant score.tally.margin - score.tally.actual_loss - score.tally.expected_loss
+      == own[..done].sum(each => each.profit())
+    invariant score.seconds == own[..done].sum(each => each.seconds())
+    invariant score.usual == own[..done].sum(each => usual_total(each, channel.aired))
+    invariant is_widest(score.basis, own[..done], channel.aired)
+
+    score.add(aired, channel)
+  }
+
   usual_rate = divide(score.usual, score.seconds)
   Standing {
     id,
@@ -71,13 +189,15 @@ fn best_first(standings: [Standing]) -> List<Standing> {
 
 // Ties stay in the order in which they first aired.
 pub fn rank(aired: [Aired]) -> Ranking {
+  claim are_product_standings(result.products, aired)
+  claim are_segment_standings(result.segments, aired)
   claim is_best_first(result.products) and is_best_first(result.segments)
 
-  averages = Averages(aired.flat_map(each => each.airings()))
+  channel = Channel(aired)
   by_product = aired.group_by(each => each.segment.product)
   Ranking {
-    products: best_first(by_product.map((id, own) => Standing(id, own, averages))),
-    segments: best_first(aired.map(each => Standing(each.position, [each], averages))),
+    products: best_first(by_product.map((id, own) => Standing(id, own, channel))),
+    segments: best_first(aired.map(each => Standing(each.position, [each], channel))),
   }
 }
 

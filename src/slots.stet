@@ -1,6 +1,6 @@
 // What an hour and weekday usually earn, leaving out the product that's being judged.
 import ./korean_time
-import ./rounding { divide }
+import ./rounding { divide, nearest }
 import ./schedule { ProductId, Segment }
 
 // The part of a segment that falls in one hour of the clock. `hour` counts from the start of 1970,
@@ -8,13 +8,48 @@ import ./schedule { ProductId, Segment }
 pub data Airing { product: ProductId, hour: Int, seconds: Seconds, rate: i128 }
 type Seconds = Int where 1 <= it <= korean_time.hour
 
+// The hours of the clock in which a segment is on air.
+pub spec fn hours_of(segment: Segment) -> List<Int> {
+  range_list(segment.start.floor_div(3600), (segment.end - 1).floor_div(3600) + 1)
+}
+
+pub spec fn seconds_in(segment: Segment, hour: Int) -> Int {
+  min(segment.end, (hour + 1) * 3600) - max(segment.start, hour * 3600)
+}
+
+// There's an airing for each of the segment's hours, with the seconds that fall in that hour.
+pub spec fn is_cut_from(airings: [Airing], segment: Segment, rate: Int) -> Bool {
+  airings.size == hours_of(segment).size and every at, airing in airings {
+    airing.product == segment.product
+      and airing.rate == rate
+      and airing.hour == hours_of(segment)[at]
+      and airing.seconds == seconds_in(segment, airing.hour)
+  }
+}
+
 pub fn airings_of(segment: Segment, rate: i128) -> List<Airing> {
   // They cover the segment's airtime, and carry its product, by which an average leaves them out.
   claim result.sum(airing => Int(airing.seconds)) == segment.end - segment.start
   claim every airing in result { airing.product == segment.product and airing.rate == rate }
 
+  claim is_cut_from(result, segment, rate)
+
   var airings = List<Airing>(), from: Int = segment.start
   while from < segment.end {
+    spec first_hour = segment.start.floor_div(3600)
+
+    invariant from
+      == if airings.is_empty() {
+        segment.start
+      } else {
+        min((first_hour + airings.size) * 3600, segment.end)
+      }
+
+    invariant airings.size <= hours_of(segment).size
+    invariant every at, airing in airings {
+      airing.hour == first_hour + at and airing.seconds == seconds_in(segment, airing.hour)
+    }
+
     hour = from.floor_div(korean_time.hour)
     until = min((hour + 1) * korean_time.hour, segment.end)
     airings.push(Airing { product: segment.product, hour, seconds: until - from, rate })
@@ -32,7 +67,29 @@ pub table Basis | period: Int | label: Str {
   channel       | 1           | "whole channel"
 }
 
-fn Basis.slot(self, hour: Int) -> Int { hour.floor_mod(@period) }
+pub fn Basis.slot(self, hour: Int) -> Int { hour.floor_mod(@period) }
+
+// Says by the clock and the calendar when two hours are in one slot, as a check on the periods.
+pub spec fn Basis.joins(self, a: Int, b: Int) -> Bool {
+  is_same_hour = a.floor_mod(24) == b.floor_mod(24)
+  is_same_weekday = a.floor_div(24).floor_mod(7) == b.floor_div(24).floor_mod(7)
+  match self {
+    :weekday_hour => is_same_weekday and is_same_hour
+    :hour => is_same_hour
+    :channel => true
+  }
+}
+
+pub proof fn slots_follow_the_calendar(basis: Basis, a: Int, b: Int) {
+  claim (basis.slot(a) == basis.slot(b)) == basis.joins(a, b)
+}
+
+// How long a segment is on air in the slot that has this hour.
+pub spec fn seconds_in_slot(segment: Segment, basis: Basis, hour: Int) -> Int {
+  claim result >= 0 and if basis is :channel { result > 0 }
+
+  hours_of(segment).sum(own => if basis.joins(own, hour) { seconds_in(segment, own) } else { 0 })
+}
 
 // Airtime, and the sum of its rates for each second.
 data Total { seconds: Int = 0, weighted: i128 = 0 }
@@ -58,16 +115,50 @@ spec fn is_rival(airing: Airing, product: Int, basis: Basis, slot: Int) -> Bool 
   airing.product != product and basis.slot(airing.hour) == slot
 }
 
-spec fn rival_seconds(airings: [Airing], product: Int, basis: Basis, slot: Int) -> Int {
+pub spec fn rival_seconds(airings: [Airing], product: Int, basis: Basis, slot: Int) -> Int {
   airings.sum(each => if is_rival(each, product, basis, slot) { Int(each.seconds) } else { 0 })
 }
 
-spec fn rival_weighted(airings: [Airing], product: Int, basis: Basis, slot: Int) -> Int {
+pub spec fn rival_weighted(airings: [Airing], product: Int, basis: Basis, slot: Int) -> Int {
   airings.sum(each => if is_rival(each, product, basis, slot) {
     each.rate * each.seconds
   } else {
     0
   })
+}
+
+// A segment adds its airtime to the slots of every product but its own.
+pub proof fn rivals_in_segment(
+  airings: [Airing],
+  segment: Segment,
+  rate: Int,
+  judged: Airing,
+  basis: Basis,
+) {
+  require is_cut_from(airings, segment, rate)
+
+  spec slot = basis.slot(judged.hour)
+  spec seconds = if segment.product == judged.product {
+    0
+  } else {
+    seconds_in_slot(segment, basis, judged.hour)
+  }
+
+  claim rival_seconds(airings, judged.product, basis, slot) == seconds
+  claim rival_weighted(airings, judged.product, basis, slot) == rate * seconds
+
+  prove every airing in airings {
+    (basis.slot(airing.hour) == slot) == basis.joins(airing.hour, judged.hour)
+  } by {
+    slots_follow_the_calendar(basis, airing.hour, judged.hour)
+  }
+
+  sum_scaled(
+    airings,
+    rate,
+    each => if is_rival(each, judged.product, basis, slot) { Int(each.seconds) } else { 0 },
+    each => if is_rival(each, judged.product, basis, slot) { each.rate * each.seconds } else { 0 },
+  )
 }
 
 fn Total.add(edit self, airing: Airing) {
@@ -96,14 +187,14 @@ fn Pool.new(basis: Basis, airings: [Airing]) -> Pool {
 pub data Usual { basis: Basis, rate: i128 }
 
 // True if `rate` is the average of the other products' airtime in the slot, to the nearest won.
-spec fn is_rival_average(usual: Usual, airings: [Airing], judged: Airing) -> Bool {
+pub spec fn is_rival_average(usual: Usual, airings: [Airing], judged: Airing) -> Bool {
   slot = usual.basis.slot(judged.hour)
   seconds = rival_seconds(airings, judged.product, usual.basis, slot)
   weighted = rival_weighted(airings, judged.product, usual.basis, slot)
-  seconds > 0 and -seconds <= 2 * (usual.rate * seconds - weighted) <= seconds
+  seconds > 0 and usual.rate == nearest(weighted, seconds)
 }
 
-spec fn has_rivals(airings: [Airing], judged: Airing, basis: Basis) -> Bool {
+pub spec fn has_rivals(airings: [Airing], judged: Airing, basis: Basis) -> Bool {
   rival_seconds(airings, judged.product, basis, basis.slot(judged.hour)) > 0
 }
 

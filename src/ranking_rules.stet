@@ -1,0 +1,107 @@
+// What a ranking has to say, in terms of whole segments and the hours of the clock.
+part of ranking
+
+spec fn Aired.seconds(self) -> Int { @segment.end - @segment.start }
+
+spec fn Aired.profit(self) -> Int { @tally.margin - @tally.actual_loss - @tally.expected_loss }
+
+spec fn Aired.rate(self) -> Int { nearest(60 * @profit(), @seconds()) }
+
+spec fn segments_of(aired: [Aired], product: Int) -> List<Aired> {
+  aired.filter(each => each.segment.product == product)
+}
+
+// A slot average is worked out from these alone, so it has none of the product's own segments.
+spec fn rivals_of(aired: [Aired], product: Int) -> List<Aired> {
+  aired.filter(each => each.segment.product != product)
+}
+
+spec fn airtime(rivals: [Aired], basis: Basis, hour: Int) -> Int {
+  claim result >= 0 and if basis is :channel { (result == 0) == rivals.is_empty() }
+
+  rivals.sum(each => seconds_in_slot(each.segment, basis, hour))
+}
+
+spec fn earnings(rivals: [Aired], basis: Basis, hour: Int) -> Int {
+  rivals.sum(each => each.rate() * seconds_in_slot(each.segment, basis, hour))
+}
+
+spec fn basis_for(rivals: [Aired], hour: Int) -> Basis {
+  if airtime(rivals, :weekday_hour, hour) > 0 { return :weekday_hour }
+  if airtime(rivals, :hour, hour) > 0 { :hour } else { :channel }
+}
+
+spec fn slot_average(rivals: [Aired], hour: Int) -> Int {
+  basis = basis_for(rivals, hour)
+  nearest(earnings(rivals, basis, hour), airtime(rivals, basis, hour))
+}
+
+// Adds up the slot average for each second of a segment.
+spec fn usual_total(judged: Aired, aired: [Aired]) -> Int {
+  rivals = rivals_of(aired, judged.segment.product)
+  hours_of(judged.segment)
+    .sum(hour => slot_average(rivals, hour) * seconds_in(judged.segment, hour))
+}
+
+spec fn has_rival(judged: Aired, aired: [Aired]) -> Bool {
+  not rivals_of(aired, judged.segment.product).is_empty()
+}
+
+spec fn needs_basis(judged: Aired, aired: [Aired], basis: Basis) -> Bool {
+  rivals = rivals_of(aired, judged.segment.product)
+  not rivals.is_empty()
+    and any hour in hours_of(judged.segment) { basis_for(rivals, hour) == basis }
+}
+
+// `shown` is the widest basis that these segments need, or none if they have no rivals.
+spec fn is_widest(shown: Basis?, own: [Aired], aired: [Aired]) -> Bool {
+  (shown is not none) == own.any(each => has_rival(each, aired)) and every basis: Basis {
+    if own.any(each => needs_basis(each, aired, basis)) {
+      shown is some(widest) and widest.period <= basis.period
+    } else {
+      shown != basis
+    }
+  }
+}
+
+// The standing has the totals of the segments `own`, and their slots' average by the second.
+spec fn Standing.is_of(self, own: [Aired], aired: [Aired]) -> Bool {
+  opaque
+
+  (every figure: Figure {
+    @tally.figure(figure) == own.sum(each => each.tally.figure(figure))
+  })
+    and @seconds == own.sum(each => each.seconds())
+    and @rate == nearest(60 * own.sum(each => each.profit()), @seconds)
+    and is_widest(@usual?.basis, own, aired)
+    and if @usual is some(usual) {
+      usual.rate == nearest(own.sum(each => usual_total(each, aired)), @seconds)
+    }
+}
+
+// Each segment has a row, and there are no others.
+pub spec fn are_segment_standings(standings: [Standing], aired: [Aired]) -> Bool {
+  standings.size == aired.size
+    and (every each in aired {
+      any standing in standings { standing.id == each.position }
+    })
+    and every standing in standings {
+      any each in aired {
+        standing.id == each.position and standing.is_of([each], aired)
+      }
+    }
+}
+
+// Each product that aired has one row, and there are no others.
+pub spec fn are_product_standings(standings: [Standing], aired: [Aired]) -> Bool {
+  (every each in aired {
+    any standing in standings { standing.id == each.segment.product }
+  })
+    and (every later in 0..standings.size {
+      every earlier in 0..later { standings[earlier].id != standings[later].id }
+    })
+    and every standing in standings {
+      own = segments_of(aired, standing.id)
+      not own.is_empty() and standing.is_of(own, aired)
+    }
+}

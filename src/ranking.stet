@@ -202,7 +202,7 @@ pub fn rank(aired: [Aired]) -> Ranking {
 }
 
 // Nothing is ranked below something that beats its slots by less.
-spec fn is_best_first(standings: [Standing]) -> Bool {
+pub spec fn is_best_first(standings: [Standing]) -> Bool {
   every later in 0..standings.size {
     every earlier in 0..later {
       if standings[earlier].usual is some(above) and standings[later].usual is some(below) {
@@ -214,8 +214,34 @@ spec fn is_best_first(standings: [Standing]) -> Bool {
 
 // Each standing's place, from 1. Ties share a place, and one with no slot average has none.
 pub fn places(standings: [Standing]) -> List<Int?> {
+  claim result.size == standings.size
+  claim every at, standing in standings { (result[at] is none) == (standing.usual is none) }
+  claim if is_best_first(standings) and standings.all(each => each.usual is not none) {
+    every at, standing in standings { result[at] == place_of(standing, standings) }
+  }
+
   var all = List<Int?>(), place = 1
   for at, standing in standings {
+    spec is_ranked = is_best_first(standings) and standings.all(each => each.usual is not none)
+
+    invariant all.size == at
+      and every done in 0..at { (all[done] is none) == (standings[done].usual is none) }
+    invariant if is_ranked {
+      every done in 0..at { all[done] == place_of(standings[done], standings) }
+    }
+
+    invariant if is_ranked {
+      place == if at == 0 { 1 } else { place_of(standings[at - 1], standings) }
+    }
+
+    prove if is_ranked and (at == 0 or standing.above_slots() != standings[at - 1].above_slots()) {
+      place_of(standing, standings) == at + 1
+    } by {
+      prove every other in standings[..at] { other.above_slots() > standing.above_slots() }
+      prove every other in standings[at..] { other.above_slots() <= standing.above_slots() }
+      prove standings == standings[..at] + standings[at..]
+    }
+
     if at > 0 and standing.lift() != standings[at - 1].lift() { place = at + 1 }
     all.push(standing.lift().map(_ => place))
   }

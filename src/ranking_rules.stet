@@ -105,3 +105,58 @@ pub spec fn are_product_standings(standings: [Standing], aired: [Aired]) -> Bool
       not own.is_empty() and standing.is_of(own, aired)
     }
 }
+
+pub spec fn Standing.above_slots(self) -> Int { @rate - (@usual?.rate else 0) }
+
+// One more than the number that beat their slots by more.
+pub spec fn place_of(standing: Standing, standings: [Standing]) -> Int {
+  1 + standings.count(other => other.above_slots() > standing.above_slots())
+}
+
+// Every row has a slot average, and so a place, unless only one product has aired.
+pub proof fn all_are_judged(standings: [Standing], aired: [Aired]) {
+  require are_product_standings(standings, aired) or are_segment_standings(standings, aired)
+
+  spec has_two_products = any each in aired { each.segment.product != aired[0].segment.product }
+  claim every standing in standings { (standing.usual is not none) == has_two_products }
+
+  prove every each in aired { has_rival(each, aired) == has_two_products }
+}
+
+// Whatever a product's own segments earn, the slot average that it's judged by stays the same.
+pub proof fn own_earnings_are_ignored(a: [Aired], b: [Aired], product: Size) {
+  require a.size == b.size
+  require every at in 0..a.size {
+    a[at].segment == b[at].segment and (a[at].segment.product == product or a[at] == b[at])
+  }
+
+  claim if rank(a) returns with_a and rank(b) returns with_b {
+    every first in with_a.products {
+      every second in with_b.products {
+        if first.id == product and second.id == product { first.usual?.rate == second.usual?.rate }
+      }
+    }
+  }
+
+  same_but_for_earnings(a, b, product, a.size)
+  prove a[..a.size] == a and b[..a.size] == b
+  spec (own_a, own_b) = (segments_of(a, product), segments_of(b, product))
+  prove own_a.size == own_b.size
+  prove every at in 0..own_a.size { usual_total(own_a[at], a) == usual_total(own_b[at], b) }
+  prove own_a.sum(each => usual_total(each, a)) == own_b.sum(each => usual_total(each, b))
+  prove own_a.sum(each => each.seconds()) == own_b.sum(each => each.seconds())
+  prove own_a.any(each => has_rival(each, a)) == own_b.any(each => has_rival(each, b))
+}
+
+proof fn same_but_for_earnings(a: [Aired], b: [Aired], product: Int, size: Int) {
+  require 0 <= size <= a.size == b.size
+  require every at in 0..a.size {
+    a[at].segment == b[at].segment and (a[at].segment.product == product or a[at] == b[at])
+  }
+
+  claim rivals_of(a[..size], product) == rivals_of(b[..size], product)
+  claim segments_of(a[..size], product).map(each => each.segment)
+    == segments_of(b[..size], product).map(each => each.segment)
+
+  if size > 0 { same_but_for_earnings(a, b, product, size - 1) }
+}

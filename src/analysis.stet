@@ -1,8 +1,8 @@
 // Takes the books from the files to a ranking, and says what it couldn't allow for.
 import ./forecast { Forecast }
 import ./input { Books, orders_file, returns_file }
-import ./korean_time { Time }
-import ./ledger { Ledger }
+import ./korean_time { Time, day_of }
+import ./ledger { Journal, Ledger, Tally }
 import ./ranking { Aired, Ranking }
 import ./sales { Order }
 import ./schedule { Segment, Tail }
@@ -11,12 +11,46 @@ import ./sheet { Mistake }
 // `as_of` is the end of a day.
 pub data Settings { as_of: Time? = none, tail: Tail, return_days: Size }
 
-pub data Analysis {
-  books: Books,  // without anything from after `as_of`
-  as_of: Time,
-  forecast: Forecast,
-  ledger: Ledger,
-  ranking: Ranking,
+pub type Analysis {
+  pub readonly books: Books,  // without anything from after `as_of`
+  pub readonly as_of: Time,
+  pub readonly tail: Tail,
+  pub readonly forecast: Forecast,
+  pub readonly ledger: Ledger,
+  pub readonly aired: ProofOnly<List<Aired>>,  // the segments that are ranked
+  pub readonly ranking: Ranking,
+}
+  // The ledger is that of these books and this forecast.
+  claim @ledger.agrees_with(journal_of(@books, @tail, @forecast))
+  // Each segment is ranked by its own tally.
+  claim every each in @aired {
+    @books.schedule.segments.get(each.position) == each.segment
+      and @ledger.by_segment.get(each.position) == each.tally
+  }
+  claim ranking.are_product_standings(@ranking.products, @aired)
+  claim ranking.are_segment_standings(@ranking.segments, @aired)
+  claim ranking.is_best_first(@ranking.products) and ranking.is_best_first(@ranking.segments)
+
+pub spec fn journal_of(books: Books, tail: Int, forecast: Forecast) -> Journal {
+  Journal {
+    orders: books.orders,
+    products: books.products,
+    schedule: books.schedule,
+    tail,
+    forecast,
+  }
+}
+
+// NOTES.md's rule for which segments are ranked.
+spec fn is_covered(segment: Segment, orders: [Order], settings: Settings) -> Bool {
+  last_second = segment.end + settings.tail - 1
+  orders.any(order => day_of(order.placed) <= day_of(segment.start))
+    and orders.any(order => order.placed < segment.end)
+    and if settings.as_of is some(end) {
+      last_second <= end and orders.any(order => day_of(last_second) <= day_of(order.placed))
+    } else {
+      orders.any(order => last_second <= order.placed)
+    }
 }
 
 // The time for which the file is taken to have every order. A schedule usually runs on past that,
@@ -24,6 +58,14 @@ pub data Analysis {
 data Coverage { first_order: Time, until: Time }
 
 fn Coverage.new(orders: [Order], as_of: Time?) -> Coverage? {
+  claim (result is not none) == orders.any(order => order.placed <= (as_of else order.placed))
+  claim if result is some(coverage) {
+    every segment: Segment, tail: Tail {
+      coverage.has(segment, tail)
+        == is_covered(segment, orders, Settings { as_of, tail, return_days: 0 })
+    }
+  }
+
   first_order = (try orders.min_by(order => order.placed)).placed
   last_order = (try orders.max_by(order => order.placed)).placed
   until = if as_of is some(end) { min(end, korean_time.end_of_day(last_order)) } else { last_order }
@@ -37,28 +79,107 @@ fn Coverage.has(self, segment: Segment, tail: Tail) -> Bool {
     and segment.end + tail - 1 <= @until
 }
 
+// The end of the last day on which anything was sold or came back.
+fn last_active(orders: [Order]) -> Time {
+  claim every order in orders {
+    order.placed <= result and not order.is_active_after(day_of(result))
+  }
+
+  claim any order in orders { order.is_active_after(day_of(result) - 1) }
+
+  orders.map(order => order.last_active()).max() else panic("there are orders")
+}
+
+// Every order that was placed by then is kept, in its place, with the returns that had arrived.
+spec fn are_as_of(kept: [Order], orders: [Order], as_of: Int) -> Bool {
+  placed = orders.filter(order => order.placed <= as_of)
+  kept.size == placed.size and every at, order in kept { order.is_as_of(placed[at], as_of) }
+}
+
+fn drop_after(edit orders: List<Order>, as_of: Time) {
+  claim are_as_of(orders, old orders, as_of)
+  claim if (old orders).all(
+    order => order.placed <= as_of and not order.is_active_after(day_of(as_of))
+  ) {
+    orders == old orders
+  }
+
+  orders.retain(order => order.placed <= as_of)
+  for edit order in orders { order.drop_returns_after(as_of) }
+}
+
+fn Coverage.select(self, segments: [Segment], tallies: [Tally], tail: Tail) -> List<Aired> {
+  claim result.map(each => Int(each.position))
+    == range_list(0, segments.size).filter(at => @has(segments[at], tail))
+  claim every each in result {
+    segments.get(each.position) == each.segment and tallies.get(each.position) == each.tally
+  }
+
+  var aired = List<Aired>()
+  for position, segment in segments {
+    if @has(segment, tail) {
+      aired.push(Aired { position, segment, tally: tallies[position] })
+    }
+  }
+
+  aired
+}
+
 pub fn analyze(take books: Books, settings: Settings) -> Analysis {
+  spec given = old books
+
+  // It only refuses books that have no orders by then.
+  claim succeeds == given.orders.any(order => order.placed <= (settings.as_of else order.placed))
+  claim if succeeds {
+    result.books.products == given.products
+      and result.books.schedule == given.schedule
+      and result.tail == settings.tail
+  }
+
+  // Only what's after --as-of is dropped. Without that, it's as of the last order or return.
+  claim if succeeds and settings.as_of is some(end) {
+    result.as_of == end and are_as_of(result.books.orders, given.orders, end)
+  }
+
+  claim if succeeds and settings.as_of is none {
+    result.books.orders == given.orders
+      and given.orders.all(order => not order.is_active_after(day_of(result.as_of)))
+      and given.orders.any(order => order.is_active_after(day_of(result.as_of) - 1))
+  }
+
+  // The forecast learns only from what's kept.
+  claim if succeeds {
+    result.forecast == forecast.learn(
+      result.books.orders, given.products.size, result.as_of, settings.return_days,
+    )
+  }
+
+  // Just the segments that the orders cover are ranked, and each of them once.
+  spec segments = given.schedule.segments
+  claim if succeeds {
+    result.aired.map(each => Int(each.position))
+      == range_list(0, segments.size).filter(at => is_covered(segments[at], given.orders, settings))
+  }
+
   coverage = Coverage(books.orders, settings.as_of) else {
     by_then = if settings.as_of is some(end) { " by {korean_time.date_text(end)}" } else { "" }
     fail Mistake { file: orders_file, message: "there are no orders{by_then}" }
   }
 
-  as_of = settings.as_of
-    else books.orders.map(order => order.last_active()).max()
-    else panic("there are orders")
-  books.orders.retain(order => order.placed <= as_of)
-  for edit order in books.orders { order.drop_returns_after(as_of) }
-
+  as_of = settings.as_of else last_active(books.orders)
+  drop_after(edit books.orders, as_of)
   learned = forecast.learn(books.orders, books.products.size, as_of, settings.return_days)
   posted = ledger.post(books.orders, books.products, books.schedule, settings.tail, learned)
-  var aired = List<Aired>()
-  for position, segment in books.schedule.segments {
-    if coverage.has(segment, settings.tail) {
-      aired.push(Aired { position, segment, tally: posted.by_segment[position] })
-    }
+  aired = coverage.select(books.schedule.segments, posted.by_segment, settings.tail)
+  Analysis {
+    books,
+    as_of,
+    tail: settings.tail,
+    forecast: learned,
+    ledger: posted,
+    aired: proof_only(aired),
+    ranking: ranking.rank(aired),
   }
-
-  Analysis { books, as_of, forecast: learned, ledger: posted, ranking: ranking.rank(aired) }
 }
 
 // What a scheduler should know before trusting the figures.

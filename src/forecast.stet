@@ -23,7 +23,7 @@ const units_to_trust_day = 100.0
 data Day { sold: Int = 0, held: Int = 0, returned: Int = 0 }
 
 pub type Forecast {
-  as_of: Time,
+  pub readonly as_of: Time,
   // Returns are forecast up to this many days after an order.
   pub readonly days: Size,
   // By product and then by an order's age, the chance that a unit that's still held will come back.
@@ -119,7 +119,7 @@ fn chances_by_age(days: [Day], shares: [F64]) -> List<Chance> {
 
 // No order or return may be from after `as_of`.
 pub fn learn(orders: [Order], products: Size, as_of: Time, return_days: Size) -> Forecast {
-  claim result.days <= return_days
+  claim result.as_of == as_of and result.days <= return_days
 
   days = min(return_days, days_of_history(orders, as_of))
   by_product = histories(orders, products, as_of, days)

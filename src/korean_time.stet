@@ -43,6 +43,9 @@ pub fn parse(text: Str) -> Stamp? {
 
 pub fn of_moment(moment: Moment) -> Time? { Time.of(moment.seconds() + utc_offset) }
 
+// For claims, which then don't rely on the constants or the functions here.
+pub spec fn day_of(at: Int) -> Int { at.floor_div(86_400) }
+
 pub fn day_number(at: Time) -> Int { at.floor_div(day) }
 
 pub fn end_of_day(at: Time) -> Time { (day_number(at) + 1) * day - 1 }

@@ -1,5 +1,5 @@
 // What was sold, and what has come back.
-import ./korean_time { Time }
+import ./korean_time { Time, day_of }
 import ./schedule { ProductId }
 
 // These two limits are far above any real sale. They let every total fit in an i128.
@@ -32,8 +32,19 @@ pub fn Order.new(id: Str, product: ProductId, placed: Time, quantity: Quantity) 
 
 pub fn Order.returned(self) -> Int { @returns.sum(each => Int(each.quantity)) }
 
+pub spec fn Order.is_same_sale(self, other: Order) -> Bool {
+  @id == other.id
+    and @product == other.product
+    and @placed == other.placed
+    and @quantity == other.quantity
+}
+
 // Returns false if more would come back than was sold.
 pub fn Order.add_return(edit self, arrived: Return) -> Bool {
+  claim result == ((old @returns).sum(each => Int(each.quantity)) + arrived.quantity <= @quantity)
+  claim @returns == if result { old @returns + [arrived] } else { old @returns }
+  claim @is_same_sale(old self)
+
   if @returned() + arrived.quantity > @quantity { return false }
   @returns.push(arrived)
   true
@@ -41,16 +52,34 @@ pub fn Order.add_return(edit self, arrived: Return) -> Bool {
 
 // Calendar days from the order until `at`, which is negative if that's an earlier day.
 pub fn Order.age(self, at: Time) -> Int {
+  claim result == day_of(at) - day_of(@placed)
+
   korean_time.day_number(at) - korean_time.day_number(@placed)
 }
 
+// It's the order `whole`, with just the returns that had arrived by the day of `as_of`.
+pub spec fn Order.is_as_of(self, whole: Order, as_of: Int) -> Bool {
+  @is_same_sale(whole)
+    and @returns
+      == whole.returns.filter(back => day_of(whole.placed) + back.days_after <= day_of(as_of))
+}
+
 pub fn Order.drop_returns_after(edit self, as_of: Time) {
+  claim @is_as_of(old self, as_of)
+
   age = @age(as_of)
   @returns.retain(back => back.days_after <= age)
 }
 
+pub spec fn Order.is_active_after(self, day: Int) -> Bool {
+  day_of(@placed) > day or @returns.any(back => day_of(@placed) + back.days_after > day)
+}
+
 // The end of the last day on which the order was placed or any of it came back.
 pub fn Order.last_active(self) -> Time {
+  claim result >= @placed and not @is_active_after(day_of(result))
+  claim @is_active_after(day_of(result) - 1)
+
   days = @returns.map(back => back.days_after).max() else 0
   korean_time.end_of_day(@placed) + days * korean_time.day
 }

@@ -3,7 +3,7 @@
 // For each day after an order, it finds what share of the units that customers still had came back
 // that day. An order teaches only about the days that it has lived through, so a recent one isn't
 // mistaken for one that was kept.
-import ./korean_time { Time }
+import ./korean_time { Time, day_of }
 import ./sales { Order }
 
 // Expected returns are counted in millionths of a unit.
@@ -30,10 +30,32 @@ pub type Forecast {
   chances: List<List<Chance>>,
 }
 
+spec fn at_least_as_old(orders: [Order], as_of: Int, days: Int) -> Int {
+  orders.count(order => day_of(as_of) - day_of(order.placed) >= days)
+}
+
 fn days_of_history(orders: [Order], as_of: Time) -> Size {
+  claim every days in 1..=result { at_least_as_old(orders, as_of, days) >= min_orders }
+  claim at_least_as_old(orders, as_of, result + 1) < min_orders
+
   var ages = orders.map(order => order.age(as_of))
   if ages.size < min_orders { return 0 }
+  spec unsorted = ages
   ages.sort()
+  spec first = ages.size - min_orders
+  prove every days in 1..=ages[first] { ages.count(age => age >= days) >= min_orders } by {
+    prove ages[first..].count(age => age >= days) == min_orders
+  }
+
+  prove ages[..first + 1].count(age => age >= ages[first] + 1) == 0
+  prove ages.count(age => age >= ages[first] + 1) < min_orders
+  prove every days in 1..=ages[first] + 1 {
+    ages.count(age => age >= days) == at_least_as_old(orders, as_of, days)
+  } by {
+    prove ages.count(age => age >= days) == unsorted.count(age => age >= days)
+    prove every at, order in orders { unsorted[at] == day_of(as_of) - day_of(order.placed) }
+  }
+
   ages[ages.size - min_orders]
 }
 
@@ -120,6 +142,10 @@ fn chances_by_age(days: [Day], shares: [F64]) -> List<Chance> {
 // No order or return may be from after `as_of`.
 pub fn learn(orders: [Order], products: Size, as_of: Time, return_days: Size) -> Forecast {
   claim result.as_of == as_of and result.days <= return_days
+
+  // It reaches as many days as 30 orders have lived through, and no further.
+  claim result.days == 0 or at_least_as_old(orders, as_of, result.days) >= 30
+  claim result.days == return_days or at_least_as_old(orders, as_of, result.days + 1) < 30
 
   days = min(return_days, days_of_history(orders, as_of))
   by_product = histories(orders, products, as_of, days)

@@ -21,8 +21,20 @@ pub type Schedule { pub readonly segments: List<Segment> }
 
 pub data Overlap { first: Text, second: Text }
 
+spec fn are_apart(segments: [Segment]) -> Bool {
+  every later in 0..segments.size {
+    every earlier in 0..later {
+      segments[earlier].end <= segments[later].start
+        or segments[later].end <= segments[earlier].start
+    }
+  }
+}
+
 pub fn Schedule.new(take segments: List<Segment>) -> Schedule {
   claim if succeeds { is_permutation(result.segments, old segments) }
+
+  // It's only refused if two segments are on air at once.
+  claim if are_apart(old segments) { succeeds }
 
   segments.sort_by_int(segment => segment.start)
   for at in 1..segments.size {

@@ -1,6 +1,7 @@
 // The columns that reports are made of, and their layout for a terminal.
 import csv
 import unicode { Align }
+import ./rounding { divide, nearest }
 
 pub table Column    | title: Str         | is_number: Bool {
   rank              | "Rank"             | true
@@ -32,11 +33,17 @@ pub fn Column.csv_format(self) -> csv.ColumnFormat {
   if @is_number or self is :placed | :start { :general } else { :words }
 }
 
+pub spec fn in_hundredths(amount: Int, unit: Int) -> List<u8> {
+  hundredths = nearest(100 * amount, unit)
+  signed_decimal(hundredths / 100) + ['.'] + zero_padded(hundredths % 100, 2)
+}
+
 // Writes `amount / unit` to two decimal places.
 pub fn two_places(amount: i128, unit: Int) -> Text {
   require amount >= 0 and unit >= 1
+  claim result == in_hundredths(amount, unit)
 
-  hundredths = (amount * 100).div_round(unit, :half_even) else never
+  hundredths = divide(amount * 100, unit)
   "{hundredths / 100}.{Int(hundredths % 100).zero_pad(2)}"
 }
 

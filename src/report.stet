@@ -1,8 +1,9 @@
 // The reports that the command prints.
 import csv
 import ./analysis { Analysis }
-import ./columns { Column, two_places }
+import ./columns { Column, in_hundredths, two_places }
 import ./forecast { one_unit }
+import ./input { Books }
 import ./korean_time { minute }
 import ./ledger { Tally }
 import ./ranking { Standing }
@@ -24,10 +25,55 @@ fn source_of(kind: Kind) -> Source {
   }
 }
 
+// What has to be under each column of a row that's about this tally.
+spec fn fits_tally(column: Column, cell: [u8], tally: Tally) -> Bool {
+  match column {
+    :orders => cell == signed_decimal(tally.orders)
+    :units => cell == signed_decimal(tally.units)
+    :actual_returns => cell == signed_decimal(tally.actual_returns)
+    :expected_returns => cell == in_hundredths(tally.expected_returns, 1_000_000)
+    :gross_margin => cell == signed_decimal(tally.margin)
+    :actual_loss => cell == signed_decimal(tally.actual_loss)
+    :expected_loss => cell == signed_decimal(tally.expected_loss)
+    :expected_profit =>
+      cell == signed_decimal(tally.margin - tally.actual_loss - tally.expected_loss)
+    else => true
+  }
+}
+
+spec fn fits_standing(column: Column, cell: [u8], standing: Standing) -> Bool {
+  match column {
+    :profit_per_minute => cell == signed_decimal(standing.rate)
+    :slot_per_minute => if standing.usual is some(usual) {
+      cell == signed_decimal(usual.rate)
+    } else {
+      cell.is_empty()
+    }
+    :above_slot => if standing.usual is some(usual) {
+      cell == signed_decimal(standing.rate - usual.rate)
+    } else {
+      cell.is_empty()
+    }
+    else => fits_tally(column, cell, standing.tally)
+  }
+}
+
+spec fn shows_tally(shown: [Column], cells: [Text], tally: Tally) -> Bool {
+  cells.size == shown.size
+    and every at, column in shown { fits_tally(column, cells[at].bytes, tally) }
+}
+
+spec fn shows_standing(shown: [Column], cells: [Text], standing: Standing) -> Bool {
+  cells.size == shown.size
+    and every at, column in shown { fits_standing(column, cells[at].bytes, standing) }
+}
+
 // Every report shows its returns through these columns, so it always has both kinds, apart.
 const unit_columns: List<Column> = [:units, :actual_returns, :expected_returns]
 
 fn unit_cells(tally: Tally) -> List<Text> {
+  claim shows_tally(unit_columns, result, tally)
+
   ["{tally.units}", "{tally.actual_returns}", two_places(tally.expected_returns, one_unit)]
 }
 
@@ -35,6 +81,8 @@ const account_columns: List<Column> =
   unit_columns + [:gross_margin, :actual_loss, :expected_loss, :expected_profit]
 
 fn account_cells(tally: Tally) -> List<Text> {
+  claim shows_tally(account_columns, result, tally)
+
   unit_cells(tally)
     + ["{tally.margin}", "{tally.actual_loss}", "{tally.expected_loss}", "{tally.profit()}"]
 }
@@ -44,6 +92,8 @@ const standing_columns: List<Column> = [Column.minutes]
   + [:expected_profit, :profit_per_minute, :slot_per_minute, :above_slot, :slot_basis]
 
 fn standing_cells(standing: Standing) -> List<Text> {
+  claim shows_standing(standing_columns, result, standing)
+
   var cells: List<Text> = [two_places(standing.seconds, minute).without_trailing_zeros()]
   cells.append(unit_cells(standing.tally))
   cells.append(["{standing.tally.profit()}", "{standing.rate}"])
@@ -60,29 +110,49 @@ fn place_cell(place: Int?) -> Text {
   if place is some(number) { "{number}" } else { "" }
 }
 
+fn product_row(standing: Standing, place: Int?, books: Books) -> List<Text> {
+  claim shows_standing(View.products.columns(), result, standing)
+  claim result[0] == place_cell(place) and result[1] == books.products[standing.id].code
+
+  product = books.products[standing.id]
+  [place_cell(place), product.code, product.name] + standing_cells(standing)
+}
+
+fn segment_row(standing: Standing, place: Int?, books: Books) -> List<Text> {
+  claim shows_standing(View.segments.columns(), result, standing)
+  claim result[0] == place_cell(place) and result[1] == books.schedule.segments[standing.id].id
+
+  segment = books.schedule.segments[standing.id]
+  cells: List<Text> = [
+    place_cell(place),
+    segment.id,
+    korean_time.weekday_text(segment.start),
+    korean_time.text(segment.start),
+    segment.kind.name,
+    books.products[segment.product].code,
+  ]
+
+  cells + standing_cells(standing)
+}
+
 fn product_rows<E>(analysis: Analysis, add: fn(List<Text>) fails E) {
   places = ranking.places(analysis.ranking.products)
   for at, standing in analysis.ranking.products {
-    product = analysis.books.products[standing.id]
-    add([place_cell(places[at]), product.code, product.name] + standing_cells(standing))
+    add(product_row(standing, places[at], analysis.books))
   }
 }
 
 fn segment_rows<E>(analysis: Analysis, add: fn(List<Text>) fails E) {
   places = ranking.places(analysis.ranking.segments)
   for at, standing in analysis.ranking.segments {
-    segment = analysis.books.schedule.segments[standing.id]
-    cells: List<Text> = [
-      place_cell(places[at]),
-      segment.id,
-      korean_time.weekday_text(segment.start),
-      korean_time.text(segment.start),
-      segment.kind.name,
-      analysis.books.products[segment.product].code,
-    ]
-
-    add(cells + standing_cells(standing))
+    add(segment_row(standing, places[at], analysis.books))
   }
+}
+
+fn source_row(code: Text, name: Text, source: Text, tally: Tally) -> List<Text> {
+  claim shows_tally(View.sources.columns(), result, tally)
+
+  [code, name, source, "{tally.orders}"] + account_cells(tally)
 }
 
 // This has every order, even those of segments that aren't ranked. The totals have no product.
@@ -98,27 +168,41 @@ fn source_rows<E>(analysis: Analysis, add: fn(List<Text>) fails E) {
     for source in Source.all {
       tally = tallies[at][Int(source)]
       if tally.orders == 0 { continue }
-      add([product.code, product.name, source.name, "{tally.orders}"] + account_cells(tally))
+      add(source_row(product.code, product.name, source.name, tally))
       total = total.plus(tally)
     }
   }
 
-  add(["", "", "total", "{total.orders}"] + account_cells(total))
+  add(source_row("", "", "total", total))
 }
 
-fn order_rows<E>(analysis: Analysis, add: fn(List<Text>) fails E) {
-  for at, order in analysis.books.orders {
-    product = analysis.books.products[order.product]
-    var cells: List<Text> = [order.id, korean_time.text(order.placed), product.code]
-    if analysis.ledger.credits[at] is some(position) {
-      segment = analysis.books.schedule.segments[position]
-      cells.append([source_of(segment.kind).name, segment.id])
-    } else {
-      cells.append([Source.background.name, ""])
-    }
+fn order_row(analysis: Analysis, at: Size) -> List<Text> {
+  spec own = analysis.books.orders[at]
+  claim shows_tally(
+    View.orders.columns(),
+    result,
+    ledger.tally_of(own, analysis.books.products[own.product], analysis.forecast),
+  )
 
-    add(cells + account_cells(ledger.tally_of(order, product, analysis.forecast)))
+  // It names the order, and the segment that earned it.
+  claim result[0] == own.id
+  claim if analysis.books.schedule.earner(own.product, own.placed, analysis.tail) is some(earner) {
+    result[4] == analysis.books.schedule.segments[earner].id
+  } else {
+    result[4] == ""
   }
+
+  order = analysis.books.orders[at]
+  product = analysis.books.products[order.product]
+  var cells: List<Text> = [order.id, korean_time.text(order.placed), product.code]
+  if analysis.ledger.credits[at] is some(position) {
+    segment = analysis.books.schedule.segments[position]
+    cells.append([source_of(segment.kind).name, segment.id])
+  } else {
+    cells.append([Source.background.name, ""])
+  }
+
+  cells + account_cells(ledger.tally_of(order, product, analysis.forecast))
 }
 
 fn View.columns(self) -> List<Column> {
@@ -137,7 +221,7 @@ fn View.each_row<E>(self, analysis: Analysis, add: fn(List<Text>) fails E) {
     :products => product_rows(analysis, add)
     :segments => segment_rows(analysis, add)
     :sources => source_rows(analysis, add)
-    :orders => order_rows(analysis, add)
+    :orders => for at in 0..analysis.books.orders.size { add(order_row(analysis, at)) }
   }
 }
 

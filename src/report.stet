@@ -1,12 +1,13 @@
 // The reports that the command prints.
 import csv
-import ./analysis { Analysis }
+import ./analysis { Analysis, journal_of }
 import ./columns { Column, in_hundredths, two_places }
 import ./forecast { one_unit }
 import ./input { Books }
 import ./korean_time { minute }
-import ./ledger { Tally }
+import ./ledger { Figure, Journal, Tally }
 import ./ranking { Standing }
+import ./sales { Order }
 import ./schedule { Kind }
 
 pub table View | heading: Str {
@@ -155,14 +156,78 @@ fn source_row(code: Text, name: Text, source: Text, tally: Tally) -> List<Text> 
   [code, name, source, "{tally.orders}"] + account_cells(tally)
 }
 
-// This has every order, even those of segments that aren't ranked. The totals have no product.
-fn source_rows<E>(analysis: Analysis, add: fn(List<Text>) fails E) {
-  var tallies = analysis.ledger.background.map(background => [Tally {}, Tally {}, background])
-  for at, segment in analysis.books.schedule.segments {
-    edit tally = tallies[segment.product][Int(source_of(segment.kind))]
-    tally = tally.plus(analysis.ledger.by_segment[at])
+// True if the order is credited to a segment of this kind, among the first `segments`.
+spec fn is_from(journal: Journal, order: Order, source: Source, segments: Int) -> Bool {
+  position = journal.earner(order) else return source is :background
+  position < segments and match journal.schedule.segments[position].kind {
+    :live => source is :live
+    :rerun => source is :rerun
+  }
+}
+
+spec fn of_source(
+  journal: Journal,
+  figure: Figure,
+  product: Int,
+  source: Source,
+  segments: Int,
+) -> Int {
+  journal.orders.sum(order => {
+    if order.product == product and is_from(journal, order, source, segments) {
+      journal.share(figure, order)
+    } else {
+      0
+    }
+  })
+}
+
+proof fn one_more_segment(journal: Journal, figure: Figure, product: Int, source: Source, at: Int) {
+  require 0 <= at < journal.schedule.segments.size
+
+  spec segment = journal.schedule.segments[at]
+  spec is_own = segment.product == product and source_of(segment.kind) == source
+  claim of_source(journal, figure, product, source, at + 1)
+    == of_source(journal, figure, product, source, at)
+      + (if is_own { journal.of_segment(figure, at) } else { 0 })
+}
+
+// Returns each product's tallies, in the order of `Source.all`.
+fn by_source(analysis: Analysis) -> List<[Tally; 3]> {
+  spec journal = journal_of(analysis.books, analysis.tail, analysis.forecast)
+  spec all = journal.schedule.segments.size
+  claim result.size == journal.products.size
+  claim every product, own in result {
+    every source: Source, figure: Figure {
+      own[Int(source)].figure(figure) == of_source(journal, figure, product, source, all)
+    }
   }
 
+  var tallies = analysis.ledger.background.map(background => [Tally {}, Tally {}, background])
+  for at, segment in analysis.books.schedule.segments {
+    invariant tallies.size == journal.products.size
+    invariant every product, own in tallies {
+      every source: Source, figure: Figure {
+        own[Int(source)].figure(figure) == of_source(journal, figure, product, source, at)
+      }
+    }
+
+    edit tally = tallies[segment.product][Int(source_of(segment.kind))]
+    tally = tally.plus(analysis.ledger.by_segment[at])
+    prove every product, own in tallies {
+      every source: Source, figure: Figure {
+        own[Int(source)].figure(figure) == of_source(journal, figure, product, source, at + 1)
+      }
+    } by {
+      one_more_segment(journal, figure, product, source, at)
+    }
+  }
+
+  tallies
+}
+
+// This has every order, even those of segments that aren't ranked. The totals have no product.
+fn source_rows<E>(analysis: Analysis, add: fn(List<Text>) fails E) {
+  tallies = by_source(analysis)
   var total = Tally {}
   for at, product in analysis.books.products {
     for source in Source.all {

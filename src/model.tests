@@ -223,3 +223,23 @@ pub fn Model.products(self) -> List<Row> {
     standing
   }))
 }
+
+// How each note has to begin.
+pub fn Model.notes(self, world: World) -> List<Text> {
+  var notes = List<Text>()
+  unranked = world.shows.count(show => not @ranked.has(show))
+  if unranked > 0 { notes.push("{unranked} segment") }
+  if Set.of(@ranked.map(show => show.item)).size == 1 { notes.push("only one product has aired") }
+  for age in 1..=world.return_days {
+    if @entries.count(each => @last_day - each.sale.placed / day >= age) >= 30 { continue }
+    notes.push("expected returns are too low: fewer than 30 orders are {age} day")
+    break
+  }
+
+  late = @entries.sum(each => {
+    each.sale.backs.count(back => back.day > each.sale.placed / day + world.return_days)
+  })
+
+  if late > 0 { notes.push("{late} return") }
+  notes
+}

@@ -32,6 +32,24 @@ test "every cell of every report is the model's" (recipe: Recipe) {
   expect for_terminal(found, :products).contains("As of {expected.date()}.")
 }
 
+test "the notes are the model's" (recipe: Recipe) {
+  world = World(recipe)
+  expected = (Model(world) else return).notes(world)
+  notes = world.analyze().notes(world.settings())
+  expect notes.size == expected.size
+  for at, note in notes { expect note.starts_with(expected[at]) }
+}
+
+fn squeezed(line: Str) -> Text { line.replace(",", "").words().list().join(" ") }
+
+test "the terminal has the same rows as the CSV" (recipe: Recipe, view: View) {
+  world = World(recipe)
+  if Model(world) is none { return }
+  found = world.analyze()
+  expect for_terminal(found, view).lines()[5..].map(line => squeezed(line))
+    == rows_of(found, view).map(row => squeezed(row.values().join(" ")))
+}
+
 fn slot_averages_of_coats(world: World, view: View) -> List<Text> {
   rows_of(world.analyze(), view)
     .filter(row => row["product"] == "coat")

@@ -192,7 +192,10 @@ pub fn World.analyze(self) -> Analysis {
     }
   }
 
+  analysis.analyze(input.read(files, (first_day + 365) * day), @settings())
+}
+
+pub fn World.settings(self) -> Settings {
   as_of = @last_day.map(last => (last + 1) * day - 1)
-  settings = Settings { as_of, tail: @tail, return_days: @return_days }
-  analysis.analyze(input.read(files, (first_day + 365) * day), settings)
+  Settings { as_of, tail: @tail, return_days: @return_days }
 }

@@ -22,6 +22,15 @@ test "margins are read as a spreadsheet saves them" {
   ]
 }
 
+test "a margin may be as large as a trillion won, either way" {
+  margin = each(max_won, -max_won)
+  expect read_margins("product,margin\npan,{margin}").products[0].margin == margin
+}
+
+test "the wide spaces that a Korean keyboard types are trimmed too" {
+  expect read_margins("product,margin\n\u{3000}pan\u{a0},5").products[0].code == "pan"
+}
+
 test "a mistake in the margins is refused, with its place" {
   expect margins_mistake("") == "margins.csv: there's no column named product"
   expect margins_mistake("product,price\n") == "margins.csv: there's no column named margin"
@@ -65,6 +74,8 @@ test "a mistake in the schedule is refused, with its place" {
     == `schedule.csv, line 2: start must be a time such as 2025-03-04 21:30, but is "2025-03-04"`
   expect schedule_mistake("a,pan,live,2025-03-04 10:00:00.5,2025-03-04 11:00")
     == `schedule.csv, line 2: start must be in whole seconds, but is "2025-03-04 10:00:00.5"`
+  expect schedule_mistake("a,pan,live,2025-03-04 10:00,2025-03-04 10:59:60")
+    == `schedule.csv, line 2: end must be in whole seconds, but is "2025-03-04 10:59:60"`
 }
 
 const order = "o1,coat,1970-01-02 23:00,3"
@@ -98,6 +109,20 @@ test "an order may come back in parts, from the same day until today" {
 test "a return for an order that isn't in the file is counted apart" {
   books = read_sales(order, "o0,1970-01-03,1")
   expect books.unmatched_returns == 1 and books.orders[0].returned() == 0
+  expect read_sales(order, "o0,1970-01-03,1\no0,1970-01-04,1\nO1,1970-01-03,1").unmatched_returns
+    == 3
+}
+
+test "an order may be from the last second of today" {
+  expect sales_mistake("o1,pan,1970-01-11 23:59:59,1", "") == "no mistake"
+}
+
+test "a broken row far down a file is refused, and isn't taken for its end" {
+  var rows = ""
+  for number in 0..100 { rows.add("o{number},pan,1970-01-02 23:00,1\n") }
+  expect read_sales(rows, "").orders.size == 100
+  broken = each("x,pan", "x,pan,1970-01-02 23:00,1,1", "\"x,pan,1970-01-02 23:00,1")
+  expect sales_mistake("{rows}{broken}", "").starts_with("orders.csv, line 102: ")
 }
 
 test "a mistake in the orders is refused, with its place" {
@@ -106,6 +131,8 @@ test "a mistake in the orders is refused, with its place" {
     == "orders.csv, line 2: product hat isn't in margins.csv"
   expect sales_mistake("o1,pan,1970-01-02 23:00,0", "")
     == `orders.csv, line 2: quantity must be a whole number from 1 to 1,000,000, but is "0"`
+  expect sales_mistake("o1,pan,1970-01-02,1", "")
+    == `orders.csv, line 2: placed must be a time such as 2025-03-04 21:30, but is "1970-01-02"`
   expect sales_mistake("o1,pan,1970-01-12 00:00,1", "")
     == `orders.csv, line 2: placed must be today or earlier, but is "1970-01-12 00:00"`
 }
@@ -117,6 +144,8 @@ test "a mistake in the returns is refused, with its place" {
     == "returns.csv, line 2: order o1 is returned before it was placed"
   expect sales_mistake(order, "o1,2070-01-03,1")
     == `returns.csv, line 2: returned must be today or earlier, but is "2070-01-03"`
+  expect sales_mistake(order, "o1,1970-01-03,0")
+    == `returns.csv, line 2: quantity must be a whole number from 1 to 1,000,000, but is "0"`
   expect sales_mistake(order, "o1,,1")
     == `returns.csv, line 2: returned must be a date such as 2025-03-04, but is ""`
 }

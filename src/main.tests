@@ -118,6 +118,31 @@ test "nothing is expected back after --return-days" with scenarios {
   })
 }
 
+test "by default a tail is 30 minutes, and a return may take 30 days" with scenarios {
+  with_tool(() => {
+    write_file("in/orders.csv", "{orders()}\ne,pan,2025-01-06 22:29:59,1\nf,pan,2025-01-06 22:30,1")
+    write_file("in/returns.csv", "{returns()}\ne,2025-02-05,1\nf,2025-02-06,1")
+    expect rows_of("orders").last_items(2).map(row => row.words().get(4) else "")
+      == ["live", "background"]
+    expect run_command("in --as-of 2025-03-03").stderr
+      .starts_with("airtime: note: 1 return took longer than --return-days 30.")
+  })
+}
+
+test "--as-of takes in the last second of its day, and no more" with scenarios {
+  with_tool(() => {
+    write_file("in/orders.csv", "{orders()}\ne,pan,2025-03-03 23:59:59,1\nf,pan,2025-03-04 00:00,1")
+    expect rows_of("orders").last()?.starts_with("e ") == true
+  })
+}
+
+test "CSV keeps a spreadsheet from reading an id as a number" with scenarios {
+  with_tool(() => {
+    write_file("in/orders.csv", "{orders()}\n007,pan,2025-03-01 10:00,1")
+    expect run_command("in --csv --show orders").stdout.contains(`"'007","2025-03-01 10:00:00",`)
+  })
+}
+
 // The writer quotes a whole row if any of its cells begins with a sign.
 test "CSV has plain numbers, and no name runs as a formula" with scenarios {
   expected = "\u{feff}rank,product,product_name,minutes,units,actual_returns,expected_returns,"

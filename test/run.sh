@@ -37,6 +37,12 @@ tr -s ' ' < out > squeezed
 expect_text squeezed '1 coat 60 1 0 0.00 1,200 20 10 10 weekday and hour'
 expect_text err 'expected returns are too low'
 
+# A report that doesn't fit on the disk mustn't pass for a whole one.
+if [ -w /dev/full ]; then
+  expect_exit 3 sh -c '"$PROGRAM" in > /dev/full'
+  expect_text err 'the output is incomplete'
+fi
+
 echo 'c,hat,2025-03-10 21:05,1' >> in/orders.csv
 expect_exit 1 "$PROGRAM" in
 expect_text err 'orders.csv, line 4'

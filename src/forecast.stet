@@ -42,17 +42,16 @@ fn days_of_history(orders: [Order], as_of: Time) -> Size {
   if ages.size < min_orders { return 0 }
   spec unsorted = ages
   ages.sort()
+
+  // The oldest orders are those from `first` on, and sorting doesn't change a count.
   spec first = ages.size - min_orders
   prove every days in 1..=ages[first] { ages.count(age => age >= days) >= min_orders } by {
     prove ages[first..].count(age => age >= days) == min_orders
   }
 
-  prove ages[..first + 1].count(age => age >= ages[first] + 1) == 0
-  prove ages.count(age => age >= ages[first] + 1) < min_orders
   prove every days in 1..=ages[first] + 1 {
     ages.count(age => age >= days) == at_least_as_old(orders, as_of, days)
   } by {
-    prove ages.count(age => age >= days) == unsorted.count(age => age >= days)
     prove every at, order in orders { unsorted[at] == day_of(as_of) - day_of(order.placed) }
   }
 

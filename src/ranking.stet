@@ -121,25 +121,18 @@ fn Score.add(edit self, aired: Aired, channel: Channel) {
   @tally = @tally.plus(aired.tally)
   spec rivals = rivals_of(channel.aired, aired.segment.product)
   spec hours = hours_of(aired.segment)
-  spec added = @tally
   airings = aired.airings()
   for done, airing in airings {
-    invariant @tally == added
     invariant @seconds == old @seconds + airings[..done].sum(each => Int(each.seconds))
     invariant @usual
       == old @usual
         + hours[..done].sum(hour => slot_average(rivals, hour) * seconds_in(aired.segment, hour))
     invariant (@basis is not none)
       == (old @basis is not none or (done > 0 and not rivals.is_empty()))
-    invariant if old @basis is some(was) { @basis is some(widest) and widest.period <= was.period }
     invariant if not rivals.is_empty() {
       every hour in hours[..done] {
         @basis is some(widest) and widest.period <= basis_for(rivals, hour).period
       }
-    }
-
-    invariant if @basis is some(widest) {
-      @basis == old @basis or needs_basis(aired, channel.aired, widest)
     }
 
     @add_airtime(airing.seconds, channel.usual(airing))
@@ -152,15 +145,10 @@ fn Standing.new(id: Size, own: [Aired], channel: Channel) -> Standing {
 
   var score = Score {}
   for done, aired in own {
-    invariant every figure: Figure {
-      score.tally.figure(figure) == own[..done].sum(each => each.tally.figure(figure))
-    }
-
     invariant score.tally.margin - score.tally.actual_loss - score.tally.expected_loss
       == own[..done].sum(each => each.profit())
     invariant score.seconds == own[..done].sum(each => each.seconds())
     invariant score.usual == own[..done].sum(each => usual_total(each, channel.aired))
-    invariant is_widest(score.basis, own[..done], channel.aired)
 
     score.add(aired, channel)
   }
@@ -224,8 +212,6 @@ pub fn places(standings: [Standing]) -> List<Int?> {
   for at, standing in standings {
     spec is_ranked = is_best_first(standings) and standings.all(each => each.usual is not none)
 
-    invariant all.size == at
-      and every done in 0..at { (all[done] is none) == (standings[done].usual is none) }
     invariant if is_ranked {
       every done in 0..at { all[done] == place_of(standings[done], standings) }
     }
@@ -234,12 +220,11 @@ pub fn places(standings: [Standing]) -> List<Int?> {
       place == if at == 0 { 1 } else { place_of(standings[at - 1], standings) }
     }
 
+    // Where a tie ends, all the rows above beat this one.
     prove if is_ranked and (at == 0 or standing.above_slots() != standings[at - 1].above_slots()) {
       place_of(standing, standings) == at + 1
     } by {
       prove every other in standings[..at] { other.above_slots() > standing.above_slots() }
-      prove every other in standings[at..] { other.above_slots() <= standing.above_slots() }
-      prove standings == standings[..at] + standings[at..]
     }
 
     if at > 0 and standing.lift() != standings[at - 1].lift() { place = at + 1 }

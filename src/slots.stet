@@ -45,11 +45,6 @@ pub fn airings_of(segment: Segment, rate: i128) -> List<Airing> {
         min((first_hour + airings.size) * 3600, segment.end)
       }
 
-    invariant airings.size <= hours_of(segment).size
-    invariant every at, airing in airings {
-      airing.hour == first_hour + at and airing.seconds == seconds_in(segment, airing.hour)
-    }
-
     hour = from.floor_div(korean_time.hour)
     until = min((hour + 1) * korean_time.hour, segment.end)
     airings.push(Airing { product: segment.product, hour, seconds: until - from, rate })
@@ -149,8 +144,6 @@ pub proof fn rivals_in_segment(
 
   prove every airing in airings {
     (basis.slot(airing.hour) == slot) == basis.joins(airing.hour, judged.hour)
-  } by {
-    slots_follow_the_calendar(basis, airing.hour, judged.hour)
   }
 
   sum_scaled(

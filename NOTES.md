@@ -8,6 +8,7 @@ SPEC.md is a short brief, so these were decided without the owner.
 - **Are reruns compared only with reruns?** No. A slot's average has both kinds, since either could fill it.
 - **What if no other product has aired in a slot?** The same hour on any weekday stands in, and failing that the whole channel. The report says so.
 - **Can a segment sell several products, or two segments be on air at once?** No. Split a shared show into a segment for each product.
+- **What if the orders have a gap?** It isn't noticed. They're taken to be unbroken from the first to the last, so one order with a mistyped earlier year brings in any earlier segments of the schedule, as if they had sold nothing.
 
 ## Rules that must always hold
 1. Each order is credited exactly once: to one live segment, one rerun or background demand.
@@ -25,7 +26,7 @@ SPEC.md is a short brief, so these were decided without the owner.
 - A leap second, such as 08:59:60, is read as 08:59:59. A segment can't start or end in one.
 - An order, a return or `--as-of` dated after today in Korea is refused. So are a return from a day before its order, more returns than were sold, and a file with no orders.
 - An order may come back in several rows. A return whose order isn't in orders.csv is left out, with a note.
-- A segment is ranked, and counts toward slot averages, only if the orders cover it. It has to start on or after the first order's day, and end after that order. Its tail has to end by the last order or, with `--as-of`, by the end of that day or the last order's, whichever is earlier. Other segments keep their orders in the sources and orders reports.
+- A segment is ranked, and counts toward slot averages, only if the orders cover it. It has to start on or after the first order's day, and end after that order. Its tail has to end by the last order or, with `--as-of`, by the end of that day or the last order's, whichever is earlier. That's the last order in the file, even if it's after `--as-of`. Other segments keep their orders in the sources and orders reports.
 - A product with no ranked segment is only in those two reports. If just one product is ranked, it has no place and no slot average.
 - Ties share a place, and are listed in the order in which they first aired.
 - "Slot basis" shows the widest stand-in that any of the row's airtime needed.

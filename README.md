@@ -53,19 +53,42 @@ be for all products over an unbroken stretch of time, and the returns at least a
    hour and weekday. The rank goes by the difference, which is the "Above slot" column.
 
 ## What's proved, and what's tested
-Proved for all inputs, from the orders and segments as they were read:
-- Each order gets exactly one credit. The orders, units and actual returns of all segments and of
-  background demand add up to those that were given.
-- An order's segment is for its product and began no later than the order. An order is background
-  demand only if no such segment was on air or within its tail.
-- An order's actual and expected returns are never negative, and together never exceed what was sold.
-- Every report has a column for actual returns and another for expected ones. What goes in them is
-  only tested.
-- The slot average for each hour of a segment is that of the other products' airtime alone, to the
-  nearest won. Combining those hours into one figure for a segment or a product is only tested.
-- A ranking is in order of its "Above slot" figures.
+The proofs start from the orders, segments and options as they were read, and stop at the cells of
+a row. In between, these hold for all inputs:
+- **What's counted.** Without `--as-of`, every order and return is kept. With it, just those from
+  after that day are dropped, before the forecast learns anything.
+- **Credit.** Each order gets exactly one. It goes to the latest segment for its product that had
+  begun and was on air or within its tail, and to background demand only if there's none.
+- **Totals.** Each segment, and each product's live, rerun and background demand, has the orders,
+  units, margin, returns and losses of just its own orders. Over all segments and background demand,
+  nothing is lost or counted twice.
+- **Returns.** An order's actual returns and their loss don't depend on the forecast. Its expected
+  returns are the units still out times the forecast's chance. Neither is negative, and together they
+  never exceed what was sold. The forecast reaches as many days as 30 orders have lived through, up
+  to `--return-days`. The chances themselves are only tested.
+- **What's ranked.** Each segment that the orders cover, by the rule in NOTES.md, has one row, and so
+  does each product that has such a segment. There are no other rows, and each has the totals and
+  the profit per minute of its own ranked segments.
+- **Slots.** A row's slot average is worked out from the other products' ranked segments alone, for
+  each hour that it was on air, with a stand-in only where one is needed. So a change in what a
+  product's segments earn can't move it. The product's returns still can, a little, through the other
+  products' forecasts.
+- **Order.** A ranking is in order of its "Above slot" figures, which are rounded to a won. A row's
+  place is one more than the number of rows with a higher figure.
+- **Cells.** Every report has a column for actual returns and another for expected ones. A row's
+  cells for units, each kind of return, money and rates have those figures, each in its own column.
 
-Only tested: reading the files and their times, the sums of money, which segments are ranked, the
-printed reports, and how good the forecast is. Credits and rankings are compared with a slow model
-on generated schedules. On a made-up year, the forecast has to come within 5% of the true returns.
-It hasn't been tried on a real channel's data.
+Checked at run time: sums and indexes that aren't proved to be in range, and that a chance is from 0
+to 1. If a check failed, the command would stop, and wouldn't print a wrong figure.
+
+Only tested:
+- Reading the options, the files and their times.
+- How the forecast's chances are learned, and how good they are. On a made-up year, the forecast has
+  to come within 5% of the true returns. It hasn't been tried on a real channel's data.
+- The loops that print each row once and give it its place, the order of ties, the sources report's
+  total, the other cells, the headings, the layout, the notes and the exit codes.
+
+Every cell of all four reports, and the notes, are compared with a slow model on generated channels.
+Those have times to the second, several tails and values of `--return-days`, with and without
+`--as-of`, and orders that cover only part of the schedule. The model has the forecast's formulas,
+so it would catch a slip in them, but not a poor choice of them.

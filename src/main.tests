@@ -136,6 +136,20 @@ test "--as-of takes in the last second of its day, and no more" with scenarios {
   })
 }
 
+// It's 18:00 in Korea. The files were saved at 07:00, and an order's hour may be mistyped.
+test "a segment from today isn't ranked before its orders can be in" with scenarios {
+  with_tool(() => {
+    write_file("in/schedule.csv", "{shows}\ntonight,pan,live,2027-03-01 21:00,2027-03-01 22:00")
+    write_file("in/orders.csv", "{orders()}\ne,tea,2027-03-01 {each("06:59", "23:30")},1")
+    result = run_command("in --show segments{each("", " --as-of 2027-03-01")}")
+    expect result.stdout.contains(" s3 ") and not result.stdout.contains("tonight")
+
+    write_file("in/schedule.csv", "{shows}\nbreakfast,pan,live,2027-03-01 07:00,2027-03-01 08:00")
+    write_file("in/orders.csv", "{orders()}\ne,tea,2027-03-01 06:59,1")
+    expect not run_command("in --show segments --as-of 2027-03-01").stdout.contains("breakfast")
+  })
+}
+
 test "CSV keeps a spreadsheet from reading an id as a number" with scenarios {
   with_tool(() => {
     write_file("in/orders.csv", "{orders()}\n007,pan,2025-03-01 10:00,1")

@@ -8,8 +8,8 @@ import ./sales { Order }
 import ./schedule { Segment, Tail }
 import ./sheet { Mistake }
 
-// `as_of` is the end of a day.
-pub data Settings { as_of: Time? = none, tail: Tail, return_days: Size }
+// `as_of` is the end of a day, and `now` is when the command is run.
+pub data Settings { now: Time, as_of: Time? = none, tail: Tail, return_days: Size }
 
 pub type Analysis {
   pub readonly books: Books,  // without anything from after `as_of`
@@ -62,7 +62,7 @@ fn Coverage.new(orders: [Order], as_of: Time?) -> Coverage? {
   claim if result is some(coverage) {
     every segment: Segment, tail: Tail {
       coverage.has(segment, tail)
-        == is_covered(segment, orders, Settings { as_of, tail, return_days: 0 })
+        == is_covered(segment, orders, Settings { now: 0, as_of, tail, return_days: 0 })
     }
   }
 
@@ -159,6 +159,17 @@ pub fn analyze(take books: Books, settings: Settings) -> Analysis {
   claim if succeeds {
     result.aired.map(each => Int(each.position))
       == range_list(0, segments.size).filter(at => is_covered(segments[at], given.orders, settings))
+  }
+
+  // Nothing is judged while it can still earn orders, or today on orders that stop short of it.
+  claim if succeeds {
+    every each in result.aired {
+      last_second = each.segment.end + settings.tail - 1
+      last_second <= settings.now
+        and if day_of(last_second) == day_of(settings.now) {
+          given.orders.any(order => order.placed >= last_second)
+        }
+    }
   }
 
   coverage = Coverage(books.orders, settings.as_of) else {

@@ -9,7 +9,7 @@ const shows = """
   next,pan,live,2025-03-05 10:00,2025-03-05 11:00
   """
 
-const plain = Settings { tail: 1800, return_days: 0 }
+const plain = Settings { now: 1_800_000_000, tail: 1800, return_days: 0 }
 
 fn at(text: Str) -> Time { (korean_time.parse(text) else panic("that's a time")).at }
 
@@ -28,7 +28,7 @@ fn sell(times: [Str], settings: Settings, returns: Str = "") -> Analysis {
     returns: "order,returned,quantity\n{returns}",
   }
 
-  analyze(input.read(files, at("2026-01-01")), settings)
+  analyze(input.read(files, settings.now), settings)
 }
 
 fn Analysis.ranked(self) -> Text {

@@ -53,6 +53,7 @@ fn main() -> u8 {
   options = cli.read<Options>("airtime") catch e { return cli.report(e) }
   now = korean_time.of_moment(Clock.now()) else panic("the clock is in the years 0 to 9999")
   settings = Settings {
+    now,
     as_of: options.as_of.map(date => korean_time.end_of_date(date)),
     tail: Int(options.tail_minutes) * korean_time.minute,
     return_days: options.return_days,

@@ -32,11 +32,12 @@ pub fn Model.new(world: World) -> Model? {
 
   ranked = world.shows.filter(show => {
     last_second = show.end + world.tail - 1
-    is_over = if world.last_day is none {
-      last_second <= last_order
-    } else {
-      last_second / day <= min(last_day, last_order / day)
-    }
+    is_vouched_for = world.last_day is not none
+      and last_second / day <= last_order / day
+      and last_second / day < world.now / day
+    is_over = last_second <= world.now
+      and last_second / day <= last_day
+      and (last_second <= last_order or is_vouched_for)
 
     show.start / day >= first_order / day and show.end > first_order and is_over
   })

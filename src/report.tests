@@ -88,7 +88,7 @@ test "a damaged file is refused or reported on, and never panics" (
   texts[file] = damaged.into_text() else return
   margins = "product,margin\np,5\nq,7"
   files = Files { margins, schedule: texts[0], orders: texts[1], returns: texts[2] }
-  settings = Settings { tail: 1800, return_days: 30 }
-  found = analysis.analyze(input.read(files, 1_800_000_000), settings) catch _ { return }
+  settings = Settings { now: 1_800_000_000, tail: 1800, return_days: 30 }
+  found = analysis.analyze(input.read(files, settings.now), settings) catch _ { return }
   for view in View.all { expect for_terminal(found, view).starts_with(view.heading) }
 }

@@ -19,6 +19,7 @@ pub data World {
   tail: Int,
   last_day: Int?,  // --as-of
   return_days: Int,
+  now: Int,
 }
 
 pub const day = 86_400
@@ -108,6 +109,9 @@ table Window | days: Int {
   same_day   | 0
 }
 
+// When the command is run: long afterward, or on the day of the last order.
+type Run = next_year | at_last_order | at_dawn
+
 pub data Recipe {
   crowd: Crowd,
   window: Window,
@@ -118,6 +122,7 @@ pub data Recipe {
   // Otherwise an order comes before the whole schedule, and another after it.
   starts_late: Bool,
   stops_early: Bool,
+  run: Run,
 }
 
 fn World.sell(edit self, item: Item, placed: Int, kept: Int, parcels: [Parcel] = []) {
@@ -140,9 +145,24 @@ fn World.sell_to(edit self, crowd: Crowd, opening: Int) {
   }
 }
 
+// The program refuses a return or an --as-of from after today.
+fn World.run_at(edit self, now: Int) {
+  @now = now
+  @last_day = @last_day.map(last => min(last, now / day))
+  for edit sale in @sales { sale.backs.retain(back => back.day <= now / day) }
+}
+
 pub fn World.new(recipe: Recipe) -> World {
   tail = recipe.tail.seconds
-  var world = World { shows: [], sales: [], tail, last_day: none, return_days: recipe.window.days }
+  var world = World {
+    shows: [],
+    sales: [],
+    tail,
+    last_day: none,
+    return_days: recipe.window.days,
+    now: (first_day + 365) * day,
+  }
+
   var now = first_day * day + recipe.opening.seconds
   world.sell_to(recipe.crowd, now)
   for at, plan in recipe.plans {
@@ -161,6 +181,13 @@ pub fn World.new(recipe: Recipe) -> World {
   if recipe.cutoff is some(cutoff) {
     start = world.shows.reversed().get(cutoff.segments_from_last)?.start else first_day * day
     world.last_day = start / day + cutoff.later.count
+  }
+
+  last_order = world.sales.map(sale => sale.placed).max() else now
+  match recipe.run {
+    :next_year => {}
+    :at_last_order => world.run_at(last_order)
+    :at_dawn => world.run_at(last_order / day * day)
   }
 
   world
@@ -192,10 +219,10 @@ pub fn World.analyze(self) -> Analysis {
     }
   }
 
-  analysis.analyze(input.read(files, (first_day + 365) * day), @settings())
+  analysis.analyze(input.read(files, @now), @settings())
 }
 
 pub fn World.settings(self) -> Settings {
   as_of = @last_day.map(last => (last + 1) * day - 1)
-  Settings { as_of, tail: @tail, return_days: @return_days }
+  Settings { now: @now, as_of, tail: @tail, return_days: @return_days }
 }

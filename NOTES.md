@@ -17,6 +17,7 @@ SPEC.md is a short brief, so these were decided without the owner.
 4. Nothing is expected back that has already come back: actual and expected returns together never exceed what was sold.
 5. A product is never judged against a slot average that includes its own segments.
 6. A product that beats its slots by more is never ranked below one that beats them by less.
+7. A segment is never ranked while it can still earn orders.
 
 ## Other rules
 - An order has one product, and its id appears once. Give each line of a mixed order its own id. Ids and product codes have to match exactly, apart from spaces around them.
@@ -26,7 +27,7 @@ SPEC.md is a short brief, so these were decided without the owner.
 - A leap second, such as 08:59:60, is read as 08:59:59. A segment can't start or end in one.
 - An order, a return or `--as-of` dated after today in Korea is refused. So are a return from a day before its order, more returns than were sold, and a file with no orders.
 - An order may come back in several rows. A return whose order isn't in orders.csv is left out, with a note.
-- A segment is ranked, and counts toward slot averages, only if the orders cover it. It has to start on or after the first order's day, and end after that order. Its tail has to end by the last order or, with `--as-of`, by the end of that day or the last order's, whichever is earlier. That's the last order in the file, even if it's after `--as-of`. Other segments keep their orders in the sources and orders reports.
+- A segment is ranked, and counts toward slot averages, only if the orders cover it. It has to start on or after the first order's day, and end after that order. Its tail has to end by the last order or, with `--as-of`, by the end of that day or the last order's, whichever is earlier. That's the last order in the file, even if it's after `--as-of`. A tail that ends today or later has to end by both the last order and the present time, with or without `--as-of`. Other segments keep their orders in the sources and orders reports.
 - A product with no ranked segment is only in those two reports. If just one product is ranked, it has no place and no slot average.
 - Ties share a place, and are listed in the order in which they first aired.
 - "Slot basis" shows the widest stand-in that any of the row's airtime needed.

@@ -46,8 +46,9 @@ spec fn is_covered(segment: Segment, orders: [Order], settings: Settings) -> Boo
   last_second = segment.end + settings.tail - 1
   orders.any(order => day_of(order.placed) <= day_of(segment.start))
     and orders.any(order => order.placed < segment.end)
-    and if settings.as_of is some(end) {
-      last_second <= end and orders.any(order => day_of(last_second) <= day_of(order.placed))
+    and last_second <= min(settings.as_of else settings.now, settings.now)
+    and if settings.as_of is not none and day_of(last_second) < day_of(settings.now) {
+      orders.any(order => day_of(last_second) <= day_of(order.placed))
     } else {
       orders.any(order => last_second <= order.placed)
     }
@@ -57,20 +58,24 @@ spec fn is_covered(segment: Segment, orders: [Order], settings: Settings) -> Boo
 // and a segment whose orders are missing would look like a failure and drag its slot down.
 data Coverage { first_order: Time, until: Time }
 
-fn Coverage.new(orders: [Order], as_of: Time?) -> Coverage? {
+fn Coverage.new(orders: [Order], as_of: Time?, now: Time) -> Coverage? {
   claim (result is not none) == orders.any(order => order.placed <= (as_of else order.placed))
   claim if result is some(coverage) {
     every segment: Segment, tail: Tail {
       coverage.has(segment, tail)
-        == is_covered(segment, orders, Settings { now: 0, as_of, tail, return_days: 0 })
+        == is_covered(segment, orders, Settings { now, as_of, tail, return_days: 0 })
     }
   }
 
   first_order = (try orders.min_by(order => order.placed)).placed
   last_order = (try orders.max_by(order => order.placed)).placed
-  until = if as_of is some(end) { min(end, korean_time.end_of_day(last_order)) } else { last_order }
-  if until < first_order { return none }
-  Coverage { first_order, until }
+  end = as_of else return Coverage { first_order, until: min(last_order, now) }
+  if end < first_order { return none }
+
+  // A date vouches for the rest of the last order's day, but only once that day is over.
+  is_day_over = korean_time.end_of_day(last_order) < now
+  until = if is_day_over { korean_time.end_of_day(last_order) } else { min(last_order, now) }
+  Coverage { first_order, until: min(until, end) }
 }
 
 fn Coverage.has(self, segment: Segment, tail: Tail) -> Bool {
@@ -172,7 +177,7 @@ pub fn analyze(take books: Books, settings: Settings) -> Analysis {
     }
   }
 
-  coverage = Coverage(books.orders, settings.as_of) else {
+  coverage = Coverage(books.orders, settings.as_of, settings.now) else {
     by_then = if settings.as_of is some(end) { " by {korean_time.date_text(end)}" } else { "" }
     fail Mistake { file: orders_file, message: "there are no orders{by_then}" }
   }

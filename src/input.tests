@@ -22,6 +22,10 @@ test "margins are read as a spreadsheet saves them" {
   ]
 }
 
+test "a heading may have a space for its underscore" {
+  expect read_margins("Product,Margin,Return cost\npan,5,3").products[0].return_cost == 3
+}
+
 test "a margin may be as large as a trillion won, either way" {
   margin = each(max_won, -max_won)
   expect read_margins("product,margin\npan,{margin}").products[0].margin == margin

@@ -26,6 +26,14 @@ test "a heading may have a space for its underscore" {
   expect read_margins("Product,Margin,Return cost\npan,5,3").products[0].return_cost == 3
 }
 
+test "no column is lost by how its heading's words are joined or capitalized" {
+  headings =
+    "product,name,margin,return_cost".replace("_", each("_", " ", "-", "", "\u{3000}", " _"))
+  written = each(headings, headings.upper_ascii(), headings.replace(",", " , "))
+  expect read_margins("{written}\npan,Pan,5,3").products
+    == [Product { code: "pan", name: "Pan", margin: 5, return_cost: 3 }]
+}
+
 test "a margin may be as large as a trillion won, either way" {
   margin = each(max_won, -max_won)
   expect read_margins("product,margin\npan,{margin}").products[0].margin == margin

@@ -20,6 +20,7 @@ SPEC.md is a short brief, so these were decided without the owner.
 7. A segment is never ranked while it can still earn orders.
 
 ## Other rules
+- Case, spaces, hyphens and underscores don't count in a column's heading, so `Return cost` is `return_cost`.
 - An order has one product, and its id appears once. Give each line of a mixed order its own id. Ids and product codes have to match exactly, apart from spaces around them.
 - Every product in the schedule or the orders has to be in margins.csv. It has one margin for the whole period, which may be negative.
 - Amounts are whole won up to a trillion, and a quantity is from 1 to a million. `12,000` is read as 12000.

@@ -29,7 +29,8 @@ fn Catalog.product_in(self, row: Sheet) -> ProductId {
 }
 
 fn read_margins(text: Str) -> Catalog {
-  var row = Sheet(margins_file, text, ["product", "margin"]), catalog = Catalog {}
+  var row = Sheet(margins_file, text, ["product", "margin"], optional: ["name", "return_cost"])
+  var catalog = Catalog {}
   while row.next() {
     code = row.id("product")
     if catalog.ids.has(code) { fail row.mistake("product {code} is listed twice") }

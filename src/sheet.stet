@@ -15,10 +15,26 @@ fn csv_mistake(file: Str, error: csv.ParseError) -> Mistake {
   Mistake { file, line: error.line, message: "{error.kind.message()}" }
 }
 
-pub fn Sheet.new(file: Str, text: Str, required_columns: [Str]) -> Sheet {
+// So "Return cost" is the heading of return_cost.
+fn heading_key(heading: Str) -> List<Char> {
+  unicode.name_key(heading)
+    .char_list()
+    .filter(char => not char.is_space() and char is not '_' | '-')
+}
+
+fn column_under(heading: Str, columns: [Str]) -> Text? {
+  try columns.first_where(column => heading_key(column) == heading_key(heading))
+}
+
+pub fn Sheet.new(file: Str, text: Str, required: [Str], optional: [Str] = []) -> Sheet {
   var reader = csv.named_reader(text, ',') catch e { fail csv_mistake(file, e) }
-  reader.rename_columns(name => unicode.name_key(name)) catch e { fail csv_mistake(file, e) }
-  for column in required_columns {
+  reader.rename_columns(
+    name => column_under(name, required + optional) else unicode.name_key(name)
+  ) catch e {
+    fail csv_mistake(file, e)
+  }
+
+  for column in required {
     if not reader.names.has(column) {
       fail Mistake { file, message: "there's no column named {column}" }
     }

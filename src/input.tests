@@ -34,6 +34,10 @@ test "no column is lost by how its heading's words are joined or capitalized" {
     == [Product { code: "pan", name: "Pan", margin: 5, return_cost: 3 }]
 }
 
+test "two columns that aren't read may have the same heading" {
+  expect margins_mistake("product,비고,margin,비고\npan,a,5,b") == "no mistake"
+}
+
 test "a margin may be as large as a trillion won, either way" {
   margin = each(max_won, -max_won)
   expect read_margins("product,margin\npan,{margin}").products[0].margin == margin

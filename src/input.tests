@@ -94,6 +94,32 @@ test "a mistake in the schedule is refused, with its place" {
     == `schedule.csv, line 2: end must be in whole seconds, but is "2025-03-04 10:59:60"`
 }
 
+// Small files, of which one has columns added on its left and its right.
+fn with_columns(file: Int, left: Str, right: Str) -> Files {
+  var tables: List<List<Text>> = [
+    ["product,margin,name,return_cost", "pan,5,Pan,3"],
+    ["segment,product,kind,start,end", "s,pan,live,1970-01-01 10:00,1970-01-01 11:00"],
+    ["order,product,placed,quantity", "o,pan,1970-01-01 10:30,2"],
+    ["order,returned,quantity", "o,1970-01-01,1"],
+  ]
+  tables[file] = ["{left},{tables[file][0]},{right}", "7,{tables[file][1]},8"]
+  texts = tables.map(rows => rows.join("\n"))
+  Files { margins: texts[0], schedule: texts[1], orders: texts[2], returns: texts[3] }
+}
+
+const other_headings = ["", " ", "memo", "Memo", "me_mo", "-", "margin %"]
+
+test "other columns never change what's read from any file" {
+  files = with_columns(each(0..4), each(other_headings), each(other_headings))
+  expect read(files, 0) == read(with_columns(0, "a", "b"), 0)
+}
+
+test "a column that's read can't appear twice" {
+  (file, heading) =
+    each((0, "margin"), (0, "Return cost"), (1, "END"), (2, "quantity"), (3, " order"))
+  expect read(with_columns(file, heading, "memo"), 0) fails Mistake { line: some(1), .. }
+}
+
 const order = "o1,coat,1970-01-02 23:00,3"
 
 // It's now the start of 1970-01-11.

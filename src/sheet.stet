@@ -9,7 +9,8 @@ pub fn Mistake.describe(self) -> Text {
   if @line is some(line) { "{@file}, line {line}: {@message}" } else { "{@file}: {@message}" }
 }
 
-pub type Sheet { file: Text, reader: csv.Reader }
+// Every row has `width` cells, and `positions` has just the columns that are read.
+pub type Sheet { file: Text, reader: csv.Reader, width: Size, positions: Map<Text, Size> }
 
 fn csv_mistake(file: Str, error: csv.ParseError) -> Mistake {
   Mistake { file, line: error.line, message: "{error.kind.message()}" }
@@ -22,32 +23,37 @@ fn heading_key(heading: Str) -> List<Char> {
     .filter(char => not char.is_space() and char is not '_' | '-')
 }
 
-fn column_under(heading: Str, columns: [Str]) -> Text? {
-  try columns.first_where(column => heading_key(column) == heading_key(heading))
-}
-
 pub fn Sheet.new(file: Str, text: Str, required: [Str], optional: [Str] = []) -> Sheet {
-  var reader = csv.named_reader(text, ',') catch e { fail csv_mistake(file, e) }
-  reader.rename_columns(
-    name => column_under(name, required + optional) else unicode.name_key(name)
-  ) catch e {
-    fail csv_mistake(file, e)
+  var reader = csv.reader(text, ','), positions = Map<Text, Size>()
+  _ = reader.next() catch e { fail csv_mistake(file, e) }
+  for column in required + optional {
+    for at, heading in reader.row {
+      if heading_key(heading) != heading_key(column) { continue }
+      if positions.has(column) {
+        fail Mistake { file, line: reader.line, message: "two columns are named {column}" }
+      }
+
+      positions[column] = at
+    }
   }
 
   for column in required {
-    if not reader.names.has(column) {
+    if not positions.has(column) {
       fail Mistake { file, message: "there's no column named {column}" }
     }
   }
 
-  Sheet { file, reader }
+  width = reader.row.size
+  Sheet { file, reader, width, positions }
 }
 
 // Moves to the next row, past any that a spreadsheet saved as just commas.
 pub fn Sheet.next(edit self) -> Bool {
   loop {
     has_row = @reader.next() catch e { fail csv_mistake(@file, e) }
-    if not has_row or @reader.row.any(cell => not cell.is_blank()) { return has_row }
+    if not has_row { return false }
+    if @reader.row.size != @width { fail @mistake("{csv.ErrorKind.wrong_cell_count.message()}") }
+    if @reader.row.any(cell => not cell.is_blank()) { return true }
   }
 }
 
@@ -56,7 +62,10 @@ pub fn Sheet.mistake(self, message: Str) -> Mistake {
 }
 
 // An optional column that the file lacks reads as empty.
-pub fn Sheet.cell(self, column: Str) -> Str { unicode.trim(@reader.get(column) else "") }
+pub fn Sheet.cell(self, column: Str) -> Str {
+  at = @positions.get(column) else return ""
+  unicode.trim(@reader.row[at])
+}
 
 pub fn Sheet.misfit(self, column: Str, expected: Str) -> Mistake {
   @mistake("{column} must be {expected}, but is \"{@cell(column)}\"")

@@ -180,6 +180,16 @@ test "notes go to standard error" with scenarios {
   })
 }
 
+test "a note says if a mistyped year brings in segments from before the orders" with scenarios {
+  with_tool(() => {
+    write_file("in/schedule.csv", "{shows}\ns0,pan,live,2024-12-30 21:00,2024-12-30 22:00")
+    write_file("in/orders.csv", "{orders()}\ne,tea,2015-01-06 09:00,1")
+    expect run_command("in --as-of 2025-03-03").stderr
+      == "airtime: note: 1 ranked segment aired on days with no orders at all, first on "
+        + "2024-12-30. If orders.csv has a gap or a mistyped date, the ranking is wrong\n"
+  })
+}
+
 test "a mistake in a file exits with 1, and prints no report" with scenarios {
   with_tool(() => {
     write_file("in/returns.csv", "order,returned,quantity\na,2025-01-11,21")

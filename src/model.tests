@@ -230,6 +230,12 @@ pub fn Model.notes(self, world: World) -> List<Text> {
   var notes = List<Text>()
   unranked = world.shows.count(show => not @ranked.has(show))
   if unranked > 0 { notes.push("{unranked} segment") }
+  in_gaps = @ranked.count(show => {
+    (first, last) = (show.start / day, (show.end - 1) / day)
+    not world.sales.any(sale => first <= sale.placed / day <= last)
+  })
+
+  if in_gaps > 0 { notes.push("{in_gaps} ranked segment") }
   if Set.of(@ranked.map(show => show.item)).size == 1 { notes.push("only one product has aired") }
   for age in 1..=world.return_days {
     if @entries.count(each => @last_day - each.sale.placed / day >= age) >= 30 { continue }

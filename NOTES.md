@@ -8,7 +8,7 @@ SPEC.md is a short brief, so these were decided without the owner.
 - **Are reruns compared only with reruns?** No. A slot's average has both kinds, since either could fill it.
 - **What if no other product has aired in a slot?** The same hour on any weekday stands in, and failing that the whole channel. The report says so.
 - **Can a segment sell several products, or two segments be on air at once?** No. Split a shared show into a segment for each product.
-- **What if the orders have a gap?** It isn't noticed. They're taken to be unbroken from the first to the last, so one order with a mistyped earlier year brings in any earlier segments of the schedule, as if they had sold nothing.
+- **What if the orders have a gap?** They're taken to be unbroken from the first to the last, so segments in a gap are ranked as if they had sold nothing. One mistyped year can make such a gap. A note counts the ranked segments from days with no orders at all, but a shorter gap, or one product's, isn't noticed. The alternative is to leave those segments out, which would hide a real failure on a quiet channel.
 
 ## Rules that must always hold
 1. Each order is credited exactly once: to one live segment, one rerun or background demand.

@@ -198,6 +198,20 @@ pub fn analyze(take books: Books, settings: Settings) -> Analysis {
   }
 }
 
+// When each ranked segment began, of those that aired only on days with no orders at all.
+fn Analysis.starts_in_gaps(self) -> List<Time> {
+  var selling_days = Set<Int>()
+  for order in @books.orders { selling_days.add(korean_time.day_number(order.placed)) }
+  @ranking.segments.filter_map(standing => {
+    segment = @books.schedule.segments[standing.id]
+    for day in korean_time.day_number(segment.start)..=korean_time.day_number(segment.end - 1) {
+      if selling_days.has(day) { return none }
+    }
+
+    some(segment.start)
+  })
+}
+
 // What a scheduler should know before trusting the figures.
 pub fn Analysis.notes(self, settings: Settings) -> List<Text> {
   var notes = List<Text>()
@@ -205,6 +219,15 @@ pub fn Analysis.notes(self, settings: Settings) -> List<Text> {
   if unranked > 0 {
     segments = unranked.with_noun("segment isn't", "segments aren't")
     notes.push("{segments} ranked, as {orders_file} doesn't cover the whole airtime and tail")
+  }
+
+  in_gaps = @starts_in_gaps()
+  if in_gaps.min() is some(first) {
+    segments = in_gaps.size.with_noun("ranked segment", "ranked segments")
+    notes.push(
+      "{segments} aired on days with no orders at all, first on {korean_time.date_text(first)}. "
+        + "If {orders_file} has a gap or a mistyped date, the ranking is wrong"
+    )
   }
 
   if @ranking.products.size == 1 {

@@ -190,6 +190,19 @@ test "a note says if a mistyped year brings in segments from before the orders" 
   })
 }
 
+// Half of the 40 coats from March are due back.
+test "a note says if a mistyped year makes the orders look too old to come back" with scenarios {
+  with_tool(() => {
+    write_file("in/orders.csv", "{orders()}\ne,coat,2025-03-03 21:20,30\nf,tea,2026-03-03 09:00,1")
+    stderr = run_command("in").stderr
+    expect stderr.starts_with("airtime: note: about 20 units were due back after 2025-01-18, but ")
+    expect stderr.ends_with(
+      "none came back within --return-days. If returns.csv stops there, or a later date is "
+        + "mistyped, returns are too low: use --as-of 2025-01-18\n"
+    )
+  })
+}
+
 test "a mistake in a file exits with 1, and prints no report" with scenarios {
   with_tool(() => {
     write_file("in/returns.csv", "order,returned,quantity\na,2025-01-11,21")

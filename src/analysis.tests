@@ -88,3 +88,61 @@ test "the notes say what wasn't allowed for" {
     "left out 1 row of returns.csv, with no matching order in orders.csv",
   ]
 }
+
+const days_of_sales = 20
+
+// Each day 100 pans are sold, of which 20 come back on the next day and 20 after `wait` days.
+// The returns of the last `days_missing` days are left out.
+fn steady_channel(wait: Int, days_missing: Int = 0) -> Files {
+  var files = Files {
+    margins: "product,margin\npan,100\ncoat,200",
+    schedule: shows,
+    orders: "order,product,placed,quantity\n",
+    returns: "order,returned,quantity\n",
+  }
+
+  for day in 0..days_of_sales {
+    for number in 0..10 {
+      files.orders.add("{day}-{number},pan,{date(day)} 12:00,10\n")
+      for back in [day + 1, day + wait] {
+        if back < days_of_sales - days_missing {
+          files.returns.add("{day}-{number},{date(back)},2\n")
+        }
+      }
+    }
+  }
+
+  files
+}
+
+fn date(day: Int) -> Text {
+  korean_time.date_text(at("2025-03-01") + day * korean_time.day)
+}
+
+// The --as-of that a note advises.
+fn advice(files: Files) -> Text? {
+  settings = Settings { ..plain, return_days: 7 }
+  notes = analyze(input.read(files, settings.now), settings).notes(settings)
+  for note in notes {
+    if note.cut_text("use --as-of ") is (_, some(advised)) { return advised }
+  }
+
+  none
+}
+
+type Wait = Int where 1 <= it <= 7
+
+test "a note names the last day of the returns, whatever makes the report run past it" (
+  wait: Wait,
+  days: Wait,
+) {
+  last_day = days_of_sales - 1
+  whole = steady_channel(wait)
+  expect advice(whole) is none
+  expect advice(steady_channel(wait, days_missing: days)) == date(last_day - days)
+  for stray in [date(last_day + days), date(last_day + 60 * days)] {
+    expect advice(Files { ..whole, orders: "{whole.orders}x,pan,{stray} 00:00,1" })
+      == date(last_day)
+    expect advice(Files { ..whole, returns: "{whole.returns}0-0,{stray},1" }) == date(last_day)
+  }
+}

@@ -27,7 +27,7 @@ pub fn Model.new(world: World) -> Model? {
     earner = world.shows
       .filter(show => show.item == sale.item and show.start <= sale.placed < show.end + world.tail)
       .last()
-    Entry { sale, earner, expected: history.expected(sale) }
+    Entry { sale, earner, expected: history.expected_after(last_day, sale) }
   })
 
   ranked = world.shows.filter(show => {
@@ -241,6 +241,22 @@ pub fn Model.notes(self, world: World) -> List<Text> {
     if @entries.count(each => @last_day - each.sale.placed / day >= age) >= 30 { continue }
     notes.push("expected returns are too low: fewer than 30 orders are {age} day")
     break
+  }
+
+  timely = @entries.flat_map(each => {
+    each.sale.backs
+      .map(back => back.day)
+      .filter(at => at <= each.sale.placed / day + world.return_days)
+  })
+
+  if timely.max() is some(last) {
+    history = History(@entries.map(each => each.sale), last, world.return_days)
+    overdue = @entries.sum(each => {
+      history.expected_after(max(last, each.sale.placed / day), each.sale)
+        - history.expected_after(@last_day, each.sale)
+    }) / 1_000_000
+
+    if overdue >= 10 { notes.push("about {overdue} units were due back") }
   }
 
   late = @entries.sum(each => {

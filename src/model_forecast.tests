@@ -3,7 +3,7 @@
 import ./worlds { Item, Sale, day }
 
 // `rates` has, for each day after an order, the share of the units still out that comes back.
-pub type History { today: Int, rates: Map<Item, List<F64>> }
+pub type History { rates: Map<Item, List<F64>> }
 
 fn age(sale: Sale, today: Int) -> Int { today - sale.placed / day }
 
@@ -62,14 +62,14 @@ pub fn History.new(sales: [Sale], today: Int, return_days: Int) -> History {
     (item, rates_of(waits.map(wait => Counts(own, today, wait)), shares))
   })
 
-  History { today, rates }
+  History { rates }
 }
 
 // In millionths of a unit.
-pub fn History.expected(self, sale: Sale) -> Int {
+pub fn History.expected_after(self, today: Int, sale: Sale) -> Int {
   var kept = 1.0
   for wait, rate in reverse @rates[sale.item] {
-    if wait > age(sale, @today) { kept *= 1.0 - rate }
+    if wait > age(sale, today) { kept *= 1.0 - rate }
   }
 
   chance = ((1.0 - kept) * 1_000_000.0).round().to_int() else panic("it's a number")

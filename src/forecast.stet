@@ -38,7 +38,7 @@ fn days_of_history(orders: [Order], as_of: Time) -> Size {
   claim every days in 1..=result { at_least_as_old(orders, as_of, days) >= min_orders }
   claim at_least_as_old(orders, as_of, result + 1) < min_orders
 
-  var ages = orders.map(order => order.age(as_of))
+  var ages = orders.map(order => max(order.age(as_of), 0))
   if ages.size < min_orders { return 0 }
   spec unsorted = ages
   ages.sort()
@@ -52,7 +52,7 @@ fn days_of_history(orders: [Order], as_of: Time) -> Size {
   prove every days in 1..=ages[first] + 1 {
     ages.count(age => age >= days) == at_least_as_old(orders, as_of, days)
   } by {
-    prove every at, order in orders { unsorted[at] == day_of(as_of) - day_of(order.placed) }
+    prove every at, order in orders { unsorted[at] == max(day_of(as_of) - day_of(order.placed), 0) }
   }
 
   ages[ages.size - min_orders]
@@ -64,16 +64,18 @@ fn histories(orders: [Order], products: Size, as_of: Time, last_day: Size) -> Li
 
   // Each unit is first counted on the last day that it belongs to, and then on all the days before.
   for order in orders {
+    oldest = min(order.age(as_of), last_day)
+    if oldest < 0 { continue }
     edit days = by_product[order.product]
     var held: Int = order.quantity
     for back in order.returns {
-      if back.days_after > last_day { continue }
+      if back.days_after > oldest { continue }
       days[back.days_after].held += back.quantity
       days[back.days_after].returned += back.quantity
       held -= back.quantity
     }
 
-    edit latest = days[min(order.age(as_of), last_day)]
+    edit latest = days[oldest]
     latest.sold += order.quantity
     latest.held += held
   }
@@ -138,7 +140,7 @@ fn chances_by_age(days: [Day], shares: [F64]) -> List<Chance> {
   chances.reversed()
 }
 
-// No order or return may be from after `as_of`.
+// An order or a return from after `as_of` teaches it nothing.
 pub fn learn(orders: [Order], products: Size, as_of: Time, return_days: Size) -> Forecast {
   claim result.as_of == as_of and result.days <= return_days
 
@@ -170,4 +172,11 @@ pub fn Forecast.expected_returns(self, order: Order) -> Int {
   age = order.age(@as_of)
   if age >= @days { return 0 }
   (order.quantity - order.returned()) * @chances[order.product][age]
+}
+
+// How far an order's expected returns will have fallen by a later day, in millionths of a unit.
+pub fn Forecast.due_by(self, order: Order, later: Time) -> Int {
+  by_age = @chances[order.product]
+  fall = by_age[order.age(@as_of).clamp(0, @days)] - by_age[min(order.age(later), @days)]
+  (order.quantity - order.returned()) * fall
 }

@@ -94,6 +94,15 @@ test "the histories match a count of each day" (sales: List<Sale>, last_day: Few
   }
 }
 
+test "later orders and returns teach the forecast nothing" (sales: List<Sale>, days_ago: Few) {
+  then = today - days_ago * korean_time.day
+  orders = List.filled(min_orders, order(0, 4, 2, [(3, 1)]))
+    + sales.map(sale => order(1, sale.age, sale.kept + 1, [(min(sale.wait, sale.age), 1)]))
+  var known = orders.filter(each => each.placed <= then)
+  for edit each in known { each.drop_returns_after(then) }
+  expect learn(orders, 2, then, 30) == learn(known, 2, then, 30)
+}
+
 test "any history gives chances that fall as an order ages" (sales: List<Sale>) {
   var orders = List.filled(min_orders, order(0, 6, 1, [(sales.size % 7, 1)]))
   for sale in sales {

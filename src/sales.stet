@@ -75,11 +75,14 @@ pub spec fn Order.is_active_after(self, day: Int) -> Bool {
   day_of(@placed) > day or @returns.any(back => day_of(@placed) + back.days_after > day)
 }
 
+pub fn Order.end_of_day(self, days_after: Size) -> Time {
+  korean_time.end_of_day(@placed) + days_after * korean_time.day
+}
+
 // The end of the last day on which the order was placed or any of it came back.
 pub fn Order.last_active(self) -> Time {
   claim result >= @placed and not @is_active_after(day_of(result))
   claim @is_active_after(day_of(result) - 1)
 
-  days = @returns.map(back => back.days_after).max() else 0
-  korean_time.end_of_day(@placed) + days * korean_time.day
+  @end_of_day(@returns.map(back => back.days_after).max() else 0)
 }

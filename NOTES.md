@@ -10,6 +10,11 @@ SPEC.md is a short brief, so these were decided without the owner.
 - **Can a segment sell several products, or two segments be on air at once?** No. Split a shared show into a segment for each product.
 - **What if the orders have a gap?** They're taken to be unbroken from the first to the last, so segments in a gap are ranked as if they had sold nothing. One mistyped year can make such a gap. A note counts the ranked segments from days with no orders at all, but a shorter gap, or one product's, isn't noticed. The alternative is to leave those segments out, which would hide a real failure on a quiet channel.
 - **What if the returns stop before the report's date?** The missing ones count as kept, which can put the worst product first. An old returns.csv does that, and so does one order or return with a mistyped later date. A note says so and advises an `--as-of`. The alternative is to refuse the files, or to require `--as-of`. A returns.csv that's empty, starts late or has a gap isn't noticed.
+- **Should a product's own returns reach the slot average that it's judged by?** They do, through the forecast for rivals with little history. If 60% of the coats came back and their one rival is new, the rival is expected back as often, the slot average falls by 60%, and the two tie. The alternative is to forecast the rivals without the judged product, which gives each rival different expected returns in each comparison.
+- **Is the last day taken as whole?** Yes, for returns. Files saved early in the day lose most of a day's expected returns, which was 15% of them on the made-up year. `--as-of` yesterday avoids that, and could be the default.
+- **Is the first day taken as whole?** Nearly. A segment that was on air at the first order is ranked, even if the export began partway through it. The alternative is an option for the first day.
+- **Does a bulk order teach the forecast as much as its units?** Yes, so one huge returned order raises other products' expected returns. The alternative is to cap an order's weight.
+- **Should a time like `2025-03-04 9:05` be read?** It's refused, as it isn't ISO 8601, though a spreadsheet may save hours that way.
 
 ## Rules that must always hold
 1. Each order is credited exactly once: to one live segment, one rerun or background demand.
@@ -36,5 +41,4 @@ SPEC.md is a short brief, so these were decided without the owner.
 - Returns on a given day after an order are forecast only once 30 orders are that old. Until then a note says that expected returns are too low.
 - A return that takes longer than `--return-days` is an actual return, but teaches the forecast nothing. A note counts them.
 - The note on missing returns appears if at least 10 units were due back after the last return that came within `--return-days`, by the forecast as of that day. A holiday can cause it too.
-- A product's own returns are part of the channel's pattern, which feeds other products' expected returns. So they can nudge its slot average, though its segments are never in it.
 - Expected losses are rounded to a won for each order, and rates to a won per minute at each step, with halves going to the even number.

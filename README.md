@@ -27,8 +27,9 @@ Build it with `stet release -o out/airtime`, and try it on the made-up data in s
 | `--return-days 30` | How many days after an order a return can be expected. |
 
 Notes on what the figures leave out go to standard error. It exits with 1 for a mistake in a file,
-2 for a wrong option or a file that can't be read, and 3 if output was lost. A year with 5.6 million
-orders took 6 seconds and 1.1 GB. To list that many orders use `--csv`, as the table took 4 GB.
+2 for a wrong option or a file that can't be read, 3 if output was lost, and 141 if a pipe was closed.
+A year with 5.6 million orders took 6 seconds and 1.1 GB. To list that many orders use `--csv`, as
+the table took 4 GB.
 
 ## The folder
 It has four UTF-8 CSV files. Their rows and columns can be in any order, and other columns are ignored.
@@ -68,11 +69,13 @@ a row. In between, these hold for all inputs:
   to `--return-days`. The chances themselves are only tested.
 - **What's ranked.** Each segment that the orders cover, by the rule in NOTES.md, has one row, and so
   does each product that has such a segment. There are no other rows, and each has the totals and
-  the profit per minute of its own ranked segments.
+  the profit per minute of its own ranked segments. No segment is ranked before its tail is over.
+  That the files have every order and return can't be proved. Notes point out days with no orders
+  and returns that stop early, and those are only tested.
 - **Slots.** A row's slot average is worked out from the other products' ranked segments alone, for
   each hour that it was on air, with a stand-in only where one is needed. So a change in what a
-  product's segments earn can't move it. The product's returns still can, a little, through the other
-  products' forecasts.
+  product's segments earn can't move it. The product's returns still can, through the other products'
+  forecasts, and by a lot if those have little history.
 - **Order.** A ranking is in order of its "Above slot" figures, which are rounded to a won. A row's
   place is one more than the number of rows with a higher figure.
 - **Cells.** Every report has a column for actual returns and another for expected ones. A row's

@@ -203,6 +203,17 @@ test "a note says if a mistyped year makes the orders look too old to come back"
   })
 }
 
+// One coat came back on 4 March, which was typed as the 24th. Half of the other 59 are due back.
+test "a note says so too if a return's mistyped day is within --return-days" with scenarios {
+  with_tool(() => {
+    write_file("in/orders.csv", "{orders()}\ne,coat,2025-03-03 21:20,50")
+    write_file("in/returns.csv", "{returns()}\ne,2025-03-24,1")
+    stderr = run_command("in").stderr
+    expect stderr.contains("units were due back after 2025-01-18, but only 1 came back within ")
+    expect stderr.ends_with("returns are too low: use --as-of 2025-01-18\n")
+  })
+}
+
 test "a mistake in a file exits with 1, and prints no report" with scenarios {
   with_tool(() => {
     write_file("in/returns.csv", "order,returned,quantity\na,2025-01-11,21")

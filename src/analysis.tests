@@ -146,3 +146,24 @@ test "a note names the last day of the returns, whatever makes the report run pa
     expect advice(Files { ..whole, returns: "{whole.returns}0-0,{stray},1" }) == date(last_day)
   }
 }
+
+type Few = Int where 0 <= it <= 9
+
+// A return that's dated `days_late` after the real ones stop, for an order from `wait` days before.
+data Stray { days_late: Wait, wait: Few }
+type Strays = List<Stray> where 1 <= it.size <= 2
+
+test "stray returns never hide the day on which the others stop" (
+  wait: Wait,
+  days_missing: Few,
+  strays: Strays,
+) {
+  last_return = days_of_sales - 1 - days_missing
+  var files = steady_channel(wait, days_missing)
+  for number, stray in strays {
+    back = last_return + stray.days_late
+    files.returns.add("{min(back - stray.wait, days_of_sales - 1)}-{number},{date(back)},1\n")
+  }
+
+  expect advice(files) == date(last_return)
+}

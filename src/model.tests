@@ -1,6 +1,6 @@
 // A slow model of the reports, from README.md and NOTES.md. It shares no code with the program.
 import ./model_forecast { History }
-import ./worlds { Item, Sale, Show, World, day }
+import ./worlds { Back, Item, Sale, Show, World, day }
 
 // One row of a report, by the names of its CSV columns.
 pub type Row = Map<Text, Text>
@@ -225,6 +225,28 @@ pub fn Model.products(self) -> List<Row> {
   }))
 }
 
+// The units that were due after the day on which the returns seem to stop.
+fn Model.overdue(self, timely: [Back], return_days: Int) -> Int? {
+  var overdue: Int? = none, widest = -1
+  for last in timely.map(back => back.day).sorted() {
+    strays = timely.filter(back => back.day > last)
+    if strays.size > 5 { continue }
+    history = History(@entries.map(each => each.sale), last, return_days)
+    due = @entries.sum(each => {
+      history.expected_after(max(last, each.sale.placed / day), each.sale)
+        - history.expected_after(@last_day, each.sale)
+    }) / 1_000_000
+
+    margin = due - 10 - 10 * strays.sum(back => back.quantity)
+    if margin > widest {
+      widest = margin
+      overdue = due
+    }
+  }
+
+  overdue
+}
+
 // How each note has to begin.
 pub fn Model.notes(self, world: World) -> List<Text> {
   var notes = List<Text>()
@@ -244,19 +266,11 @@ pub fn Model.notes(self, world: World) -> List<Text> {
   }
 
   timely = @entries.flat_map(each => {
-    each.sale.backs
-      .map(back => back.day)
-      .filter(at => at <= each.sale.placed / day + world.return_days)
+    each.sale.backs.filter(back => back.day <= each.sale.placed / day + world.return_days)
   })
 
-  if timely.max() is some(last) {
-    history = History(@entries.map(each => each.sale), last, world.return_days)
-    overdue = @entries.sum(each => {
-      history.expected_after(max(last, each.sale.placed / day), each.sale)
-        - history.expected_after(@last_day, each.sale)
-    }) / 1_000_000
-
-    if overdue >= 10 { notes.push("about {overdue} units were due back") }
+  if @overdue(timely, world.return_days) is some(units) {
+    notes.push("about {units} units were due back")
   }
 
   late = @entries.sum(each => {

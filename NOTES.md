@@ -40,5 +40,5 @@ SPEC.md is a short brief, so these were decided without the owner.
 - "Slot basis" shows the widest stand-in that any of the row's airtime needed.
 - Returns on a given day after an order are forecast only once 30 orders are that old. Until then a note says that expected returns are too low.
 - A return that takes longer than `--return-days` is an actual return, but teaches the forecast nothing. A note counts them.
-- The note on missing returns appears if at least 10 units were due back after the last return that came within `--return-days`, by the forecast as of that day. A holiday can cause it too.
+- The note on returns that stop appears if at least 10 units were due back after the day of one of the last six returns, and 10 more for each unit that did come later. It goes by the forecast as of that day, and by the returns that came within `--return-days`. A holiday can cause it too.
 - Expected losses are rounded to a won for each order, and rates to a won per minute at each step, with halves going to the even number.

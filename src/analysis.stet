@@ -3,6 +3,7 @@ import ./forecast { Forecast }
 import ./input { Books, orders_file, returns_file }
 import ./korean_time { Time, day_of }
 import ./ledger { Journal, Ledger, Tally }
+import ./missing_returns
 import ./ranking { Aired, Ranking }
 import ./sales { Order }
 import ./schedule { Segment, Tail }
@@ -212,27 +213,6 @@ fn Analysis.starts_in_gaps(self) -> List<Time> {
   })
 }
 
-// Fewer units than this could well stay out by chance.
-const min_overdue_units = 10
-
-// The day of the last return, leaving out any that took so long that its date may be mistyped.
-fn last_timely_return(orders: [Order], return_days: Size) -> Time? {
-  orders
-    .filter_map(order => {
-      waits = order.returns.map(back => back.days_after).filter(days => days <= return_days)
-      some(order.end_of_day(try waits.max()))
-    })
-    .max()
-}
-
-// This learns again as of that day, since the report's forecast takes a missing return for a kept
-// unit.
-fn Analysis.units_due_after(self, day: Time, return_days: Size) -> i128 {
-  if day == @as_of { return 0 }
-  earlier = forecast.learn(@books.orders, @books.products.size, day, return_days)
-  @books.orders.sum(order => i128(earlier.due_by(order, @as_of))) / forecast.one_unit
-}
-
 // What a scheduler should know before trusting the figures.
 pub fn Analysis.notes(self, settings: Settings) -> List<Text> {
   var notes = List<Text>()
@@ -263,16 +243,14 @@ pub fn Analysis.notes(self, settings: Settings) -> List<Text> {
     )
   }
 
-  if last_timely_return(@books.orders, settings.return_days) is some(last) {
-    overdue = @units_due_after(last, settings.return_days)
-    if overdue >= min_overdue_units {
-      date = korean_time.date_text(last)
-      notes.push(
-        "about {"{overdue}".with_commas()} units were due back after {date}, but none came back "
-          + "within --return-days. If {returns_file} stops there, or a later date is mistyped, "
-          + "returns are too low: use --as-of {date}"
-      )
-    }
+  if missing_returns.early_stop(@books, @as_of, settings.return_days) is some(stop) {
+    date = korean_time.date_text(stop.day)
+    arrived = if stop.arrived == 0 { "none" } else { "only {stop.arrived.with_commas()}" }
+    notes.push(
+      "about {"{stop.due}".with_commas()} units were due back after {date}, but {arrived} came "
+        + "back within --return-days. If {returns_file} stops there, or a later date is mistyped, "
+        + "returns are too low: use --as-of {date}"
+    )
   }
 
   late =

@@ -214,6 +214,25 @@ test "a note says so too if a return's mistyped day is within --return-days" wit
   })
 }
 
+test "a note says if there are no returns at all" with scenarios {
+  with_tool(() => {
+    write_file("in/returns.csv", "order,returned,quantity")
+    expect run_command("in --as-of 2025-03-03").stderr
+      == "airtime: note: none of the orders has come back, so no returns are expected. If "
+        + "returns.csv is incomplete, the ranking is wrong\n"
+  })
+}
+
+// December's tea would have come back like January's.
+test "a note says if the returns start later than the orders" with scenarios {
+  with_tool(() => {
+    write_file("in/orders.csv", "{orders()}\ne,tea,2024-12-02 09:00,60")
+    expect run_command("in --as-of 2025-03-03").stderr
+      == "airtime: note: nothing came back from 2024-12-02 to 2025-01-10, though returns were due. "
+        + "If returns.csv starts late or has a gap, returns are too low\n"
+  })
+}
+
 test "a mistake in a file exits with 1, and prints no report" with scenarios {
   with_tool(() => {
     write_file("in/returns.csv", "order,returned,quantity\na,2025-01-11,21")

@@ -119,11 +119,15 @@ fn date(day: Int) -> Text {
   korean_time.date_text(at("2025-03-01") + day * korean_time.day)
 }
 
-// The --as-of that a note advises.
-fn advice(files: Files) -> Text? {
+fn notes_on_returns(files: Files) -> List<Text> {
   settings = Settings { ..plain, return_days: 7 }
   notes = analyze(input.read(files, settings.now), settings).notes(settings)
-  for note in notes {
+  notes.filter(note => note.contains(returns_file))
+}
+
+// The --as-of that a note advises.
+fn advice(files: Files) -> Text? {
+  for note in notes_on_returns(files) {
     if note.cut_text("use --as-of ") is (_, some(advised)) { return advised }
   }
 
@@ -166,4 +170,24 @@ test "stray returns never hide the day on which the others stop" (
   }
 
   expect advice(files) == date(last_return)
+}
+
+test "a week or more of lost returns gets one note, wherever it falls" {
+  whole = steady_channel(wait: each(1, 7))
+  expect notes_on_returns(whole).is_empty()
+
+  first = each(0..=days_of_sales - 7)
+  last = each(first + 6..days_of_sales)
+  rows = whole.returns.lines().filter(row => {
+    day = row.split(',').get(1) else panic("it has a date")
+    not (date(first) <= day <= date(last))
+  })
+
+  notes = notes_on_returns(Files { ..whole, returns: rows.join("\n") })
+  expect notes.size == 1
+
+  // Nothing comes back on the first day of sales, so a gap from the second takes that in too.
+  if last < days_of_sales - 1 {
+    expect notes[0].contains("from {date(if first == 1 { 0 } else { first })} to {date(last)},")
+  }
 }

@@ -61,7 +61,9 @@ fn clock(time: Int) -> Text {
   "{Moment.from_seconds(time)}".replace("T", " ").trim_suffix(".000Z")
 }
 
-pub fn Model.date(self) -> Text { clock(@last_day * day).trim_suffix(" 00:00:00") }
+fn date_of(number: Int) -> Text { clock(number * day).trim_suffix(" 00:00:00") }
+
+pub fn Model.date(self) -> Text { date_of(@last_day) }
 
 fn Entry.returned(self) -> Int { @sale.backs.sum(back => back.quantity) }
 fn Entry.loss_per_unit(self) -> Int { @sale.item.margin + @sale.item.return_cost }
@@ -225,26 +227,50 @@ pub fn Model.products(self) -> List<Row> {
   }))
 }
 
-// The units that were due after the day on which the returns seem to stop.
-fn Model.overdue(self, timely: [Back], return_days: Int) -> Int? {
-  var overdue: Int? = none, widest = -1
+// The whole units that a history expects back on the days from `first` to `last`.
+fn Model.due(self, history: History, first: Int, last: Int) -> Int {
+  @entries.sum(each => {
+    placed = each.sale.placed / day
+    history.expected_after(max(first - 1, placed), each.sale)
+      - history.expected_after(max(last, placed), each.sale)
+  }) / 1_000_000
+}
+
+// The day on which the returns seem to stop, and the units that were due after it.
+fn Model.stop(self, timely: [Back], return_days: Int) -> (Int, Int)? {
+  var stop: (Int, Int)? = none, widest = -1
   for last in timely.map(back => back.day).sorted() {
     strays = timely.filter(back => back.day > last)
     if strays.size > 5 { continue }
     history = History(@entries.map(each => each.sale), last, return_days)
-    due = @entries.sum(each => {
-      history.expected_after(max(last, each.sale.placed / day), each.sale)
-        - history.expected_after(@last_day, each.sale)
-    }) / 1_000_000
-
+    due = @due(history, last + 1, @last_day)
     margin = due - 10 - 10 * strays.sum(back => back.quantity)
     if margin > widest {
       widest = margin
-      overdue = due
+      stop = (last, due)
     }
   }
 
-  overdue
+  stop
+}
+
+// The first day of the week or more without returns in which the most were due, up to `until`.
+fn Model.gap(self, timely: [Back], until: Int, return_days: Int) -> Int? {
+  history = History(@entries.map(each => each.sale), @last_day, return_days)
+  var first = @entries.map(each => each.sale.placed / day).min() else panic("there are orders")
+  var gap: Int? = none, most = 9
+  for today in first..=until + 1 {
+    if today <= until and not timely.any(back => back.day == today) { continue }
+    due = @due(history, first, today - 1)
+    if today - first >= 7 and due > most {
+      most = due
+      gap = first
+    }
+
+    first = today + 1
+  }
+
+  gap
 }
 
 // How each note has to begin.
@@ -269,9 +295,13 @@ pub fn Model.notes(self, world: World) -> List<Text> {
     each.sale.backs.filter(back => back.day <= each.sale.placed / day + world.return_days)
   })
 
-  if @overdue(timely, world.return_days) is some(units) {
-    notes.push("about {units} units were due back")
+  if @entries.all(each => each.returned() == 0) { notes.push("none of the orders has come back") }
+  stop = @stop(timely, world.return_days)
+  if @gap(timely, stop?.0 else @last_day, world.return_days) is some(first) {
+    notes.push("nothing came back from {date_of(first)}")
   }
+
+  if stop is some((_, units)) { notes.push("about {units} units were due back") }
 
   late = @entries.sum(each => {
     each.sale.backs.count(back => back.day > each.sale.placed / day + world.return_days)

@@ -9,7 +9,7 @@ SPEC.md is a short brief, so these were decided without the owner.
 - **What if no other product has aired in a slot?** The same hour on any weekday stands in, and failing that the whole channel. The report says so.
 - **Can a segment sell several products, or two segments be on air at once?** No. Split a shared show into a segment for each product.
 - **What if the orders have a gap?** They're taken to be unbroken from the first to the last, so segments in a gap are ranked as if they had sold nothing. One mistyped year can make such a gap. A note counts the ranked segments from days with no orders at all, but a shorter gap, or one product's, isn't noticed. The alternative is to leave those segments out, which would hide a real failure on a quiet channel.
-- **What if the returns stop before the report's date?** The missing ones count as kept, which can put the worst product first. An old returns.csv does that, and so does one order or return with a mistyped later date. A note says so and advises an `--as-of`. The alternative is to refuse the files, or to require `--as-of`. A returns.csv that's empty, starts late or has a gap isn't noticed.
+- **What if returns are missing?** They count as kept, which can put the worst product first. An old returns.csv does that, and so does one order or return with a mistyped later date. A note says so and advises an `--as-of`. Other notes point out a returns.csv that's empty, starts late or has a gap of a week. A shorter gap, one product's, or more than five mistyped dates may not be noticed. The alternative is to refuse the files, or to require `--as-of`.
 - **Should a product's own returns reach the slot average that it's judged by?** They do, through the forecast for rivals with little history. If 60% of the coats came back and their one rival is new, the rival is expected back as often, the slot average falls by 60%, and the two tie. The alternative is to forecast the rivals without the judged product, which gives each rival different expected returns in each comparison.
 - **Is the last day taken as whole?** Yes, for returns. Files saved early in the day lose most of a day's expected returns, which was 15% of them on the made-up year. `--as-of` yesterday avoids that, and could be the default.
 - **Is the first day taken as whole?** Nearly. A segment that was on air at the first order is ranked, even if the export began partway through it. The alternative is an option for the first day.
@@ -41,4 +41,5 @@ SPEC.md is a short brief, so these were decided without the owner.
 - Returns on a given day after an order are forecast only once 30 orders are that old. Until then a note says that expected returns are too low.
 - A return that takes longer than `--return-days` is an actual return, but teaches the forecast nothing. A note counts them.
 - The note on returns that stop appears if at least 10 units were due back after the day of one of the last six returns, and 10 more for each unit that did come later. It goes by the forecast as of that day, and by the returns that came within `--return-days`. A holiday can cause it too.
+- The note on a gap in the returns appears if at least 10 units were due back, by the report's forecast, in seven or more days on which none came within `--return-days`. It names only the gap in which the most were due.
 - Expected losses are rounded to a won for each order, and rates to a won per minute at each step, with halves going to the even number.

@@ -42,7 +42,8 @@ It has four UTF-8 CSV files. Their rows and columns can be in any order, and oth
 | returns.csv | `order`, `returned` (a date), `quantity` |
 
 Times look like `2025-03-04 21:30:05`, and are Korean unless they have an offset. The orders have to
-be for all products over an unbroken stretch of time, and the returns at least as up to date.
+be for all products over an unbroken stretch of time. The schedule and the returns have to cover all
+of that stretch.
 
 ## How it ranks
 1. **Credit.** An order goes to its product's latest segment that had begun and was on air or within
@@ -71,7 +72,7 @@ a row. In between, these hold for all inputs:
   does each product that has such a segment. There are no other rows, and each has the totals and
   the profit per minute of its own ranked segments. No segment is ranked before its tail is over.
   That the files have every order and return can't be proved. Notes point out days with no orders
-  and returns that stop early, and those are only tested.
+  and returns that seem to be missing, and those are only tested.
 - **Slots.** A row's slot average is worked out from the other products' ranked segments alone, for
   each hour that it was on air, with a stand-in only where one is needed. So a change in what a
   product's segments earn can't move it. The product's returns still can, through the other products'

@@ -213,6 +213,37 @@ fn Analysis.starts_in_gaps(self) -> List<Time> {
   })
 }
 
+fn Analysis.notes_on_missing_returns(self, return_days: Size) -> List<Text> {
+  if @books.orders.all(order => order.returns.is_empty()) {
+    return [
+      "none of the orders has come back, so no returns are expected. "
+        + "If {returns_file} is incomplete, the ranking is wrong",
+    ]
+  }
+
+  var notes = List<Text>()
+  signs = missing_returns.find(@books, @forecast, return_days)
+  if signs.gap is some(gap) {
+    notes.push(
+      "nothing came back from {korean_time.date_text(gap.first)} to "
+        + "{korean_time.date_text(gap.last)}, though returns were due. "
+        + "If {returns_file} starts late or has a gap, returns are too low"
+    )
+  }
+
+  if signs.stop is some(stop) {
+    date = korean_time.date_text(stop.day)
+    arrived = if stop.arrived == 0 { "none" } else { "only {stop.arrived.with_commas()}" }
+    notes.push(
+      "about {"{stop.due}".with_commas()} units were due back after {date}, but {arrived} came "
+        + "back within --return-days. If {returns_file} stops there, or a later date is mistyped, "
+        + "returns are too low: use --as-of {date}"
+    )
+  }
+
+  notes
+}
+
 // What a scheduler should know before trusting the figures.
 pub fn Analysis.notes(self, settings: Settings) -> List<Text> {
   var notes = List<Text>()
@@ -243,16 +274,7 @@ pub fn Analysis.notes(self, settings: Settings) -> List<Text> {
     )
   }
 
-  if missing_returns.early_stop(@books, @as_of, settings.return_days) is some(stop) {
-    date = korean_time.date_text(stop.day)
-    arrived = if stop.arrived == 0 { "none" } else { "only {stop.arrived.with_commas()}" }
-    notes.push(
-      "about {"{stop.due}".with_commas()} units were due back after {date}, but {arrived} came "
-        + "back within --return-days. If {returns_file} stops there, or a later date is mistyped, "
-        + "returns are too low: use --as-of {date}"
-    )
-  }
-
+  notes.append(@notes_on_missing_returns(settings.return_days))
   late =
     @books.orders.sum(order => order.returns.count(back => back.days_after > settings.return_days))
   if late > 0 {

@@ -174,9 +174,10 @@ pub fn Forecast.expected_returns(self, order: Order) -> Int {
   (order.quantity - order.returned()) * @chances[order.product][age]
 }
 
-// How far an order's expected returns will have fallen by a later day, in millionths of a unit.
-pub fn Forecast.due_by(self, order: Order, later: Time) -> Int {
+// How far an order's expected returns fall on the days from `first` to `last`, in millionths of a
+// unit.
+pub fn Forecast.due_on(self, order: Order, first: Time, last: Time) -> Int {
   by_age = @chances[order.product]
-  fall = by_age[order.age(@as_of).clamp(0, @days)] - by_age[min(order.age(later), @days)]
+  fall = by_age[(order.age(first) - 1).clamp(0, @days)] - by_age[order.age(last).clamp(0, @days)]
   (order.quantity - order.returned()) * fall
 }

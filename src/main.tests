@@ -63,11 +63,12 @@ test "ranks the products" with scenarios {
 }
 
 // The rows of a report, with one space between cells.
-fn rows_of(view: Str) -> List<Text> {
-  result = run_command("in --as-of 2025-03-03 --show {view}")
+fn rows_in(result: CommandResult) -> List<Text> {
   expect result.exit_code == 0
   result.stdout.lines()[3..].map(line => line.words().list().join(" "))
 }
+
+fn rows_of(view: Str) -> List<Text> { rows_in(run_command("in --as-of 2025-03-03 --show {view}")) }
 
 test "ranks the segments" with scenarios {
   with_tool(() => {
@@ -230,6 +231,102 @@ test "a note says if the returns start later than the orders" with scenarios {
     expect run_command("in --as-of 2025-03-03").stderr
       == "airtime: note: nothing came back from 2024-12-02 to 2025-01-10, though returns were due. "
         + "If returns.csv starts late or has a gap, returns are too low\n"
+  })
+}
+
+const two_shows = """
+  segment,product,kind,start,end
+  s1,pan,live,2025-03-03 21:00,2025-03-03 22:00
+  s2,coat,live,2025-03-10 21:00,2025-03-10 22:00
+  """
+
+const two_orders = """
+  order,product,placed,quantity
+  a,pan,2025-03-03 21:05,10
+  b,coat,2025-03-10 21:05,10
+  """
+
+// A channel that's too small for a forecast.
+fn with_two_shows(scene: fn()) {
+  with_tool(() => {
+    write_file("in/margins.csv", "product,margin,return_cost\npan,6000,3000\ncoat,12000,6000")
+    write_file("in/schedule.csv", two_shows)
+    write_file("in/orders.csv", two_orders)
+    write_file("in/returns.csv", "order,returned,quantity\na,2025-03-05,2")
+    scene()
+  })
+}
+
+fn notes_in(result: CommandResult) -> List<Text> {
+  expect result.exit_code == 0
+  result.stderr.lines().map(line => "{line.trim_prefix("airtime: note: ")}")
+}
+
+const check_schedule = "If schedule.csv has a gap or stops early, the ranking is wrong"
+
+test "a note counts the days that have orders but no segment, up to --as-of" with scenarios {
+  (option, days) = each(("", "2 days have"), (" --as-of 2025-03-12", "1 day has"))
+  later_orders = """
+    c,pan,2025-03-13 10:00,1
+    d,coat,2025-03-11 10:00,1
+    e,coat,2025-03-11 21:05,1
+    f,coat,2025-03-03 08:00,1
+    """
+  with_two_shows(() => {
+    write_file("in/orders.csv", "{two_orders}\n{later_orders}")
+    result = run_command("in{option}")
+    expect rows_in(result)[2..] == [
+      "1 coat 60 10 0 0.00 120,000 2,000 700 1,300 weekday and hour",
+      "2 pan 60 10 2 0.00 42,000 700 2,000 -1,300 weekday and hour",
+    ]
+
+    expect notes_in(result)
+      .has("{days} orders but no segment on air, first on 2025-03-11. {check_schedule}")
+  })
+}
+
+// The 4th has only an order in a tail, s3 runs into the 13th, and s4 isn't ranked.
+test "a day is on air if any segment runs in it, but not by a tail" with scenarios {
+  late_shows = """
+    segment,product,kind,start,end
+    s1,pan,live,2025-03-03 23:00,2025-03-04 00:00
+    s2,coat,live,2025-03-10 23:00,2025-03-11 00:00
+    s3,pan,rerun,2025-03-12 23:30,2025-03-13 00:30
+    s4,coat,live,2025-03-14 21:00,2025-03-14 22:00
+    """
+  late_orders = """
+    order,product,placed,quantity
+    a,pan,2025-03-03 23:05,10
+    b,pan,2025-03-04 00:10,1
+    c,coat,2025-03-10 23:05,10
+    d,coat,2025-03-11 00:30,1
+    e,coat,2025-03-13 12:00,1
+    f,pan,2025-03-14 12:00,1
+    """
+  with_two_shows(() => {
+    write_file("in/schedule.csv", late_shows)
+    write_file("in/orders.csv", late_orders)
+    result = run_command("in --show orders")
+    expect rows_in(result)[2..] == [
+      "a 2025-03-03 23:05:00 pan live s1 10 2 0.00 60,000 18,000 0 42,000",
+      "b 2025-03-04 00:10:00 pan live s1 1 0 0.00 6,000 0 0 6,000",
+      "c 2025-03-10 23:05:00 coat live s2 10 0 0.00 120,000 0 0 120,000",
+      "d 2025-03-11 00:30:00 coat background 1 0 0.00 12,000 0 0 12,000",
+      "e 2025-03-13 12:00:00 coat background 1 0 0.00 12,000 0 0 12,000",
+      "f 2025-03-14 12:00:00 pan background 1 0 0.00 6,000 0 0 6,000",
+    ]
+
+    expect notes_in(result)
+      .has("1 day has orders but no segment on air, first on 2025-03-11. {check_schedule}")
+  })
+}
+
+test "an empty schedule gets that note with every report" with scenarios {
+  with_two_shows(() => {
+    write_file("in/schedule.csv", "segment,product,kind,start,end")
+    result = run_command("in --show {each(View.all).name}{each("", " --csv")}")
+    expect notes_in(result)
+      .has("2 days have orders but no segment on air, first on 2025-03-03. {check_schedule}")
   })
 }
 

@@ -244,8 +244,21 @@ fn Analysis.notes_on_missing_returns(self, return_days: Size) -> List<Text> {
   notes
 }
 
+// True if the order is background demand, on a day when nothing is on air at any moment.
+spec fn Analysis.is_off_air(self, order: Order) -> Bool {
+  @books.schedule.earner(order.product, order.placed, @tail) is none
+    and not @books.schedule.segments.any(
+      segment => day_of(segment.start) <= day_of(order.placed) <= day_of(segment.end - 1)
+    )
+}
+
 // What a scheduler should know before trusting the figures.
 pub fn Analysis.notes(self, settings: Settings) -> List<Text> {
+  // A day with background orders and nothing on air is never passed over.
+  claim if @books.orders.any(order => @is_off_air(order)) {
+    result.any(note => note.ends_with("has a gap or stops early, the ranking is wrong"))
+  }
+
   var notes = List<Text>()
   unranked = @books.schedule.segments.size - @ranking.segments.size
   if unranked > 0 {

@@ -273,6 +273,14 @@ fn Model.gap(self, timely: [Back], until: Int, return_days: Int) -> Int? {
   gap
 }
 
+// The days that have a background order and no moment of any segment, in order.
+fn Model.days_off_air(self, shows: [Show]) -> List<Int> {
+  days = @entries.filter(each => each.earner is none).map(each => each.sale.placed / day)
+  Set.of(days).keys().sorted().filter(today => {
+    shows.all(show => show.end <= today * day or show.start >= (today + 1) * day)
+  })
+}
+
 // How each note has to begin.
 pub fn Model.notes(self, world: World) -> List<Text> {
   var notes = List<Text>()
@@ -284,6 +292,12 @@ pub fn Model.notes(self, world: World) -> List<Text> {
   })
 
   if in_gaps > 0 { notes.push("{in_gaps} ranked segment") }
+  off_air = @days_off_air(world.shows)
+  if off_air.first() is some(first) {
+    days = if off_air.size == 1 { "1 day has" } else { "{off_air.size} days have" }
+    notes.push("{days} orders but no segment on air, first on {date_of(first)}.")
+  }
+
   if Set.of(@ranked.map(show => show.item)).size == 1 { notes.push("only one product has aired") }
   for age in 1..=world.return_days {
     if @entries.count(each => @last_day - each.sale.placed / day >= age) >= 30 { continue }

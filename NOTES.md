@@ -10,7 +10,6 @@ SPEC.md is a short brief, so these were decided without the owner.
 - **Can a segment sell several products, or two segments be on air at once?** No. Split a shared show into a segment for each product.
 - **What if the orders have a gap?** They're taken to be unbroken from the first to the last, so segments in a gap are ranked as if they had sold nothing. One mistyped year can make such a gap. A note counts the ranked segments from days with no orders at all, but a shorter gap, or one product's, isn't noticed. The alternative is to leave those segments out, which would hide a real failure on a quiet channel.
 - **What if returns are missing?** They count as kept, which can put the worst product first. An old returns.csv does that, and so does one order or return with a mistyped later date. A note says so and advises an `--as-of`. Other notes point out a returns.csv that's empty, starts late or has a gap of a week. A shorter gap, one product's, or more than five mistyped dates may not be noticed. The alternative is to refuse the files, or to require `--as-of`.
-- **What if the schedule has a gap, or stops early?** It's taken for time off the air, with no note. Those shows' orders become background demand, and a product that aired only then isn't ranked. The alternative is a note on days that have orders but no segment, which a part-time channel would always get.
 - **Should `return_cost` be required?** It's optional, so under a heading like `Return cost (won)` it's ignored, and returns cost nothing to handle. The alternative is to require it, or to add a note whenever it's absent.
 - **Are two identical rows of returns.csv two returns?** Yes, as long as that many were sold. So exports that overlap can count a return twice. The alternative is to require an id for each return.
 - **Should a product's own returns reach the slot average that it's judged by?** They do, through the forecast for rivals with little history. If 60% of the coats came back and their one rival is new, the rival is expected back as often, the slot average falls by 60%, and the two tie. The alternative is to forecast the rivals without the judged product, which gives each rival different expected returns in each comparison.
@@ -27,6 +26,7 @@ SPEC.md is a short brief, so these were decided without the owner.
 5. A product is never judged against a slot average that includes its own segments.
 6. A product that beats its slots by more is never ranked below one that beats them by less.
 7. A segment is never ranked while it can still earn orders.
+8. A day with background orders and nothing on air is never passed over without a note.
 
 ## Other rules
 - Case, spaces, hyphens and underscores don't count in a column's heading, so `Return cost` is `return_cost`.
@@ -44,6 +44,7 @@ SPEC.md is a short brief, so these were decided without the owner.
 - "Slot basis" shows the widest stand-in that any of the row's airtime needed.
 - Returns on a given day after an order are forecast only once 30 orders are that old. Until then a note says that expected returns are too low.
 - A return that takes longer than `--return-days` is an actual return, but teaches the forecast nothing. A note counts them.
+- A gap in the schedule is taken for time off the air, so those shows' orders are background demand. The note on it counts the Korean days, up to `--as-of`, that have a background order and no segment on air at any moment. An unranked segment is on air. A tail isn't, and nor is a segment on the day that begins as it ends.
 - The note on returns that stop appears if at least 10 units were due back after the day of one of the last six returns, and 10 more for each unit that did come later. It goes by the forecast as of that day, and by the returns that came within `--return-days`. A holiday can cause it too.
 - The note on a gap in the returns appears if at least 10 units were due back, by the report's forecast, in seven or more days on which none came within `--return-days`. It names only the gap in which the most were due.
 - Expected losses are rounded to a won for each order, and rates to a won per minute at each step, with halves going to the even number.

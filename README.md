@@ -43,7 +43,9 @@ It has four UTF-8 CSV files. Their rows and columns can be in any order, and oth
 
 Times look like `2025-03-04 21:30:05`, and are Korean unless they have an offset. The orders have to
 be for all products over an unbroken stretch of time. The schedule and the returns have to cover all
-of that stretch.
+of that stretch. A note counts the days that have background orders but no segment on air, so a
+part-time channel gets it too. A gap in the schedule that's shorter than a whole calendar day isn't
+noticed, and nor is a longer one that leaves something on air on each day.
 
 ## How it ranks
 1. **Credit.** An order goes to its product's latest segment that had begun and was on air or within
@@ -73,6 +75,8 @@ a row. In between, these hold for all inputs:
   the profit per minute of its own ranked segments. No segment is ranked before its tail is over.
   That the files have every order and return can't be proved. Notes point out days with no orders
   and returns that seem to be missing, and those are only tested.
+- **Days off the air.** If a day has a background order and no segment on air, the notes have one on
+  the schedule. Just those days are found. The count and the date in its text are only tested.
 - **Slots.** A row's slot average is worked out from the other products' ranked segments alone, for
   each hour that it was on air, with a stand-in only where one is needed. So a change in what a
   product's segments earn can't move it. The product's returns still can, through the other products'
@@ -90,7 +94,8 @@ Only tested:
 - How the forecast's chances are learned, and how good they are. On a made-up year, the forecast has
   to come within 5% of the true returns. It hasn't been tried on a real channel's data.
 - The loops that print each row once and give it its place, the order of ties, the sources report's
-  total, the other cells, the headings, the layout, the notes and the exit codes.
+  total, the other cells, the headings, the layout, the exit codes, the other notes, and that
+  the notes are printed.
 
 Every cell of all four reports, and the notes, are compared with a slow model on generated channels.
 Those have times to the second, several tails and values of `--return-days`, with and without

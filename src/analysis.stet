@@ -1,6 +1,6 @@
 // Takes the books from the files to a ranking, and says what it couldn't allow for.
 import ./forecast { Forecast }
-import ./input { Books, orders_file, returns_file }
+import ./input { Books, orders_file, returns_file, schedule_file }
 import ./korean_time { Time, day_of }
 import ./ledger { Journal, Ledger, Tally }
 import ./missing_returns
@@ -252,6 +252,26 @@ spec fn Analysis.is_off_air(self, order: Order) -> Bool {
     )
 }
 
+// The end of each day that has background orders and nothing on air.
+fn Analysis.days_off_air(self) -> Set<Time> {
+  claim every order in @books.orders {
+    if @is_off_air(order) { result.has(korean_time.end_of_day(order.placed)) }
+  }
+
+  claim every day in result {
+    @books.orders.any(order => @is_off_air(order) and day == korean_time.end_of_day(order.placed))
+  }
+
+  var days = Set<Time>()
+  for at, order in @books.orders {
+    if @ledger.credits[at] is none and not @books.schedule.airs_on_day_of(order.placed) {
+      days.add(korean_time.end_of_day(order.placed))
+    }
+  }
+
+  days
+}
+
 // What a scheduler should know before trusting the figures.
 pub fn Analysis.notes(self, settings: Settings) -> List<Text> {
   // A day with background orders and nothing on air is never passed over.
@@ -273,6 +293,17 @@ pub fn Analysis.notes(self, settings: Settings) -> List<Text> {
       "{segments} aired on days with no orders at all, first on {korean_time.date_text(first)}. "
         + "If {orders_file} has a gap or a mistyped date, the ranking is wrong"
     )
+  }
+
+  off_air = @days_off_air()
+  if off_air.keys().min() is some(first) {
+    days = off_air.size.with_noun("day has", "days have")
+    notes.push(
+      "{days} orders but no segment on air, first on {korean_time.date_text(first)}. "
+        + "If {schedule_file} has a gap or stops early, the ranking is wrong"
+    )
+
+    prove notes[notes.size - 1].ends_with("has a gap or stops early, the ranking is wrong")
   }
 
   if @ranking.products.size == 1 {

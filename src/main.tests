@@ -181,6 +181,12 @@ test "notes go to standard error" with scenarios {
   })
 }
 
+const check_schedule = "If schedule.csv has a gap or stops early, the ranking is wrong"
+
+fn one_day_off_air(date: Str) -> Text {
+  "airtime: note: 1 day has orders but no segment on air, first on {date}. {check_schedule}\n"
+}
+
 test "a note says if a mistyped year brings in segments from before the orders" with scenarios {
   with_tool(() => {
     write_file("in/schedule.csv", "{shows}\ns0,pan,live,2024-12-30 21:00,2024-12-30 22:00")
@@ -188,6 +194,7 @@ test "a note says if a mistyped year brings in segments from before the orders" 
     expect run_command("in --as-of 2025-03-03").stderr
       == "airtime: note: 1 ranked segment aired on days with no orders at all, first on "
         + "2024-12-30. If orders.csv has a gap or a mistyped date, the ranking is wrong\n"
+        + one_day_off_air("2015-01-06")
   })
 }
 
@@ -196,7 +203,11 @@ test "a note says if a mistyped year makes the orders look too old to come back"
   with_tool(() => {
     write_file("in/orders.csv", "{orders()}\ne,coat,2025-03-03 21:20,30\nf,tea,2026-03-03 09:00,1")
     stderr = run_command("in").stderr
-    expect stderr.starts_with("airtime: note: about 20 units were due back after 2025-01-18, but ")
+    expect stderr.starts_with(
+      one_day_off_air("2026-03-03")
+        + "airtime: note: about 20 units were due back after 2025-01-18, but "
+    )
+
     expect stderr.ends_with(
       "none came back within --return-days. If returns.csv stops there, or a later date is "
         + "mistyped, returns are too low: use --as-of 2025-01-18\n"
@@ -229,7 +240,8 @@ test "a note says if the returns start later than the orders" with scenarios {
   with_tool(() => {
     write_file("in/orders.csv", "{orders()}\ne,tea,2024-12-02 09:00,60")
     expect run_command("in --as-of 2025-03-03").stderr
-      == "airtime: note: nothing came back from 2024-12-02 to 2025-01-10, though returns were due. "
+      == one_day_off_air("2024-12-02")
+        + "airtime: note: nothing came back from 2024-12-02 to 2025-01-10, though returns were due. "
         + "If returns.csv starts late or has a gap, returns are too low\n"
   })
 }
@@ -261,8 +273,6 @@ fn notes_in(result: CommandResult) -> List<Text> {
   expect result.exit_code == 0
   result.stderr.lines().map(line => "{line.trim_prefix("airtime: note: ")}")
 }
-
-const check_schedule = "If schedule.csv has a gap or stops early, the ranking is wrong"
 
 test "a note counts the days that have orders but no segment, up to --as-of" with scenarios {
   (option, days) = each(("", "2 days have"), (" --as-of 2025-03-12", "1 day has"))

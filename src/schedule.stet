@@ -1,5 +1,5 @@
 // The broadcast schedule, and the rule that credits an order to one of its segments.
-import ./korean_time { Time }
+import ./korean_time { Time, day_of }
 
 // A product's position in the list of products.
 pub type ProductId = Size
@@ -76,4 +76,15 @@ pub fn Schedule.credit(self, product: ProductId, placed: Time, tail: Tail) -> Si
   }
 
   none
+}
+
+// True if a segment is on air at any moment of the day that has the time `at`. A tail doesn't
+// count.
+pub fn Schedule.airs_on_day_of(self, at: Time) -> Bool {
+  claim result
+    == @segments.any(segment => day_of(segment.start) <= day_of(at) <= day_of(segment.end - 1))
+
+  day = korean_time.day_number(at)
+  begun = @segments.partition_point(segment => korean_time.day_number(segment.start) <= day)
+  begun > 0 and korean_time.day_number(@segments[begun - 1].end - 1) >= day
 }

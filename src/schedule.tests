@@ -29,3 +29,11 @@ test "two segments can't be on air at once" {
     second: "b",
   }
 }
+
+test "a segment airs on each day that it runs through, but not on one that begins as it ends" {
+  day = korean_time.day
+  schedule = Schedule([live("a", 0, -day - 1, day), live("b", 0, 3 * day, 3 * day + 1)])
+  second = each(0, day - 1)
+  days: List<Int> = [-3, -2, -1, 0, 1, 2, 3, 4]
+  expect days.filter(number => schedule.airs_on_day_of(number * day + second)) == [-2, -1, 0, 3]
+}

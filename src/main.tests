@@ -340,6 +340,22 @@ test "an empty schedule gets that note with every report" with scenarios {
   })
 }
 
+const no_return_cost =
+  "margins.csv has no return_cost column, so returns are taken to cost nothing to handle"
+
+test "a note says if the return cost is under a heading that isn't read" with scenarios {
+  with_two_shows(() => {
+    write_file("in/margins.csv", "product,margin,Return cost (won)\npan,6000,3000\ncoat,12000,6000")
+    result = run_command("in --as-of 2025-03-10")
+    expect rows_in(result)[2..] == [
+      "1 coat 60 10 0 0.00 120,000 2,000 800 1,200 weekday and hour",
+      "2 pan 60 10 2 0.00 48,000 800 2,000 -1,200 weekday and hour",
+    ]
+
+    expect notes_in(result).has(no_return_cost)
+  })
+}
+
 test "a mistake in a file exits with 1, and prints no report" with scenarios {
   with_tool(() => {
     write_file("in/returns.csv", "order,returned,quantity\na,2025-01-11,21")

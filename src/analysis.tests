@@ -89,6 +89,39 @@ test "the notes say what wasn't allowed for" {
   ]
 }
 
+fn with_margins(margins: Str) -> Analysis {
+  files = Files {
+    margins,
+    schedule: shows,
+    orders: "order,product,placed,quantity\n0,pan,2025-03-04 10:05,1",
+    returns: "order,returned,quantity",
+  }
+
+  analyze(input.read(files, plain.now), plain)
+}
+
+fn Analysis.has_note_on_return_cost(self) -> Bool {
+  @notes(plain).any(note => note.starts_with("margins.csv has no return_cost column"))
+}
+
+test "a return cost is either read or noted as missing, whatever its heading" (drawn: Text) {
+  stem = each("", "cost", "returncost", "Return Cost", "return_costs", "반품비")
+  heading = each(stem, "{stem}{drawn}", "{drawn}{stem}").replace("\"", "\"\"")
+  found = with_margins("product,margin,\"{heading}\"\npan,100,3\ncoat,200,") catch mistake {
+    expect mistake.message.starts_with("two columns are named")  // It drew "product" or "margin".
+    return
+  }
+
+  expect found.has_note_on_return_cost() == (found.books.products[0].return_cost != 3)
+}
+
+test "it's the column that counts for that note, and not what's in it" {
+  cell = each("", " ", "0")
+  expect not with_margins("product,margin,return_cost\npan,1,{cell}\ncoat,2,{cell}")
+    .has_note_on_return_cost()
+  expect with_margins("product,margin\npan,1\ncoat,2").has_note_on_return_cost()
+}
+
 const days_of_sales = 20
 
 // Each day 100 pans are sold, of which 20 come back on the next day and 20 after `wait` days.

@@ -10,7 +10,6 @@ SPEC.md is a short brief, so these were decided without the owner.
 - **Can a segment sell several products, or two segments be on air at once?** No. Split a shared show into a segment for each product.
 - **What if the orders have a gap?** They're taken to be unbroken from the first to the last, so segments in a gap are ranked as if they had sold nothing. One mistyped year can make such a gap. A note counts the ranked segments from days with no orders at all, but a shorter gap, or one product's, isn't noticed. The alternative is to leave those segments out, which would hide a real failure on a quiet channel.
 - **What if returns are missing?** They count as kept, which can put the worst product first. An old returns.csv does that, and so does one order or return with a mistyped later date. A note says so and advises an `--as-of`. Other notes point out a returns.csv that's empty, starts late or has a gap of a week. A shorter gap, one product's, or more than five mistyped dates may not be noticed. The alternative is to refuse the files, or to require `--as-of`.
-- **Should `return_cost` be required?** It's optional, so under a heading like `Return cost (won)` it's ignored, and returns cost nothing to handle. The alternative is to require it, or to add a note whenever it's absent.
 - **Are two identical rows of returns.csv two returns?** Yes, as long as that many were sold. So exports that overlap can count a return twice. The alternative is to require an id for each return.
 - **Should a product's own returns reach the slot average that it's judged by?** They do, through the forecast for rivals with little history. If 60% of the coats came back and their one rival is new, the rival is expected back as often, the slot average falls by 60%, and the two tie. The alternative is to forecast the rivals without the judged product, which gives each rival different expected returns in each comparison.
 - **Is the last day taken as whole?** Yes, for returns. Files saved early in the day lose most of a day's expected returns, which was 15% of them on the made-up year. `--as-of` yesterday avoids that, and could be the default.
@@ -29,7 +28,7 @@ SPEC.md is a short brief, so these were decided without the owner.
 8. A day with background orders and nothing on air is never passed over without a note.
 
 ## Other rules
-- Case, spaces, hyphens and underscores don't count in a column's heading, so `Return cost` is `return_cost`.
+- Case, spaces, hyphens and underscores don't count in a column's heading, so `Return cost` is `return_cost`. Nothing else is guessed, so `Return cost (won)` isn't.
 - A file that's a link to somewhere outside the folder is refused.
 - An order has one product, and its id appears once. Give each line of a mixed order its own id. Ids and product codes have to match exactly, apart from spaces around them.
 - Every product in the schedule or the orders has to be in margins.csv. It has one margin for the whole period, which may be negative.

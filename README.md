@@ -41,6 +41,9 @@ It has four UTF-8 CSV files. Their rows and columns can be in any order, and oth
 | margins.csv | `product`, `margin` (won for each unit), and optionally `name` and `return_cost` (won for each returned unit) |
 | returns.csv | `order`, `returned` (a date), `quantity` |
 
+Without a `return_cost` column, returns cost nothing to handle, and a note says so. An empty cell in
+that column is 0, with no note.
+
 Times look like `2025-03-04 21:30:05`, and are Korean unless they have an offset. The orders have to
 be for all products over an unbroken stretch of time. The schedule and the returns have to cover all
 of that stretch. A note counts the days that have background orders but no segment on air, so a

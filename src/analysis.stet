@@ -1,6 +1,6 @@
 // Takes the books from the files to a ranking, and says what it couldn't allow for.
 import ./forecast { Forecast }
-import ./input { Books, orders_file, returns_file, schedule_file }
+import ./input { Books, margins_file, orders_file, returns_file, schedule_file }
 import ./korean_time { Time, day_of }
 import ./ledger { Journal, Ledger, Tally }
 import ./missing_returns
@@ -308,6 +308,12 @@ pub fn Analysis.notes(self, settings: Settings) -> List<Text> {
 
   if @ranking.products.size == 1 {
     notes.push("only one product has aired, so there's no slot average to rank it against")
+  }
+
+  if not @books.has_return_cost_column {
+    notes.push(
+      "{margins_file} has no return_cost column, so returns are taken to cost nothing to handle"
+    )
   }
 
   if @forecast.days < settings.return_days {

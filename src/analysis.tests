@@ -81,6 +81,7 @@ test "the notes say what wasn't allowed for" {
   expect analysis.notes(settings) == [
     "4 segments aren't ranked, as orders.csv doesn't cover the whole airtime and tail",
     "only one product has aired, so there's no slot average to rank it against",
+    "margins.csv has no return_cost column, so returns are taken to cost nothing to handle",
     "expected returns are too low: fewer than 30 orders are 1 day old, so returns that take that "
       + "long can't be forecast",
     "1 return took longer than --return-days 7. Those count as actual returns, but no more like "

@@ -14,6 +14,7 @@ pub data Files { margins: Text, schedule: Text, orders: Text, returns: Text }
 
 pub data Books {
   products: List<Product>,
+  has_return_cost_column: Bool,
   schedule: Schedule,
   orders: List<Order>,
   // Rows of returns for orders that aren't in the file. An export by date always has some, for
@@ -21,7 +22,11 @@ pub data Books {
   unmatched_returns: Int,
 }
 
-type Catalog { products: List<Product> = [], ids: Map<Text, ProductId> = Map() }
+type Catalog {
+  products: List<Product> = [],
+  ids: Map<Text, ProductId> = Map(),
+  has_return_cost_column: Bool,
+}
 
 fn Catalog.product_in(self, row: Sheet) -> ProductId {
   code = row.id("product")
@@ -30,7 +35,7 @@ fn Catalog.product_in(self, row: Sheet) -> ProductId {
 
 fn read_margins(text: Str) -> Catalog {
   var row = Sheet(margins_file, text, ["product", "margin"], optional: ["name", "return_cost"])
-  var catalog = Catalog {}
+  var catalog = Catalog { has_return_cost_column: row.has_column("return_cost") }
   while row.next() {
     code = row.id("product")
     if catalog.ids.has(code) { fail row.mistake("product {code} is listed twice") }
@@ -129,5 +134,11 @@ pub fn read(files: Files, now: Time) -> Books {
   schedule = read_schedule(files.schedule, catalog)
   var book = read_orders(files.orders, catalog, now)
   unmatched_returns = book.read_returns(files.returns, now)
-  Books { products: catalog.products, schedule, orders: book.orders, unmatched_returns }
+  Books {
+    products: catalog.products,
+    has_return_cost_column: catalog.has_return_cost_column,
+    schedule,
+    orders: book.orders,
+    unmatched_returns,
+  }
 }

@@ -340,9 +340,6 @@ test "an empty schedule gets that note with every report" with scenarios {
   })
 }
 
-const no_return_cost =
-  "margins.csv has no return_cost column, so returns are taken to cost nothing to handle"
-
 test "a note says if the return cost is under a heading that isn't read" with scenarios {
   with_two_shows(() => {
     write_file("in/margins.csv", "product,margin,Return cost (won)\npan,6000,3000\ncoat,12000,6000")
@@ -352,7 +349,8 @@ test "a note says if the return cost is under a heading that isn't read" with sc
       "2 pan 60 10 2 0.00 48,000 800 2,000 -1,200 weekday and hour",
     ]
 
-    expect notes_in(result).has(no_return_cost)
+    expect notes_in(result)
+      .has("margins.csv has no return_cost column, so returns are taken to cost nothing to handle")
   })
 }
 

@@ -61,6 +61,8 @@ pub fn Sheet.mistake(self, message: Str) -> Mistake {
   Mistake { file: @file, line: @reader.line, message }
 }
 
+pub fn Sheet.has_column(self, column: Str) -> Bool { @positions.has(column) }
+
 // An optional column that the file lacks reads as empty.
 pub fn Sheet.cell(self, column: Str) -> Str {
   at = @positions.get(column) else return ""

@@ -354,6 +354,54 @@ test "a note says if the return cost is under a heading that isn't read" with sc
   })
 }
 
+test "every file may have one-digit hours, as a spreadsheet saves them" with scenarios {
+  early_shows = """
+    segment,product,kind,start,end
+    s1,pan,live,2025-03-04 0:00,2025-03-04 1:00
+    s2,coat,rerun,2025-03-04 9:00,2025-03-04 10:00
+    """
+  early_orders = """
+    order,product,placed,quantity
+    a,pan,2025-03-04 0:00,10
+    b,pan,2025-03-04 1:29:59,1
+    c,pan,2025-03-04 1:30,1
+    d,coat,2025-03-04 8:59:60,1
+    e,coat,2025-03-04 9:05,10
+    f,coat,2025-03-04 0:10+00:00,1
+    """
+  with_two_shows(() => {
+    write_file("in/schedule.csv", early_shows)
+    write_file("in/orders.csv", early_orders)
+    write_file("in/returns.csv", "order,returned,quantity\na,2025-03-04 7:00,2")
+    expect rows_in(run_command("in --show orders"))[2..] == [
+      "a 2025-03-04 00:00:00 pan live s1 10 2 0.00 60,000 18,000 0 42,000",
+      "b 2025-03-04 01:29:59 pan live s1 1 0 0.00 6,000 0 0 6,000",
+      "c 2025-03-04 01:30:00 pan background 1 0 0.00 6,000 0 0 6,000",
+      "d 2025-03-04 08:59:59 coat background 1 0 0.00 12,000 0 0 12,000",
+      "e 2025-03-04 09:05:00 coat rerun s2 10 0 0.00 120,000 0 0 120,000",
+      "f 2025-03-04 09:10:00 coat rerun s2 1 0 0.00 12,000 0 0 12,000",
+    ]
+  })
+}
+
+test "a refused time with a one-digit hour is quoted as it was written" with scenarios {
+  with_two_shows(() => {
+    write_file("in/orders.csv", "{two_orders}\nc,pan,2025-03-10 9:5,1")
+    expect run_command("in") == CommandResult {
+      exit_code: 1,
+      stderr: "airtime: orders.csv, line 4: placed must be a time such as 2025-03-04 21:30, "
+        + "but is \"2025-03-10 9:5\"\n",
+    }
+
+    write_file("in/schedule.csv", "{two_shows}\ns3,pan,live,2025-03-04 8:00,2025-03-04 8:59:60")
+    expect run_command("in") == CommandResult {
+      exit_code: 1,
+      stderr: "airtime: schedule.csv, line 4: end must be in whole seconds, "
+        + "but is \"2025-03-04 8:59:60\"\n",
+    }
+  })
+}
+
 test "a mistake in a file exits with 1, and prints no report" with scenarios {
   with_tool(() => {
     write_file("in/returns.csv", "order,returned,quantity\na,2025-01-11,21")

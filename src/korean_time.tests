@@ -22,6 +22,29 @@ test "a leap second stays in its own minute" {
     == "1960-01-01 09:00:00"
 }
 
+type Digit = Int where 0 <= it <= 9
+type UpToSixty = Int where 0 <= it <= 60
+
+test "a one-digit hour is read exactly as it is with a 0 before it" (
+  hours: Digit,
+  minutes: UpToSixty,
+  seconds: UpToSixty?,
+  drawn: Text,
+) {
+  date = each("2025-03-04", "2025-063", "2025-W10-2", "2025-02-30", "20250304")
+  clock = minutes.zero_pad(2) + if seconds is some(count) { ":{count.zero_pad(2)}" } else { "" }
+  rest = each(clock, "{clock}.5", "{clock}Z", "{clock} -05:00", "{clock}{drawn}", drawn)
+  expect parse("{date} {hours}:{rest}") == parse("{date} 0{hours}:{rest}")
+}
+
+test "no other part of a time may lack a digit, and the hour only before a colon and after a space" {
+  expect parse("2025-03-04{each(" 9:5", " 09:5", " 9:05:7", " 9:", " 9", " 905", " 009:05")}")
+    is none
+  expect parse("2025-03-04{each("T9:05", "  9:05", "\t9:05", " 9:05 PM")}") is none
+  expect parse("2025-03-04{each(" 9:05+9:00", " 09:05 9:00", "T09:05 9:00")}") is none
+  expect parse(each("2025-3-4", "2025-3-4 9:05", "2025-03-4 9:05", "9:05", " 9:05")) is none
+}
+
 test "a date alone is told apart from midnight" {
   expect parse("2025-03-04")?.has_time_of_day == false
   expect parse("2025-03-04 00:00")?.has_time_of_day == true

@@ -15,7 +15,6 @@ SPEC.md is a short brief, so these were decided without the owner.
 - **Is the last day taken as whole?** Yes, for returns. Files saved early in the day lose most of a day's expected returns, which was 15% of them on the made-up year. `--as-of` yesterday avoids that, and could be the default.
 - **Is the first day taken as whole?** Nearly. A segment that was on air at the first order is ranked, even if the export began partway through it. The alternative is an option for the first day.
 - **Does a bulk order teach the forecast as much as its units?** Yes, so one huge returned order raises other products' expected returns. The alternative is to cap an order's weight.
-- **Should a time like `2025-03-04 9:05` be read?** It's refused, as it isn't ISO 8601, though a spreadsheet may save hours that way.
 
 ## Rules that must always hold
 1. Each order is credited exactly once: to one live segment, one rerun or background demand.
@@ -26,6 +25,7 @@ SPEC.md is a short brief, so these were decided without the owner.
 6. A product that beats its slots by more is never ranked below one that beats them by less.
 7. A segment is never ranked while it can still earn orders.
 8. A day with background orders and nothing on air is never passed over without a note.
+9. A time with a one-digit hour is treated exactly as the same time with two digits.
 
 ## Other rules
 - Case, spaces, hyphens and underscores don't count in a column's heading, so `Return cost` is `return_cost`. Nothing else is guessed, so `Return cost (won)` isn't.
@@ -34,6 +34,7 @@ SPEC.md is a short brief, so these were decided without the owner.
 - Every product in the schedule or the orders has to be in margins.csv. It has one margin for the whole period, which may be negative.
 - Amounts are whole won up to a trillion, and a quantity is from 1 to a million. `12,000` is read as 12000.
 - A segment's times are in whole seconds. An order at its very start is its own, and one at the very end of its tail isn't.
+- An hour may have one digit only where it follows a date and a space, and comes before a colon. `9:5`, `2025-3-4` and `2025-03-04T9:05` are refused. A refusal quotes the cell as it was written.
 - A leap second, such as 08:59:60, is read as 08:59:59. A segment can't start or end in one.
 - An order, a return or `--as-of` dated after today in Korea is refused. So are a return from a day before its order, more returns than were sold, and a file with no orders.
 - An order may come back in several rows. A return whose order isn't in orders.csv is left out, with a note.

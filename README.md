@@ -44,11 +44,12 @@ It has four UTF-8 CSV files. Their rows and columns can be in any order, and oth
 Without a `return_cost` column, returns cost nothing to handle, and a note says so. An empty cell in
 that column is 0, with no note.
 
-Times look like `2025-03-04 21:30:05`, and are Korean unless they have an offset. The orders have to
-be for all products over an unbroken stretch of time. The schedule and the returns have to cover all
-of that stretch. A note counts the days that have background orders but no segment on air, so a
-part-time channel gets it too. A gap in the schedule that's shorter than a whole calendar day isn't
-noticed, and nor is a longer one that leaves something on air on each day.
+Times look like `2025-03-04 21:30:05` or `2025-03-04 9:05`, and are Korean unless they have an offset.
+
+The orders have to be for all products over an unbroken stretch of time. The schedule and the
+returns have to cover all of that stretch. A note counts the days that have background orders but no
+segment on air, so a part-time channel gets it too. A shorter gap in the schedule, one that doesn't
+take in a whole Korean day, isn't noticed.
 
 ## How it ranks
 1. **Credit.** An order goes to its product's latest segment that had begun and was on air or within

@@ -25,8 +25,16 @@ fn is_leap_second(text: Str) -> Bool {
 const ends_date = ascii_set("Tt ")
 
 // Reads an ISO 8601 date or time, such as 2025-03-04 21:30. It's Korean time unless it has an
-// offset.
+// offset. After a space the hour may have one digit, as a spreadsheet saves it.
 pub fn parse(text: Str) -> Stamp? {
+  if text.cut(' ') is (date, some(clock)) and clock.bytes is ['0'..='9', ':', ..] {
+    return parse_iso("{date} 0{clock}")
+  }
+
+  parse_iso(text)
+}
+
+fn parse_iso(text: Str) -> Stamp? {
   parsed = try zone.parse_iso8601(text)
   written = parsed.local_time()
   var seconds = written.date.at(written.time).seconds()

@@ -1,5 +1,5 @@
 // These tests run the real main on a simulated machine, whose date is 2027-03-01.
-import server/scenarios { CommandResult, run_command, start_command, write_file }
+import server/scenarios { CommandResult, run_command, start_command, wait, write_file }
 
 const margins = """
   product,name,margin,return_cost
@@ -399,6 +399,41 @@ test "a refused time with a one-digit hour is quoted as it was written" with sce
       stderr: "airtime: schedule.csv, line 4: end must be in whole seconds, "
         + "but is \"2025-03-04 8:59:60\"\n",
     }
+  })
+}
+
+fn notes_on_today(options: Str) -> List<Text> {
+  notes_in(run_command("in{options}")).filter(note => note.starts_with("today isn't over"))
+}
+
+test "a note says if the report is as of today, and advises yesterday" with scenarios {
+  advice: List<Text> = [
+    "today isn't over, so expected returns may be too low: use --as-of 2027-02-28",
+  ]
+  with_two_shows(() => {
+    expect notes_on_today("").is_empty()
+    expect notes_on_today(" --as-of 2027-03-01") == advice
+
+    if each(true, false) {
+      write_file("in/orders.csv", "{two_orders}\nc,pan,2027-03-01 08:59,1")
+    } else {
+      write_file("in/returns.csv", "order,returned,quantity\na,2027-03-01,2")
+    }
+
+    expect notes_on_today("") == advice
+    expect notes_on_today(" --as-of 2027-02-28").is_empty()
+  })
+}
+
+// It's 18:00 in Korea at first, and still 2027-03-01 in UTC at the end.
+test "today ends at midnight in Korea" with scenarios {
+  with_two_shows(() => {
+    wait(5h + 59m)
+    expect notes_on_today(" --as-of 2027-03-01").size == 1
+    wait(1m)
+    expect notes_on_today(" --as-of 2027-03-01").is_empty()
+    expect notes_on_today(" --as-of 2027-03-02")
+      == ["today isn't over, so expected returns may be too low: use --as-of 2027-03-01"]
   })
 }
 

@@ -305,6 +305,12 @@ pub fn Model.notes(self, world: World) -> List<Text> {
     break
   }
 
+  if @last_day == world.now / day {
+    notes.push(
+      "today isn't over, so expected returns may be too low: use --as-of {date_of(@last_day - 1)}"
+    )
+  }
+
   timely = @entries.flat_map(each => {
     each.sale.backs.filter(back => back.day <= each.sale.placed / day + world.return_days)
   })

@@ -12,7 +12,6 @@ SPEC.md is a short brief, so these were decided without the owner.
 - **What if returns are missing?** They count as kept, which can put the worst product first. An old returns.csv does that, and so does one order or return with a mistyped later date. A note says so and advises an `--as-of`. Other notes point out a returns.csv that's empty, starts late or has a gap of a week. A shorter gap, one product's, or more than five mistyped dates may not be noticed. The alternative is to refuse the files, or to require `--as-of`.
 - **Are two identical rows of returns.csv two returns?** Yes, as long as that many were sold. So exports that overlap can count a return twice. The alternative is to require an id for each return.
 - **Should a product's own returns reach the slot average that it's judged by?** They do, through the forecast for rivals with little history. If 60% of the coats came back and their one rival is new, the rival is expected back as often, the slot average falls by 60%, and the two tie. The alternative is to forecast the rivals without the judged product, which gives each rival different expected returns in each comparison.
-- **Is the last day taken as whole?** Yes, for returns. Files saved early in the day lose most of a day's expected returns, which was 15% of them on the made-up year. `--as-of` yesterday avoids that, and could be the default.
 - **Is the first day taken as whole?** Nearly. A segment that was on air at the first order is ranked, even if the export began partway through it. The alternative is an option for the first day.
 - **Does a bulk order teach the forecast as much as its units?** Yes, so one huge returned order raises other products' expected returns. The alternative is to cap an order's weight.
 

@@ -41,6 +41,11 @@ It has four UTF-8 CSV files. Their rows and columns can be in any order, and oth
 | margins.csv | `product`, `margin` (won for each unit), and optionally `name` and `return_cost` (won for each returned unit) |
 | returns.csv | `order`, `returned` (a date), `quantity` |
 
+The report's last day is taken as whole, so expected returns are too low if the files were saved
+partway through it. A report as of today in Korea gets a note, which advises `--as-of` yesterday.
+Files saved partway through an earlier day can't be told from whole ones, and need `--as-of` with the
+last day that they cover in full.
+
 Without a `return_cost` column, returns cost nothing to handle, and a note says so. An empty cell in
 that column is 0, with no note.
 

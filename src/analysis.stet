@@ -324,6 +324,11 @@ pub fn Analysis.notes(self, settings: Settings) -> List<Text> {
     )
   }
 
+  if korean_time.day_number(@as_of) == korean_time.day_number(settings.now) {
+    yesterday = korean_time.date_text(settings.now - korean_time.day)
+    notes.push("today isn't over, so expected returns may be too low: use --as-of {yesterday}")
+  }
+
   notes.append(@notes_on_missing_returns(settings.return_days))
   late =
     @books.orders.sum(order => order.returns.count(back => back.days_after > settings.return_days))

@@ -437,6 +437,16 @@ test "today ends at midnight in Korea" with scenarios {
   })
 }
 
+// The orders stop while the coat is on air.
+test "a note says that only one product is ranked, though two have aired" with scenarios {
+  with_two_shows(() => {
+    result = run_command("in")
+    expect rows_in(result)[2..] == ["pan 60 10 2 0.00 42,000 700 no other product"]
+    expect notes_in(result)
+      .has("only one product is ranked, so there's no slot average to rank it against")
+  })
+}
+
 test "a mistake in a file exits with 1, and prints no report" with scenarios {
   with_tool(() => {
     write_file("in/returns.csv", "order,returned,quantity\na,2025-01-11,21")

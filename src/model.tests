@@ -298,7 +298,7 @@ pub fn Model.notes(self, world: World) -> List<Text> {
     notes.push("{days} orders but no segment on air, first on {date_of(first)}.")
   }
 
-  if Set.of(@ranked.map(show => show.item)).size == 1 { notes.push("only one product has aired") }
+  if Set.of(@ranked.map(show => show.item)).size == 1 { notes.push("only one product is ranked") }
   for age in 1..=world.return_days {
     if @entries.count(each => @last_day - each.sale.placed / day >= age) >= 30 { continue }
     notes.push("expected returns are too low: fewer than 30 orders are {age} day")

@@ -307,7 +307,7 @@ pub fn Analysis.notes(self, settings: Settings) -> List<Text> {
   }
 
   if @ranking.products.size == 1 {
-    notes.push("only one product has aired, so there's no slot average to rank it against")
+    notes.push("only one product is ranked, so there's no slot average to rank it against")
   }
 
   if not @books.has_return_cost_column {

@@ -80,7 +80,7 @@ test "the notes say what wasn't allowed for" {
     sell(["04 10:05", "04 12:00"], settings, "0,2025-03-12,1\n1,2025-03-11,1\nx,2025-03-05,1")
   expect analysis.notes(settings) == [
     "4 segments aren't ranked, as orders.csv doesn't cover the whole airtime and tail",
-    "only one product has aired, so there's no slot average to rank it against",
+    "only one product is ranked, so there's no slot average to rank it against",
     "margins.csv has no return_cost column, so returns are taken to cost nothing to handle",
     "expected returns are too low: fewer than 30 orders are 1 day old, so returns that take that "
       + "long can't be forecast",

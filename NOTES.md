@@ -1,19 +1,7 @@
 # Notes
 
 ## Open questions
-SPEC.md is a short brief, so these were decided without the owner.
-
-- **How long after a segment ends does it still earn orders?** 30 minutes, which `--tail-minutes` changes.
-- **Is "against" the slot a difference or a ratio?** A difference, in won per minute. A ratio means nothing where a slot earns nothing or loses money, and it would favor small gains at night.
-- **Are reruns compared only with reruns?** No. A slot's average has both kinds, since either could fill it.
-- **What if no other product has aired in a slot?** The same hour on any weekday stands in, and failing that the whole channel. The report says so.
-- **Can a segment sell several products, or two segments be on air at once?** No. Split a shared show into a segment for each product.
-- **What if the orders have a gap?** They're taken to be unbroken from the first to the last, so segments in a gap are ranked as if they had sold nothing. One mistyped year can make such a gap. A note counts the ranked segments from days with no orders at all, but a shorter gap, or one product's, isn't noticed. The alternative is to leave those segments out, which would hide a real failure on a quiet channel.
-- **What if returns are missing?** They count as kept, which can put the worst product first. An old returns.csv does that, and so does one order or return with a mistyped later date. A note says so and advises an `--as-of`. Other notes point out a returns.csv that's empty, starts late or has a gap of a week. A shorter gap, one product's, or more than five mistyped dates may not be noticed. The alternative is to refuse the files, or to require `--as-of`.
-- **Are two identical rows of returns.csv two returns?** Yes, as long as that many were sold. So exports that overlap can count a return twice. The alternative is to require an id for each return.
-- **Should a product's own returns reach the slot average that it's judged by?** They do, through the forecast for rivals with little history. If 60% of the coats came back and their one rival is new, the rival is expected back as often, the slot average falls by 60%, and the two tie. The alternative is to forecast the rivals without the judged product, which gives each rival different expected returns in each comparison.
-- **Is the first day taken as whole?** Nearly. A segment that was on air at the first order is ranked, even if the export began partway through it. The alternative is an option for the first day.
-- **Does a bulk order teach the forecast as much as its units?** Yes, so one huge returned order raises other products' expected returns. The alternative is to cap an order's weight.
+None.
 
 ## Rules that must always hold
 1. Each order is credited exactly once: to one live segment, one rerun or background demand.
@@ -32,18 +20,30 @@ SPEC.md is a short brief, so these were decided without the owner.
 - An order has one product, and its id appears once. Give each line of a mixed order its own id. Ids and product codes have to match exactly, apart from spaces around them.
 - Every product in the schedule or the orders has to be in margins.csv. It has one margin for the whole period, which may be negative.
 - Amounts are whole won up to a trillion, and a quantity is from 1 to a million. `12,000` is read as 12000.
+- A segment sells one product, and two segments can't be on air at once. Split a shared show into a segment for each product.
+- A segment's tail is 30 minutes, unless `--tail-minutes` changes it.
 - A segment's times are in whole seconds. An order at its very start is its own, and one at the very end of its tail isn't.
 - An hour may have one digit only where it follows a date and a space, and comes before a colon. `9:5`, `2025-3-4` and `2025-03-04T9:05` are refused. A refusal quotes the cell as it was written.
 - A leap second, such as 08:59:60, is read as 08:59:59. A segment can't start or end in one.
 - An order, a return or `--as-of` dated after today in Korea is refused. So are a return from a day before its order, more returns than were sold, and a file with no orders.
-- An order may come back in several rows. A return whose order isn't in orders.csv is left out, with a note.
+- An order may come back in several rows. Two identical rows are two returns, as long as that many were sold, so exports that overlap can count a return twice.
+- A return whose order isn't in orders.csv is left out, with a note.
 - A segment is ranked, and counts toward slot averages, only if the orders cover it. It has to start on or after the first order's day, and end after that order. Its tail has to end by the last order or, with `--as-of`, by the end of that day or the last order's, whichever is earlier. That's the last order in the file, even if it's after `--as-of`. A tail that ends today or later has to end by both the last order and the present time, with or without `--as-of`. Other segments keep their orders in the sources and orders reports.
 - A product with no ranked segment is only in those two reports. If just one product is ranked, it has no place and no slot average.
+- A segment that was on air at the first order is ranked, even if the export began partway through it, which can underrate it.
+- The orders are taken to be unbroken from the first to the last, so segments in a gap are ranked as if they had sold nothing. One mistyped year can make such a gap. The files aren't refused, and a note counts the ranked segments from days with no orders at all. A shorter gap, or one product's, isn't noticed.
+- "Above slot" is a difference in won per minute, and not a ratio.
+- A slot's average has both live segments and reruns.
 - Ties share a place, and are listed in the order in which they first aired.
-- "Slot basis" shows the widest stand-in that any of the row's airtime needed.
+- If no other product has aired in a slot, the same hour on any weekday stands in, and failing that the whole channel. "Slot basis" shows the widest stand-in that any of the row's airtime needed.
+- A product's returns inform the forecast for rivals with little history, and so can move the slot average that it's judged by. If 60% of the coats came back and their one rival is new, the rival is expected back as often, the slot average falls by 60%, and the two tie.
+- A bulk order teaches the forecast as much as its units, so one huge returned order raises other products' expected returns.
 - Returns on a given day after an order are forecast only once 30 orders are that old. Until then a note says that expected returns are too low.
 - A return that takes longer than `--return-days` is an actual return, but teaches the forecast nothing. A note counts them.
 - A gap in the schedule is taken for time off the air, so those shows' orders are background demand. The note on it counts the Korean days, up to `--as-of`, that have a background order and no segment on air at any moment. An unranked segment is on air. A tail isn't, and nor is a segment on the day that begins as it ends.
+- Returns that are missing count as kept, which can put the worst product first. An old returns.csv does that, and so does one order or return with a mistyped later date. The files aren't refused. A note says so and advises an `--as-of`, and others point out a returns.csv that's empty, starts late or has a gap of a week. A shorter gap, one product's, or more than five mistyped dates may not be noticed.
 - The note on returns that stop appears if at least 10 units were due back after the day of one of the last six returns, and 10 more for each unit that did come later. It goes by the forecast as of that day, and by the returns that came within `--return-days`. A holiday can cause it too.
 - The note on a gap in the returns appears if at least 10 units were due back, by the report's forecast, in seven or more days on which none came within `--return-days`. It names only the gap in which the most were due.
+- The note on an unfinished day advises `--as-of` yesterday even if every order is from today, though that date is then refused.
+- Notes follow the report and change no figure or exit code. A report that's cut short, by a full disk or a closed pipe, gets none.
 - Expected losses are rounded to a won for each order, and rates to a won per minute at each step, with halves going to the even number.

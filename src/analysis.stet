@@ -303,6 +303,7 @@ pub fn Analysis.notes(self, settings: Settings) -> List<Text> {
         + "If {schedule_file} has a gap or stops early, the ranking is wrong"
     )
 
+    // This is the note that the claim asks for.
     prove notes[notes.size - 1].ends_with("has a gap or stops early, the ranking is wrong")
   }
 

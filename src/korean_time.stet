@@ -56,7 +56,11 @@ pub spec fn day_of(at: Int) -> Int { at.floor_div(86_400) }
 
 pub fn day_number(at: Time) -> Int { at.floor_div(day) }
 
-pub fn end_of_day(at: Time) -> Time { (day_number(at) + 1) * day - 1 }
+pub fn end_of_day(at: Time) -> Time {
+  claim day_of(result) == day_of(at) and day_of(result + 1) == day_of(at) + 1
+
+  (day_number(at) + 1) * day - 1
+}
 
 pub fn end_of_date(date: time.Date) -> Time { end_of_day(date.day_number() * day) }
 

@@ -1,7 +1,7 @@
 # Notes
 
 ## Open questions
-None.
+- **Should a report that's cut short still get its notes?** Notes follow the report, so there are none if the disk fills up (exit 3) or a pipe closes (141), as with a long report and `| head`. Rule 8 is taken to be about whole reports. The alternative is to print the notes first.
 
 ## Rules that must always hold
 1. Each order is credited exactly once: to one live segment, one rerun or background demand.
@@ -45,5 +45,5 @@ None.
 - The note on returns that stop appears if at least 10 units were due back after the day of one of the last six returns, and 10 more for each unit that did come later. It goes by the forecast as of that day, and by the returns that came within `--return-days`. A holiday can cause it too.
 - The note on a gap in the returns appears if at least 10 units were due back, by the report's forecast, in seven or more days on which none came within `--return-days`. It names only the gap in which the most were due.
 - The note on an unfinished day advises `--as-of` yesterday even if every order is from today, though that date is then refused.
-- Notes follow the report and change no figure or exit code. A report that's cut short, by a full disk or a closed pipe, gets none.
+- A note changes no figure or exit code.
 - Expected losses are rounded to a won for each order, and rates to a won per minute at each step, with halves going to the even number.

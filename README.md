@@ -16,6 +16,8 @@ Build it with `stet release -o out/airtime`, and try it on the made-up data in s
        3  pan      프라이팬 세트      240     40        1      0.12  1,084,015    4,517    4,266     251  weekday and hour
        4  kimchi   포기김치 10kg      300     54        0      0.09    646,308    2,154    4,369  -2,215  weekday and hour
 
+The sample is a part-time channel, so it also gets a note on days with no segment on air.
+
 | Option | |
 |-|-|
 | `--show segments` | Ranks each segment instead. |
@@ -84,8 +86,9 @@ a row. In between, these hold for all inputs:
   the profit per minute of its own ranked segments. No segment is ranked before its tail is over.
   That the files have every order and return can't be proved. Notes point out days with no orders
   and returns that seem to be missing, and those are only tested.
-- **Days off the air.** If a day has a background order and no segment on air, the notes have one on
-  the schedule. Just those days are found. The count and the date in its text are only tested.
+- **Days off the air.** If a day has a background order and no segment on air, the list of notes
+  has one about the schedule. All such days are found, and no others. The count and the date in the
+  note, its absence when there's no such day, and printing it are only tested.
 - **Slots.** A row's slot average is worked out from the other products' ranked segments alone, for
   each hour that it was on air, with a stand-in only where one is needed. So a change in what a
   product's segments earn can't move it. The product's returns still can, through the other products'
@@ -99,12 +102,11 @@ Checked at run time: sums and indexes that aren't proved to be in range, and tha
 to 1. If a check failed, the command would stop, and wouldn't print a wrong figure.
 
 Only tested:
-- Reading the options, the files and their times.
+- Reading the options, the files and their times, including that `9:05` is read as `09:05`.
 - How the forecast's chances are learned, and how good they are. On a made-up year, the forecast has
   to come within 5% of the true returns. It hasn't been tried on a real channel's data.
 - The loops that print each row once and give it its place, the order of ties, the sources report's
-  total, the other cells, the headings, the layout, the exit codes, the other notes, and that
-  the notes are printed.
+  total, the other cells, the headings, the layout, the other notes and the exit codes.
 
 Every cell of all four reports, and the notes, are compared with a slow model on generated channels.
 Those have times to the second, several tails and values of `--return-days`, with and without

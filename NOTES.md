@@ -1,7 +1,7 @@
 # Notes
 
 ## Open questions
-- **Should a report that's cut short still get its notes?** Notes follow the report, so there are none if the disk fills up (exit 3) or a pipe closes (141), as with a long report and `| head`. Rule 8 is taken to be about whole reports. The alternative is to print the notes first.
+None.
 
 ## Rules that must always hold
 1. Each order is credited exactly once: to one live segment, one rerun or background demand.
@@ -11,20 +11,29 @@
 5. A product is never judged against a slot average that includes its own segments.
 6. A product that beats its slots by more is never ranked below one that beats them by less.
 7. A segment is never ranked while it can still earn orders.
-8. A day with background orders and nothing on air is never passed over without a note.
+8. A day with background orders and nothing on air is never passed over without a note, in a report that's printed whole.
 9. A time with a one-digit hour is treated exactly as the same time with two digits.
+10. An order and its returns are valued by the row of margins.csv that was in force when it was placed, so adding a later row never changes what it earned.
+11. Each ranked segment's fee is counted exactly once, and a product's own fees never move the fee that it needs.
+12. A folder with no `from` column and no `fee` column gets the products, segments, sources and orders reports, and their notes, with no trace of either.
 
 ## Other rules
 - Case, spaces, hyphens and underscores don't count in a column's heading, so `Return cost` is `return_cost`. Nothing else is guessed, so `Return cost (won)` isn't.
 - A file that's a link to somewhere outside the folder is refused.
 - An order has one product, and its id appears once. Give each line of a mixed order its own id. Ids and product codes have to match exactly, apart from spaces around them.
-- Every product in the schedule or the orders has to be in margins.csv. It has one margin for the whole period, which may be negative.
+- Every product in the schedule or the orders has to be in margins.csv. A margin may be negative.
+- A product with several rows in margins.csv is one product, with one history of returns. Its name is its earliest row's, even if that's empty, and the sources report lists it where the file first does.
+- Two rows for a product whose `from` is the same moment, however it's written, or is empty in both, are refused as "listed twice".
+- An order from before its product's earliest row is refused, even if it's after `--as-of`. A segment from before that row isn't.
+- A row takes nothing from the row before it, so an empty return cost is 0.
+- A ranked segment's fee counts in full, even if it sold nothing or everything came back. An unranked segment's counts nowhere.
+- "Needed /hour" is the whole fee that a product needs, and not what it needs on top of "Paid /hour". Other products' fees move it, as they're in its slot average.
 - Amounts are whole won up to a trillion, and a quantity is from 1 to a million. `12,000` is read as 12000.
 - A segment sells one product, and two segments can't be on air at once. Split a shared show into a segment for each product.
 - A segment's tail is 30 minutes, unless `--tail-minutes` changes it.
-- A segment's times are in whole seconds. An order at its very start is its own, and one at the very end of its tail isn't.
+- A segment's times and a margin's `from` are in whole seconds. An order at a segment's very start is its own, and one at the very end of its tail isn't.
 - An hour may have one digit only where it follows a date and a space, and comes before a colon. `9:5`, `2025-3-4` and `2025-03-04T9:05` are refused. A refusal quotes the cell as it was written.
-- A leap second, such as 08:59:60, is read as 08:59:59. A segment can't start or end in one.
+- A leap second, such as 08:59:60, is read as 08:59:59. A segment can't start or end in one, and a `from` can't be in one.
 - An order, a return or `--as-of` dated after today in Korea is refused. So are a return from a day before its order, more returns than were sold, and a file with no orders.
 - An order may come back in several rows. Two identical rows are two returns, as long as that many were sold, so exports that overlap can count a return twice.
 - A return whose order isn't in orders.csv is left out, with a note.
@@ -45,5 +54,5 @@
 - The note on returns that stop appears if at least 10 units were due back after the day of one of the last six returns, and 10 more for each unit that did come later. It goes by the forecast as of that day, and by the returns that came within `--return-days`. A holiday can cause it too.
 - The note on a gap in the returns appears if at least 10 units were due back, by the report's forecast, in seven or more days on which none came within `--return-days`. It names only the gap in which the most were due.
 - The note on an unfinished day advises `--as-of` yesterday even if every order is from today, though that date is then refused.
-- A note changes no figure or exit code.
-- Expected losses are rounded to a won for each order, and rates to a won per minute at each step, with halves going to the even number.
+- A note changes no figure or exit code. Notes follow the report, so one that's cut short by a full disk or a closed pipe needn't get them.
+- Expected losses are rounded to a won for each order, and rates to a won per minute at each step, with halves going to the even number. "Paid /hour" is rounded in the same way. "Needed /hour" starts from the rounded "Slot /minute" and the exact sales profit per hour, and is rounded up, so -1.5 becomes -1.

@@ -113,7 +113,7 @@ test "a return cost is either read or noted as missing, whatever its heading" (d
     return
   }
 
-  expect found.has_note_on_return_cost() == (found.books.products[0].return_cost != 3)
+  expect found.has_note_on_return_cost() == (found.books.products[0].terms[0].return_cost != 3)
 }
 
 test "it's the column that counts for that note, and not what's in it" {

@@ -1,6 +1,6 @@
 // Turns the input files into checked values.
 import ./korean_time { Time }
-import ./sales { Order, Product, Return, max_quantity, max_won }
+import ./sales { Order, Product, Return, Terms, beginning, max_quantity, max_won }
 import ./schedule { Kind, ProductId, Schedule, Segment }
 import ./sheet { Mistake, Sheet }
 
@@ -33,30 +33,54 @@ fn Catalog.product_in(self, row: Sheet) -> ProductId {
   @ids.get(code) else fail row.mistake("product {code} isn't in {margins_file}")
 }
 
-fn read_margins(text: Str) -> Catalog {
-  var row = Sheet(margins_file, text, ["product", "margin"], optional: ["name", "return_cost"])
-  var catalog = Catalog { has_return_cost_column: row.has_column("return_cost") }
-  while row.next() {
-    code = row.id("product")
-    if catalog.ids.has(code) { fail row.mistake("product {code} is listed twice") }
-    has_return_cost = not row.cell("return_cost").is_empty()
-    catalog.ids[code] = catalog.products.size
-    catalog.products.push(Product {
-      code,
-      name: row.cell("name"),
-      margin: row.number("margin", -max_won, max_won),
-      return_cost: if has_return_cost { row.number("return_cost", 0, max_won) } else { 0 },
-    })
-  }
-
-  catalog
-}
-
-// Dropping a fraction from a start could credit a segment with an order from just before it.
-fn broadcast_time(row: Sheet, column: Str) -> Time {
+// Dropping a fraction from a start could give a segment or a margin an order from just before it.
+fn whole_time(row: Sheet, column: Str) -> Time {
   stamp = row.time(column)
   if stamp.has_fraction { fail row.misfit(column, "in whole seconds") }
   stamp.at
+}
+
+// When a row of the margins comes into force.
+fn margin_start(row: Sheet) -> Int {
+  written = row.cell("from")
+  if written.is_empty() { return beginning }
+  stamp = korean_time.parse(written)
+    else fail row.misfit("from", "a date or a time such as 2025-03-04 21:30")
+  if korean_time.is_date_alone(written) { stamp.at } else { whole_time(row, "from") }
+}
+
+data MarginRow { name: Text, terms: Terms }
+
+fn product_of(code: Str, take rows: List<MarginRow>) -> Product {
+  rows.sort_by_int(row => row.terms.from)
+  Product { code, name: rows[0].name, terms: rows.map(row => row.terms) }
+}
+
+fn read_margins(text: Str) -> Catalog {
+  var row =
+    Sheet(margins_file, text, ["product", "margin"], optional: ["name", "return_cost", "from"])
+  var rows_by_code = Map<Text, List<MarginRow>>(), starts = Set<(Text, Int)>()
+  while row.next() {
+    code = row.id("product")
+    from = margin_start(row)
+    if not starts.add((code, from)) { fail row.mistake("product {code} is listed twice") }
+    has_return_cost = not row.cell("return_cost").is_empty()
+    terms = Terms {
+      from,
+      margin: row.number("margin", -max_won, max_won),
+      return_cost: if has_return_cost { row.number("return_cost", 0, max_won) } else { 0 },
+    }
+
+    rows_by_code.get_or_insert(code, []).push(MarginRow { name: row.cell("name"), terms })
+  }
+
+  var catalog = Catalog { has_return_cost_column: row.has_column("return_cost") }
+  for code, rows in rows_by_code {
+    catalog.ids[code] = catalog.products.size
+    catalog.products.push(product_of(code, rows))
+  }
+
+  catalog
 }
 
 fn read_schedule(text: Str, catalog: Catalog) -> Schedule {
@@ -67,8 +91,8 @@ fn read_schedule(text: Str, catalog: Catalog) -> Schedule {
     if not ids.add(id) { fail row.mistake("segment {id} is listed twice") }
     kind =
       Kind.from_name(row.cell("kind").lower_ascii()) else fail row.misfit("kind", "live or rerun")
-    start = broadcast_time(row, "start")
-    end = broadcast_time(row, "end")
+    start = whole_time(row, "start")
+    end = whole_time(row, "end")
     if end <= start { fail row.mistake("segment {id} must end after it starts") }
     segments.push(Segment { id, product: catalog.product_in(row), kind, start, end })
   }
@@ -98,7 +122,12 @@ fn read_orders(text: Str, catalog: Catalog, now: Time) -> OrderBook {
     refuse_future(row, "placed", placed, now)
     book.positions[id] = book.orders.size
     quantity = row.number("quantity", 1, max_quantity)
-    book.orders.push(Order(id, catalog.product_in(row), placed, quantity))
+    product = catalog.product_in(row)
+    if catalog.products[product].terms_at(placed) is none {
+      fail row.mistake("order {id} was placed before any margin for {row.cell("product")}")
+    }
+
+    book.orders.push(Order(id, product, placed, quantity))
   }
 
   book

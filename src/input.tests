@@ -17,13 +17,13 @@ test "margins are read as a spreadsheet saves them" {
   text = "\u{feff}Name, Product ,MARGIN,return_cost,buyer\r\n"
     + "프라이팬, pan ,\"12,000\",3000,Kim\r\n,,,,\r\n,gift,-500,,Lee\r\n"
   expect read_margins(text).products == [
-    Product { code: "pan", name: "프라이팬", margin: 12_000, return_cost: 3000 },
-    Product { code: "gift", name: "", margin: -500, return_cost: 0 },
+    Product { code: "pan", name: "프라이팬", terms: [Terms { margin: 12_000, return_cost: 3000 }] },
+    Product { code: "gift", name: "", terms: [Terms { margin: -500, return_cost: 0 }] },
   ]
 }
 
 test "a heading may have a space for its underscore" {
-  expect read_margins("Product,Margin,Return cost\npan,5,3").products[0].return_cost == 3
+  expect read_margins("Product,Margin,Return cost\npan,5,3").products[0].terms[0].return_cost == 3
 }
 
 test "no column is lost by how its heading's words are joined or capitalized" {
@@ -31,7 +31,7 @@ test "no column is lost by how its heading's words are joined or capitalized" {
     "product,name,margin,return_cost".replace("_", each("_", " ", "-", "", "\u{3000}", " _"))
   written = each(headings, headings.upper_ascii(), headings.replace(",", " , "))
   expect read_margins("{written}\npan,Pan,5,3").products
-    == [Product { code: "pan", name: "Pan", margin: 5, return_cost: 3 }]
+    == [Product { code: "pan", name: "Pan", terms: [Terms { margin: 5, return_cost: 3 }] }]
 }
 
 test "two columns that aren't read may have the same heading" {
@@ -40,7 +40,7 @@ test "two columns that aren't read may have the same heading" {
 
 test "a margin may be as large as a trillion won, either way" {
   margin = each(max_won, -max_won)
-  expect read_margins("product,margin\npan,{margin}").products[0].margin == margin
+  expect read_margins("product,margin\npan,{margin}").products[0].terms[0].margin == margin
 }
 
 test "the wide spaces that a Korean keyboard types are trimmed too" {
@@ -60,6 +60,52 @@ test "a mistake in the margins is refused, with its place" {
   margin = each("", "1.5", "12,00", "35%", "1000000000001", "99999999999999999999")
   expect margins_mistake("{margins}hat,\"{margin}\"")
     .starts_with("margins.csv, line 4: margin must")
+}
+
+const dated = "product,margin,from"
+
+test "a product's rows may be in any order, and the earliest gives its name" {
+  text = """
+    product,name,margin,return_cost,from
+    pan,Sale,3,,1970-01-02
+    coat,Later,9,9,1970-01-01 0:00:01
+    pan,Pan,5,2,
+    coat,,7,1,1970-01-01
+    pan,Old,4,1,1969-12-31T15:01Z
+    """
+  products = read_margins(text).products
+  expect products.map(product => "{product.code} {product.name}") == ["pan Pan", "coat "]
+  expect products[0].terms == [
+    Terms { from: beginning, margin: 5, return_cost: 2 },
+    Terms { from: 60, margin: 4, return_cost: 1 },
+    Terms { from: 86_400, margin: 3, return_cost: 0 },
+  ]
+
+  expect products[1].terms.map(terms => terms.from) == [0, 1]
+}
+
+test "two rows for a product can't have the same moment, however it's written" {
+  same = each("2025-03-04", "2025-03-04 0:00", "2025-03-03 24:00", "2025-03-03T15:00:00.0Z")
+  expect margins_mistake("{dated}\npan,1,2025-03-04\npan,2,2025-03-05\ncoat,3,{same}\npan,1,{same}")
+    == "margins.csv, line 5: product pan is listed twice"
+  expect margins_mistake("{dated}\npan,1,\npan,2,2025-03-05\npan,3, ")
+    == "margins.csv, line 4: product pan is listed twice"
+  expect margins_mistake("{dated}\npan,1,\npan,2,0000-01-01\npan,3,9999-12-31") == "no mistake"
+}
+
+test "a from that's neither a date nor a segment's start is refused" {
+  (from, expected) = each(
+    ("soon", "a date or a time such as 2025-03-04 21:30"),
+    ("2025-02-30", "a date or a time such as 2025-03-04 21:30"),
+    ("2025-03-04 9:5", "a date or a time such as 2025-03-04 21:30"),
+    ("2025-03-04 21", "a time such as 2025-03-04 21:30"),
+    ("2025-03-04 00", "a time such as 2025-03-04 21:30"),
+    ("2025-03-04 21:30:00.5", "in whole seconds"),
+    ("2025-03-04 8:59:60", "in whole seconds"),
+  )
+
+  expect margins_mistake("{dated}\npan,1,{from}")
+    == "margins.csv, line 2: from must be {expected}, but is \"{from}\""
 }
 
 test "the schedule may be in any order" {

@@ -24,6 +24,9 @@ fn is_leap_second(text: Str) -> Bool {
 
 const ends_date = ascii_set("Tt ")
 
+// True if nothing follows the date in a text that `parse` reads, not even a bare hour.
+pub fn is_date_alone(text: Str) -> Bool { text.find_in(ends_date) is none }
+
 // Reads an ISO 8601 date or time, such as 2025-03-04 21:30. It's Korean time unless it has an
 // offset. After a space the hour may have one digit, as a spreadsheet saves it.
 pub fn parse(text: Str) -> Stamp? {

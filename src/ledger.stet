@@ -57,16 +57,17 @@ pub fn Tally.profit(self) -> i128 { @margin - @actual_loss - @expected_loss }
 
 // What one order adds to a figure. The forecast has no part in the actual ones.
 pub spec fn share(figure: Figure, order: Order, product: Product, forecast: Forecast) -> Int {
+  terms = product.in_force(order.placed) else return 0
   returned = order.returns.sum(back => Int(back.quantity))
   expected = (order.quantity - returned) * forecast.chance(order)
   match figure {
     :orders => 1
     :units => order.quantity
-    :margin => order.quantity * product.margin
+    :margin => order.quantity * terms.margin
     :actual_returns => returned
-    :actual_loss => returned * (product.margin + product.return_cost)
+    :actual_loss => returned * (terms.margin + terms.return_cost)
     :expected_returns => expected
-    :expected_loss => nearest(expected * (product.margin + product.return_cost), one_unit)
+    :expected_loss => nearest(expected * (terms.margin + terms.return_cost), one_unit)
   }
 }
 
@@ -81,13 +82,14 @@ pub fn tally_of(order: Order, product: Product, forecast: Forecast) -> Tally {
   claim result.expected_returns >= 0
   claim result.actual_returns * one_unit + result.expected_returns <= order.quantity * one_unit
 
-  loss_per_unit = i128(product.margin) + product.return_cost
+  terms = product.terms_at(order.placed) else panic("an order with no margin is refused")
+  loss_per_unit = i128(terms.margin) + terms.return_cost
   actual_returns = order.returned()
   expected_returns = forecast.expected_returns(order)
   Tally {
     orders: 1,
     units: order.quantity,
-    margin: i128(product.margin) * order.quantity,
+    margin: i128(terms.margin) * order.quantity,
     actual_returns,
     actual_loss: loss_per_unit * actual_returns,
     expected_returns,

@@ -1,8 +1,8 @@
 import ./korean_time { day }
-import ./sales { Return, max_quantity, max_won }
+import ./sales { Return, Terms, max_quantity, max_won }
 import ./schedule { Segment }
 
-const pan = Product { code: "pan", name: "", margin: 1000, return_cost: 300 }
+const pan = Product { code: "pan", name: "", terms: [Terms { margin: 1000, return_cost: 300 }] }
 
 fn with_returns(take order: Order, days_after: Size, quantity: Int) -> Order {
   expect order.add_return(Return { days_after, quantity })
@@ -30,7 +30,7 @@ test "a return loses its margin and costs its handling, whether actual or expect
 }
 
 test "the largest order of the dearest product fits" {
-  gold = Product { ..pan, margin: max_won, return_cost: max_won }
+  gold = Product { ..pan, terms: [Terms { margin: max_won, return_cost: max_won }] }
   tally = tally_of(Order("", 0, 40 * day, max_quantity), gold, quarter_come_back())
   expect tally.profit() == i128(max_won) * max_quantity / 2
 }

@@ -10,8 +10,28 @@ pub type Quantity = Int where 1 <= it <= max_quantity
 pub type Margin = Int where -max_won <= it <= max_won
 pub type Cost = Int where 0 <= it <= max_won
 
+// The `from` of terms that have always been in force. It's earlier than any Time.
+pub const beginning = Int.min_value()
+
 // Both amounts are in won for each unit. A returned unit loses its margin and costs `return_cost`.
-pub data Product { code: Text, name: Text, margin: Margin, return_cost: Cost }
+pub data Terms { from: Int = beginning, margin: Margin, return_cost: Cost }
+
+// Each of the terms is in force from its own `from` until the next one's.
+pub data Product { code: Text, name: Text, terms: List<Terms> }
+  where every at in 1..terms.size { terms[at - 1].from < terms[at].from }
+
+// The latest terms that had begun by then.
+pub spec fn Product.in_force(self, placed: Int) -> Terms? {
+  @terms.last_where(terms => terms.from <= placed)
+}
+
+// Returns none for a time before the earliest terms.
+pub fn Product.terms_at(self, placed: Time) -> Terms? {
+  claim result == @in_force(placed)
+
+  begun = @terms.partition_point(terms => terms.from <= placed)
+  if begun == 0 { none } else { @terms[begun - 1] }
+}
 
 // `days_after` counts calendar days from the order, so it's 0 on the same day.
 pub data Return { days_after: Size, quantity: Quantity }

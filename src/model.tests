@@ -6,7 +6,8 @@ import ./worlds { Back, Item, Sale, Show, World, day }
 pub type Row = Map<Text, Text>
 
 // An order, the segment that earned it, and the millionths of a unit that have yet to come back.
-data Entry { sale: Sale, earner: Show?, expected: Int }
+// The margin and the return cost are those that were in force when it was placed.
+data Entry { sale: Sale, earner: Show?, expected: Int, margin: Int, return_cost: Int }
 
 // `ranked` has the segments that the orders cover.
 pub data Model { last_day: Int, entries: List<Entry>, ranked: List<Show> }
@@ -27,7 +28,16 @@ pub fn Model.new(world: World) -> Model? {
     earner = world.shows
       .filter(show => show.item == sale.item and show.start <= sale.placed < show.end + world.tail)
       .last()
-    Entry { sale, earner, expected: history.expected_after(last_day, sale) }
+    change = world.changes
+      .filter(each => each.item == sale.item and each.from <= sale.placed)
+      .max_by(each => each.from)
+    Entry {
+      sale,
+      earner,
+      expected: history.expected_after(last_day, sale),
+      margin: change?.margin else sale.item.margin,
+      return_cost: change?.return_cost else sale.item.return_cost,
+    }
   })
 
   ranked = world.shows.filter(show => {
@@ -66,13 +76,13 @@ fn date_of(number: Int) -> Text { clock(number * day).trim_suffix(" 00:00:00") }
 pub fn Model.date(self) -> Text { date_of(@last_day) }
 
 fn Entry.returned(self) -> Int { @sale.backs.sum(back => back.quantity) }
-fn Entry.loss_per_unit(self) -> Int { @sale.item.margin + @sale.item.return_cost }
+fn Entry.loss_per_unit(self) -> Int { @margin + @return_cost }
 fn Entry.expected_loss(self) -> Int { mean(@expected * @loss_per_unit(), 1_000_000) }
 fn Entry.source(self) -> Text { @earner?.kind else "background" }
 
 fn Entry.profit(self) -> Int {
   kept = @sale.quantity - @returned()
-  kept * @sale.item.margin - @returned() * @sale.item.return_cost - @expected_loss()
+  kept * @margin - @returned() * @return_cost - @expected_loss()
 }
 
 fn unit_row(entries: [Entry]) -> Row {
@@ -88,7 +98,7 @@ fn account_row(entries: [Entry], product: Str, source: Str) -> Row {
   var row = unit_row(entries)
   row["product"] = product
   row["source"] = source
-  row["gross_margin"] = "{entries.sum(each => each.sale.quantity * each.sale.item.margin)}"
+  row["gross_margin"] = "{entries.sum(each => each.sale.quantity * each.margin)}"
   row["actual_loss"] = "{entries.sum(each => each.returned() * each.loss_per_unit())}"
   row["expected_loss"] = "{entries.sum(each => each.expected_loss())}"
   row

@@ -2,7 +2,7 @@ import ./analysis { Settings }
 import ./input { Files }
 import ./model { Model, Row }
 import ./sheet { Mistake }
-import ./worlds { Few, Recipe, World }
+import ./worlds { Change, Few, Recipe, World }
 
 // Reads a report back from its CSV, so that each cell is found by the name that's above it.
 fn rows_of(found: Analysis, view: View) -> List<Row> {
@@ -68,6 +68,29 @@ test "selling more of a product never moves the slot average that it's judged by
 
   for view in [View.products, :segments] {
     expect slot_averages_of_coats(world, view) == slot_averages_of_coats(boom, view)
+  }
+}
+
+test "a new margin changes nothing for earlier orders or other products, and no one's returns" (
+  recipe: Recipe,
+  chosen: u8,
+  seconds_later: Few,
+) {
+  world = World(recipe)
+  if Model(world) is none { return }
+  sale = world.sales[Int(chosen) % world.sales.size]
+  from = sale.placed + seconds_later
+  var changed = copy world
+  changed.change_margin(Change { item: sale.item, from, margin: 999_983, return_cost: 77 })
+
+  found = world.analyze()
+  (before, after) = (rows_of(found, :orders), rows_of(changed.analyze(), :orders))
+  expect before.size == after.size
+  for at, row in before {
+    expect after[at]["expected_returns"] == row["expected_returns"]
+    if row["product"] != sale.item.name or found.books.orders[at].placed < from {
+      expect after[at] == row
+    }
   }
 }
 

@@ -13,7 +13,11 @@ pub data Show { id: Text, item: Item, kind: Text, start: Int, end: Int }
 pub data Back { day: Int, quantity: Int }
 pub data Sale { id: Text, item: Item, placed: Int, quantity: Int, backs: List<Back> = [] }
 
+// A further row of the margins. An item's own margin and return cost hold until its first change.
+pub data Change { item: Item, from: Int, margin: Int, return_cost: Int }
+
 pub data World {
+  changes: List<Change>,
   shows: List<Show>,
   sales: List<Sale>,
   tail: Int,
@@ -55,7 +59,7 @@ table Tail | seconds: Int {
   a_day    | day
 }
 
-// When an order is placed, beside a segment.
+// When an order is placed or a margin changes, beside a segment.
 type Timing = prompt | early | midway | closing | ended | last_chance | missed | just_short
 
 fn Timing.beside(self, show: Show, tail: Int) -> Int {
@@ -86,7 +90,26 @@ type Parcels = List<Parcel> where it.size <= 2
 // With no `item`, it's for the segment's own product.
 data Purchase { item: Item?, timing: Timing, kept: Few, parcels: Parcels }
 type Purchases = List<Purchase> where it.size <= 4
-data Plan { item: Item, is_live: Bool, gap: Gap, length: Length, purchases: Purchases }
+
+table Deal  | margin: Int | return_cost: Int {
+  discount  | 4003        | 0
+  markup    | 52_007      | 900
+  clearance | -1501       | 3001
+}
+
+// A new margin for the segment's product.
+data Promotion { timing: Timing, deal: Deal }
+type Promotions = List<Promotion> where it.size <= 2
+
+data Plan {
+  item: Item,
+  is_live: Bool,
+  gap: Gap,
+  length: Length,
+  purchases: Purchases,
+  promotions: Promotions,
+}
+
 type Plans = List<Plan> where it.size <= 7
 
 // The report is as of a day that's counted from the start of one of the segments.
@@ -145,6 +168,12 @@ fn World.sell_to(edit self, crowd: Crowd, opening: Int) {
   }
 }
 
+// The program refuses a second row for the same product and moment.
+pub fn World.change_margin(edit self, change: Change) {
+  if @changes.any(other => other.item == change.item and other.from == change.from) { return }
+  @changes.push(change)
+}
+
 // The program refuses a return or an --as-of from after today.
 fn World.run_at(edit self, now: Int) {
   @now = now
@@ -155,6 +184,7 @@ fn World.run_at(edit self, now: Int) {
 pub fn World.new(recipe: Recipe) -> World {
   tail = recipe.tail.seconds
   var world = World {
+    changes: [],
     shows: [],
     sales: [],
     tail,
@@ -173,6 +203,16 @@ pub fn World.new(recipe: Recipe) -> World {
     world.shows.push(show)
     for Purchase { item, timing, kept, parcels } in plan.purchases {
       world.sell(item else show.item, timing.beside(show, tail), kept, parcels)
+    }
+
+    for Promotion { timing, deal } in plan.promotions {
+      from = timing.beside(show, tail)
+      world.change_margin(Change {
+        item: show.item,
+        from,
+        margin: deal.margin,
+        return_cost: deal.return_cost,
+      })
     }
   }
 
@@ -195,17 +235,28 @@ pub fn World.new(recipe: Recipe) -> World {
 
 fn in_utc(korean: Int) -> Text { "{Moment.from_seconds(korean - 9 * 3600)}" }
 
+// Each item's changes come before its earliest row. With no changes there's no `from` column.
+fn World.margins_text(self) -> Text {
+  (from_heading, no_from) = if @changes.is_empty() { ("", "") } else { (",from", ",") }
+  var text = "product,name,margin,return_cost{from_heading}\n"
+  for item in Item.all {
+    for Change { from, margin, return_cost, .. } in @changes.filter(each => each.item == item) {
+      text.add("{item.name},Changed,{margin},{return_cost},{in_utc(from)}\n")
+    }
+
+    text.add("{item.name},A {item.name},{item.margin},{item.return_cost}{no_from}\n")
+  }
+
+  text
+}
+
 // Runs the real code, on files whose schedule is backward and whose times are in UTC.
 pub fn World.analyze(self) -> Analysis {
   var files = Files {
-    margins: "product,name,margin,return_cost\n",
+    margins: @margins_text(),
     schedule: "segment,product,kind,start,end\n",
     orders: "order,product,placed,quantity\n",
     returns: "order,returned,quantity\n",
-  }
-
-  for item in Item.all {
-    files.margins.add("{item.name},A {item.name},{item.margin},{item.return_cost}\n")
   }
 
   for Show { id, item, kind, start, end } in @shows.reversed() {

@@ -21,6 +21,7 @@ pub table Column    | title: Str         | is_number: Bool {
   gross_margin      | "Gross margin"     | true
   actual_loss       | "Actual loss"      | true
   expected_loss     | "Expected loss"    | true
+  fees              | "Fees"             | true
   expected_profit   | "Expected profit"  | true
   profit_per_minute | "Profit /minute"   | true
   slot_per_minute   | "Slot /minute"     | true

@@ -16,6 +16,7 @@ pub data Books {
   products: List<Product>,
   has_return_cost_column: Bool,
   schedule: Schedule,
+  has_fee_column: Bool,
   orders: List<Order>,
   // Rows of returns for orders that aren't in the file. An export by date always has some, for
   // orders from before it begins.
@@ -83,8 +84,11 @@ fn read_margins(text: Str) -> Catalog {
   catalog
 }
 
-fn read_schedule(text: Str, catalog: Catalog) -> Schedule {
-  var row = Sheet(schedule_file, text, ["segment", "product", "kind", "start", "end"])
+data Lineup { schedule: Schedule, has_fee_column: Bool }
+
+fn read_schedule(text: Str, catalog: Catalog) -> Lineup {
+  var row =
+    Sheet(schedule_file, text, ["segment", "product", "kind", "start", "end"], optional: ["fee"])
   var segments = List<Segment>(), ids = Set<Text>()
   while row.next() {
     id = row.id("segment")
@@ -94,15 +98,18 @@ fn read_schedule(text: Str, catalog: Catalog) -> Schedule {
     start = whole_time(row, "start")
     end = whole_time(row, "end")
     if end <= start { fail row.mistake("segment {id} must end after it starts") }
-    segments.push(Segment { id, product: catalog.product_in(row), kind, start, end })
+    fee = if row.cell("fee").is_empty() { 0 } else { row.number("fee", -max_won, max_won) }
+    segments.push(Segment { id, product: catalog.product_in(row), kind, start, end, fee })
   }
 
-  Schedule(segments) catch overlap {
+  schedule = Schedule(segments) catch overlap {
     fail Mistake {
       file: schedule_file,
       message: "segments {overlap.first} and {overlap.second} are on air at the same time",
     }
   }
+
+  Lineup { schedule, has_fee_column: row.has_column("fee") }
 }
 
 // One mistyped year would make every order look too old to come back.
@@ -160,13 +167,14 @@ fn OrderBook.read_returns(edit self, text: Str, now: Time) -> Int {
 
 pub fn read(files: Files, now: Time) -> Books {
   catalog = read_margins(files.margins)
-  schedule = read_schedule(files.schedule, catalog)
+  lineup = read_schedule(files.schedule, catalog)
   var book = read_orders(files.orders, catalog, now)
   unmatched_returns = book.read_returns(files.returns, now)
   Books {
     products: catalog.products,
     has_return_cost_column: catalog.has_return_cost_column,
-    schedule,
+    schedule: lineup.schedule,
+    has_fee_column: lineup.has_fee_column,
     orders: book.orders,
     unmatched_returns,
   }

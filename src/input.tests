@@ -114,7 +114,7 @@ test "the schedule may be in any order" {
     b,coat,Rerun,1970-01-01 01:00,1970-01-01 02:00
     a,pan,live,1970-01-01 00:00,1970-01-01 01:00
     """
-  expect read_schedule(text, read_margins(margins)).segments == [
+  expect read_schedule(text, read_margins(margins)).schedule.segments == [
     Segment { id: "a", product: 0, kind: :live, start: 0, end: 3600 },
     Segment { id: "b", product: 1, kind: :rerun, start: 3600, end: 7200 },
   ]
@@ -138,6 +138,23 @@ test "a mistake in the schedule is refused, with its place" {
     == `schedule.csv, line 2: start must be in whole seconds, but is "2025-03-04 10:00:00.5"`
   expect schedule_mistake("a,pan,live,2025-03-04 10:00,2025-03-04 10:59:60")
     == `schedule.csv, line 2: end must be in whole seconds, but is "2025-03-04 10:59:60"`
+}
+
+fn lineup_with_fee(cell: Str) -> Lineup {
+  text =
+    "Fee,segment,product,kind,start,end\n\"{cell}\",a,pan,rerun,2025-03-04 9:00,2025-03-04 10:00"
+  read_schedule(text, read_margins(margins))
+}
+
+test "a fee is an amount like a margin, and an empty one is 0" {
+  (cell, fee) = each(("90,000", 90_000), (" ", 0), ("{max_won}", max_won), ("-{max_won}", -max_won))
+  lineup = lineup_with_fee(cell)
+  expect lineup.has_fee_column and lineup.schedule.segments[0].fee == fee
+}
+
+test "a mistake in a fee is refused, with its place" {
+  cell = each("1.5", "12,00", "free", "1000000000001", "-1000000000001")
+  expect lineup_with_fee(cell) fails Mistake { file: "schedule.csv", line: some(2), .. }
 }
 
 // Small files, of which one has columns added on its left and its right.

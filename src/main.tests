@@ -544,6 +544,69 @@ test "two margins from the same moment exit with 1" with scenarios {
   })
 }
 
+// The tour sells nothing, s2 has a cost, and s5 isn't ranked.
+fn with_fees(scene: fn()) {
+  fee_margins = """
+    product,name,margin,return_cost
+    pan,Pan,6000,3000
+    coat,Coat,12000,6000
+    tour,Tour,0,
+    """
+  paid_shows = """
+    segment,product,kind,start,end,fee
+    s1,pan,live,2025-03-03 21:00,2025-03-03 22:00,"90,000"
+    s2,coat,live,2025-03-10 21:00,2025-03-10 22:00,-30000
+    s3,tour,live,2025-03-17 21:00,2025-03-17 21:30,30000
+    s4,pan,rerun,2025-03-17 21:30,2025-03-17 21:40,
+    s5,tour,live,2025-03-24 21:00,2025-03-24 22:00,9000000
+    """
+  with_two_shows(() => {
+    write_file("in/margins.csv", fee_margins)
+    write_file("in/schedule.csv", paid_shows)
+    write_file("in/orders.csv", "{two_orders}\nc,pan,2025-03-17 21:35,1\nd,coat,2025-03-17 23:00,1")
+    scene()
+  })
+}
+
+test "fees count for their product, and in the others' slot averages" with scenarios {
+  expected = """
+    Products by expected profit per minute, against their slots
+    As of 2025-03-17. Money is in won, and returns are in units.
+
+                                  Units   Actual  Expected           Expected   Profit     Slot  Above  Slot
+    Rank  Product  Name  Minutes   sold  returns   returns     Fees    profit  /minute  /minute   slot  basis
+       1  pan      Pan        70     11        2      0.00   90,000   138,000    1,971    1,333    638  weekday and hour
+       2  coat     Coat       60     10        0      0.00  -30,000    90,000    1,500    1,680   -180  weekday and hour
+       3  tour     Tour       30      0        0      0.00   30,000    30,000    1,000    1,754   -754  weekday and hour
+
+    """
+  with_fees(() => { expect run_command("in").stdout == expected })
+}
+
+test "each ranked segment shows its own fee" with scenarios {
+  expected = """
+    Segments by expected profit per minute, against their slots
+    As of 2025-03-17. Money is in won, and returns are in units.
+
+                                                                       Units   Actual  Expected           Expected   Profit     Slot  Above  Slot
+    Rank  Segment  Day  Start                Source  Product  Minutes   sold  returns   returns     Fees    profit  /minute  /minute   slot  basis
+       1  s1       Mon  2025-03-03 21:00:00  live    pan           60     10        2      0.00   90,000   132,000    2,200    1,333    867  weekday and hour
+       2  s2       Mon  2025-03-10 21:00:00  live    coat          60     10        0      0.00  -30,000    90,000    1,500    1,680   -180  weekday and hour
+       3  s4       Mon  2025-03-17 21:30:00  rerun   pan           10      1        0      0.00        0     6,000      600    1,333   -733  weekday and hour
+       4  s3       Mon  2025-03-17 21:00:00  live    tour          30      0        0      0.00   30,000    30,000    1,000    1,754   -754  weekday and hour
+
+    """
+  with_fees(() => { expect run_command("in --show segments").stdout == expected })
+}
+
+test "a fee column gives the rankings a column for fees, even if it's empty" with scenarios {
+  with_two_shows(() => {
+    write_file("in/schedule.csv", "segment,product,kind,start,end,fee")
+    expect run_command("in --csv --show {each("products", "segments")}").stdout
+      .contains(",expected_returns,fees,expected_profit,")
+  })
+}
+
 test "a mistake in a file exits with 1, and prints no report" with scenarios {
   with_tool(() => {
     write_file("in/returns.csv", "order,returned,quantity\na,2025-01-11,21")

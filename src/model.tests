@@ -10,7 +10,7 @@ pub type Row = Map<Text, Text>
 data Entry { sale: Sale, earner: Show?, expected: Int, margin: Int, return_cost: Int }
 
 // `ranked` has the segments that the orders cover.
-pub data Model { last_day: Int, entries: List<Entry>, ranked: List<Show> }
+pub data Model { last_day: Int, entries: List<Entry>, ranked: List<Show>, has_fee_column: Bool }
 
 // There's no report if there are no orders by the last day.
 pub fn Model.new(world: World) -> Model? {
@@ -52,7 +52,7 @@ pub fn Model.new(world: World) -> Model? {
     show.start / day >= first_order / day and show.end > first_order and is_over
   })
 
-  Model { last_day, entries, ranked }
+  Model { last_day, entries, ranked, has_fee_column: world.has_fee_column }
 }
 
 // The nearest whole number, or the even one of two that are as near.
@@ -139,9 +139,12 @@ fn Model.earned_by(self, shows: [Show]) -> List<Entry> {
   @entries.filter(each => each.earner is some(show) and shows.has(show))
 }
 
+fn Model.profit(self, shows: [Show]) -> Int {
+  @earned_by(shows).sum(each => each.profit()) + shows.sum(show => show.fee)
+}
+
 fn Model.rate(self, shows: [Show]) -> Int {
-  profit = @earned_by(shows).sum(each => each.profit())
-  mean(profit * 60, shows.sum(show => show.end - show.start))
+  mean(@profit(shows) * 60, shows.sum(show => show.end - show.start))
 }
 
 // How long a segment was on air in one hour of the clock.
@@ -180,6 +183,8 @@ fn Model.standing(self, shows: [Show], all: [Spell]) -> Standing {
   rate = @rate(shows)
   row["product"] = shows[0].item.name
   row["minutes"] = two_places(seconds, 60).without_trailing_zeros()
+  if @has_fee_column { row["fees"] = "{shows.sum(show => show.fee)}" }
+  row["expected_profit"] = "{@profit(shows)}"
   row["profit_per_minute"] = "{rate}"
 
   var weighted = 0, widest = 0

@@ -11,10 +11,14 @@ import ./slots { Airing, Averages, Basis, Usual, hours_of, seconds_in, seconds_i
 pub data Standing {
   id: Size,
   tally: Tally,
+  fees: i128,
   seconds: Int,
   rate: i128,     // expected profit in won per minute
   usual: Usual?,  // with the widest basis that any of its airtime needed
 }
+
+// Expected profit, with fees.
+pub fn Standing.profit(self) -> i128 { @tally.profit() + @fees }
 
 // How many won a minute it earns above its slots.
 pub fn Standing.lift(self) -> i128? { @rate - (try @usual).rate }
@@ -28,7 +32,8 @@ fn per_minute(won: i128, seconds: Int) -> i128 { divide(won * minute, seconds) }
 fn Aired.airings(self) -> List<Airing> {
   claim slots.is_cut_from(result, @segment, @rate())
 
-  slots.airings_of(@segment, per_minute(@tally.profit(), @segment.end - @segment.start))
+  profit = @tally.profit() + @segment.fee
+  slots.airings_of(@segment, per_minute(profit, @segment.end - @segment.start))
 }
 
 // For each product and slot, the airings have the same airtime and earnings as the segments.
@@ -89,7 +94,13 @@ fn Channel.usual(self, judged: Airing) -> Usual? {
 }
 
 // The running totals for one standing. `usual` adds up the slots' rates for each second.
-data Score { tally: Tally = Tally {}, seconds: Int = 0, usual: i128 = 0, basis: Basis? = none }
+data Score {
+  tally: Tally = Tally {},
+  fees: i128 = 0,
+  seconds: Int = 0,
+  usual: i128 = 0,
+  basis: Basis? = none,
+}
 
 fn Score.add_airtime(edit self, seconds: Int, usual: Usual?) {
   @seconds += seconds
@@ -104,6 +115,7 @@ fn Score.add(edit self, aired: Aired, channel: Channel) {
     @tally.figure(figure) == (old @tally).figure(figure) + aired.tally.figure(figure)
   }
 
+  claim @fees == old @fees + aired.segment.fee
   claim @seconds == old @seconds + aired.seconds()
   claim @usual == old @usual + usual_total(aired, channel.aired)
   claim (@basis is not none) == (old @basis is not none or has_rival(aired, channel.aired))
@@ -119,6 +131,7 @@ fn Score.add(edit self, aired: Aired, channel: Channel) {
   }
 
   @tally = @tally.plus(aired.tally)
+  @fees += aired.segment.fee
   spec rivals = rivals_of(channel.aired, aired.segment.product)
   spec hours = hours_of(aired.segment)
   airings = aired.airings()
@@ -145,7 +158,7 @@ fn Standing.new(id: Size, own: [Aired], channel: Channel) -> Standing {
 
   var score = Score {}
   for done, aired in own {
-    invariant score.tally.margin - score.tally.actual_loss - score.tally.expected_loss
+    invariant score.tally.margin - score.tally.actual_loss - score.tally.expected_loss + score.fees
       == own[..done].sum(each => each.profit())
     invariant score.seconds == own[..done].sum(each => each.seconds())
     invariant score.usual == own[..done].sum(each => usual_total(each, channel.aired))
@@ -157,8 +170,9 @@ fn Standing.new(id: Size, own: [Aired], channel: Channel) -> Standing {
   Standing {
     id,
     tally: score.tally,
+    fees: score.fees,
     seconds: score.seconds,
-    rate: per_minute(score.tally.profit(), score.seconds),
+    rate: per_minute(score.tally.profit() + score.fees, score.seconds),
     usual: score.basis.map(basis => Usual { basis, rate: usual_rate }),
   }
 }

@@ -3,7 +3,9 @@ part of ranking
 
 spec fn Aired.seconds(self) -> Int { @segment.end - @segment.start }
 
-spec fn Aired.profit(self) -> Int { @tally.margin - @tally.actual_loss - @tally.expected_loss }
+spec fn Aired.profit(self) -> Int {
+  @tally.margin - @tally.actual_loss - @tally.expected_loss + @segment.fee
+}
 
 spec fn Aired.rate(self) -> Int { nearest(60 * @profit(), @seconds()) }
 
@@ -71,6 +73,7 @@ spec fn Standing.is_of(self, own: [Aired], aired: [Aired]) -> Bool {
   (every figure: Figure {
     @tally.figure(figure) == own.sum(each => each.tally.figure(figure))
   })
+    and @fees == own.sum(each => each.segment.fee)
     and @seconds == own.sum(each => each.seconds())
     and @rate == nearest(60 * own.sum(each => each.profit()), @seconds)
     and is_widest(@usual?.basis, own, aired)

@@ -43,7 +43,11 @@ spec fn fits_tally(column: Column, cell: [u8], tally: Tally) -> Bool {
 }
 
 spec fn fits_standing(column: Column, cell: [u8], standing: Standing) -> Bool {
+  tally = standing.tally
+  sales_profit = tally.margin - tally.actual_loss - tally.expected_loss
   match column {
+    :fees => cell == signed_decimal(standing.fees)
+    :expected_profit => cell == signed_decimal(sales_profit + standing.fees)
     :profit_per_minute => cell == signed_decimal(standing.rate)
     :slot_per_minute => if standing.usual is some(usual) {
       cell == signed_decimal(usual.rate)
@@ -55,7 +59,7 @@ spec fn fits_standing(column: Column, cell: [u8], standing: Standing) -> Bool {
     } else {
       cell.is_empty()
     }
-    else => fits_tally(column, cell, standing.tally)
+    else => fits_tally(column, cell, tally)
   }
 }
 
@@ -88,16 +92,19 @@ fn account_cells(tally: Tally) -> List<Text> {
     + ["{tally.margin}", "{tally.actual_loss}", "{tally.expected_loss}", "{tally.profit()}"]
 }
 
-const standing_columns: List<Column> = [Column.minutes]
-  + unit_columns
-  + [:expected_profit, :profit_per_minute, :slot_per_minute, :above_slot, :slot_basis]
+fn standing_columns(has_fees: Bool) -> List<Column> {
+  var shown = [Column.minutes] + unit_columns
+  if has_fees { shown.push(:fees) }
+  shown + [:expected_profit, :profit_per_minute, :slot_per_minute, :above_slot, :slot_basis]
+}
 
-fn standing_cells(standing: Standing) -> List<Text> {
-  claim shows_standing(standing_columns, result, standing)
+fn standing_cells(standing: Standing, has_fees: Bool) -> List<Text> {
+  claim shows_standing(standing_columns(has_fees), result, standing)
 
   var cells: List<Text> = [two_places(standing.seconds, minute).without_trailing_zeros()]
   cells.append(unit_cells(standing.tally))
-  cells.append(["{standing.tally.profit()}", "{standing.rate}"])
+  if has_fees { cells.push("{standing.fees}") }
+  cells.append(["{standing.profit()}", "{standing.rate}"])
   if standing.usual is some(usual) and standing.lift() is some(lift) {
     cells.append(["{usual.rate}", "{lift}", usual.basis.label])
   } else {
@@ -112,15 +119,15 @@ fn place_cell(place: Int?) -> Text {
 }
 
 fn product_row(standing: Standing, place: Int?, books: Books) -> List<Text> {
-  claim shows_standing(View.products.columns(), result, standing)
+  claim shows_standing(View.products.columns(books.has_fee_column), result, standing)
   claim result[0] == place_cell(place) and result[1] == books.products[standing.id].code
 
   product = books.products[standing.id]
-  [place_cell(place), product.code, product.name] + standing_cells(standing)
+  [place_cell(place), product.code, product.name] + standing_cells(standing, books.has_fee_column)
 }
 
 fn segment_row(standing: Standing, place: Int?, books: Books) -> List<Text> {
-  claim shows_standing(View.segments.columns(), result, standing)
+  claim shows_standing(View.segments.columns(books.has_fee_column), result, standing)
   claim result[0] == place_cell(place) and result[1] == books.schedule.segments[standing.id].id
 
   segment = books.schedule.segments[standing.id]
@@ -133,7 +140,7 @@ fn segment_row(standing: Standing, place: Int?, books: Books) -> List<Text> {
     books.products[segment.product].code,
   ]
 
-  cells + standing_cells(standing)
+  cells + standing_cells(standing, books.has_fee_column)
 }
 
 fn product_rows<E>(analysis: Analysis, add: fn(List<Text>) fails E) {
@@ -151,7 +158,7 @@ fn segment_rows<E>(analysis: Analysis, add: fn(List<Text>) fails E) {
 }
 
 fn source_row(code: Text, name: Text, source: Text, tally: Tally) -> List<Text> {
-  claim shows_tally(View.sources.columns(), result, tally)
+  claim every has_fees: Bool { shows_tally(View.sources.columns(has_fees), result, tally) }
 
   [code, name, source, "{tally.orders}"] + account_cells(tally)
 }
@@ -244,7 +251,7 @@ fn source_rows<E>(analysis: Analysis, add: fn(List<Text>) fails E) {
 fn order_row(analysis: Analysis, at: Size) -> List<Text> {
   spec own = analysis.books.orders[at]
   claim shows_tally(
-    View.orders.columns(),
+    View.orders.columns(analysis.books.has_fee_column),
     result,
     ledger.tally_of(own, analysis.books.products[own.product], analysis.forecast),
   )
@@ -270,12 +277,13 @@ fn order_row(analysis: Analysis, at: Size) -> List<Text> {
   cells + account_cells(ledger.tally_of(order, product, analysis.forecast))
 }
 
-fn View.columns(self) -> List<Column> {
+fn View.columns(self, has_fees: Bool) -> List<Column> {
   claim result.has(:actual_returns) and result.has(:expected_returns)
 
   match self {
-    :products => [Column.rank, :product, :product_name] + standing_columns
-    :segments => [Column.rank, :segment, :weekday, :start, :source, :product] + standing_columns
+    :products => [Column.rank, :product, :product_name] + standing_columns(has_fees)
+    :segments =>
+      [Column.rank, :segment, :weekday, :start, :source, :product] + standing_columns(has_fees)
     :sources => [Column.product, :product_name, :source, :orders] + account_columns
     :orders => [Column.order, :placed, :product, :source, :segment] + account_columns
   }
@@ -294,13 +302,13 @@ pub fn for_terminal(analysis: Analysis, view: View) -> Text {
   var rows = List<List<Text>>()
   view.each_row(analysis, row => rows.push(row))
   date = korean_time.date_text(analysis.as_of)
-  body = columns.layout(view.columns(), rows)
+  body = columns.layout(view.columns(analysis.books.has_fee_column), rows)
   "{view.heading}\nAs of {date}. Money is in won, and returns are in units.\n\n{body}"
 }
 
 // Writes a row at a time. Without the byte-order mark, Excel would garble Korean names.
 pub fn for_spreadsheet<E>(analysis: Analysis, view: View, write: fn([u8]) fails E) {
-  shown = view.columns()
+  shown = view.columns(analysis.books.has_fee_column)
   var sheet = csv.Writer.for_people(',', shown.map(column => column.csv_format()))
   sheet.write_row(shown.map(column => column.name))
   write("\u{feff}{sheet.take_text()}")

@@ -6,8 +6,9 @@ pub type ProductId = Size
 
 pub type Kind = live | rerun
 
-// A segment is on air from `start` until just before `end`.
-pub data Segment { id: Text, product: ProductId, kind: Kind, start: Time, end: Time }
+// A segment is on air from `start` until just before `end`. The supplier pays `fee` won for it, and
+// a negative fee is a cost.
+pub data Segment { id: Text, product: ProductId, kind: Kind, start: Time, end: Time, fee: Int = 0 }
   where start < end
 
 // How long a segment goes on earning orders after it ends, in seconds.

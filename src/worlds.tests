@@ -9,7 +9,7 @@ pub table Item | margin: Int | return_cost: Int {
 }
 
 // Times are in seconds and days since the start of 1970, on a Korean clock.
-pub data Show { id: Text, item: Item, kind: Text, start: Int, end: Int }
+pub data Show { id: Text, item: Item, kind: Text, start: Int, end: Int, fee: Int }
 pub data Back { day: Int, quantity: Int }
 pub data Sale { id: Text, item: Item, placed: Int, quantity: Int, backs: List<Back> = [] }
 
@@ -19,6 +19,7 @@ pub data Change { item: Item, from: Int, margin: Int, return_cost: Int }
 pub data World {
   changes: List<Change>,
   shows: List<Show>,
+  has_fee_column: Bool,
   sales: List<Sale>,
   tail: Int,
   last_day: Int?,  // --as-of
@@ -101,11 +102,19 @@ table Deal  | margin: Int | return_cost: Int {
 data Promotion { timing: Timing, deal: Deal }
 type Promotions = List<Promotion> where it.size <= 2
 
+table Fee | won: Int {
+  free    | 0
+  modest  | 45_001
+  large   | 3_000_007
+  host    | -20_011
+}
+
 data Plan {
   item: Item,
   is_live: Bool,
   gap: Gap,
   length: Length,
+  fee: Fee,
   purchases: Purchases,
   promotions: Promotions,
 }
@@ -139,6 +148,7 @@ pub data Recipe {
   crowd: Crowd,
   window: Window,
   plans: Plans,
+  has_fee_column: Bool,
   opening: Opening,
   tail: Tail,
   cutoff: Cutoff?,
@@ -186,6 +196,7 @@ pub fn World.new(recipe: Recipe) -> World {
   var world = World {
     changes: [],
     shows: [],
+    has_fee_column: recipe.has_fee_column,
     sales: [],
     tail,
     last_day: none,
@@ -199,7 +210,8 @@ pub fn World.new(recipe: Recipe) -> World {
     start = now + plan.gap.seconds
     now = start + plan.length.seconds
     kind = if plan.is_live { "live" } else { "rerun" }
-    show = Show { id: "s{at}", item: plan.item, kind, start, end: now }
+    fee = if recipe.has_fee_column { plan.fee.won } else { 0 }
+    show = Show { id: "s{at}", item: plan.item, kind, start, end: now, fee }
     world.shows.push(show)
     for Purchase { item, timing, kept, parcels } in plan.purchases {
       world.sell(item else show.item, timing.beside(show, tail), kept, parcels)
@@ -254,13 +266,14 @@ fn World.margins_text(self) -> Text {
 pub fn World.analyze(self) -> Analysis {
   var files = Files {
     margins: @margins_text(),
-    schedule: "segment,product,kind,start,end\n",
+    schedule: "segment,product,kind,start,end{if @has_fee_column { ",fee" } else { "" }}\n",
     orders: "order,product,placed,quantity\n",
     returns: "order,returned,quantity\n",
   }
 
-  for Show { id, item, kind, start, end } in @shows.reversed() {
-    files.schedule.add("{id},{item.name},{kind},{in_utc(start)},{in_utc(end)}\n")
+  for Show { id, item, kind, start, end, fee } in @shows.reversed() {
+    fee_cell = if not @has_fee_column { "" } else if fee == 0 { "," } else { ",{fee}" }
+    files.schedule.add("{id},{item.name},{kind},{in_utc(start)},{in_utc(end)}{fee_cell}\n")
   }
 
   for Sale { id, item, placed, quantity, backs } in @sales {

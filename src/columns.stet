@@ -21,11 +21,14 @@ pub table Column    | title: Str         | is_number: Bool {
   gross_margin      | "Gross margin"     | true
   actual_loss       | "Actual loss"      | true
   expected_loss     | "Expected loss"    | true
+  sales_profit      | "Sales profit"     | true
   fees              | "Fees"             | true
   expected_profit   | "Expected profit"  | true
   profit_per_minute | "Profit /minute"   | true
   slot_per_minute   | "Slot /minute"     | true
   above_slot        | "Above slot"       | true
+  paid_per_hour     | "Paid /hour"       | true
+  needed_per_hour   | "Needed /hour"     | true
   slot_basis        | "Slot basis"       | false
 }
 

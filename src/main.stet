@@ -74,6 +74,9 @@ fn main() -> u8 {
     return io.report(3, "airtime: the output is incomplete: {e}")
   }
 
-  for note in found.notes(settings) { io.print_error("airtime: note: {note}") }
+  for note in report.notes(found, options.show, settings) {
+    io.print_error("airtime: note: {note}")
+  }
+
   0
 }

@@ -607,6 +607,45 @@ test "a fee column gives the rankings a column for fees, even if it's empty" wit
   })
 }
 
+test "says what each product pays, and what it needs to" with scenarios {
+  expected = """
+    The fee that each product pays, and the fee that it needs to match its slots
+    As of 2025-03-17. Money is in won, and returns are in units.
+
+                                  Units   Actual  Expected    Sales              Slot     Paid   Needed  Slot
+    Rank  Product  Name  Minutes   sold  returns   returns   profit     Fees  /minute    /hour    /hour  basis
+       1  pan      Pan        70     11        2      0.00   48,000   90,000    1,333   77,143   38,838  weekday and hour
+       2  coat     Coat       60     10        0      0.00  120,000  -30,000    1,680  -30,000  -19,200  weekday and hour
+       3  tour     Tour       30      0        0      0.00        0   30,000    1,754   60,000  105,240  weekday and hour
+
+    """
+  with_fees(() => { expect run_command("in --show fees").stdout == expected })
+}
+
+test "a product with no slot average needs no particular fee" with scenarios {
+  with_two_shows(() => {
+    write_file("in/schedule.csv", one_show)
+    expect run_command("in --show fees --csv").stdout
+      == "\u{feff}rank,product,product_name,minutes,units,actual_returns,expected_returns,"
+        + "sales_profit,fees,slot_per_minute,paid_per_hour,needed_per_hour,slot_basis\r\n"
+        + ",pan,,60,10,2,0.00,42000,0,,0,,no other product\r\n"
+  })
+}
+
+test "the fees report alone has a note if there's no fee column" with scenarios {
+  with_two_shows(() => {
+    usual = notes_in(run_command("in"))
+    expect not usual.any(note => note.contains("fee"))
+    expect notes_in(run_command("in --show {each("segments", "sources", "orders")}")) == usual
+    expect notes_in(run_command("in --show fees{each("", " --csv")}"))
+      == usual + ["schedule.csv has no fee column, so no fees are counted"]
+
+    // It's the column that counts, and not what's in it.
+    write_file("in/schedule.csv", two_shows.replace("end", "end,fee").replace("22:00", "22:00,"))
+    expect notes_in(run_command("in --show fees")) == usual
+  })
+}
+
 test "a mistake in a file exits with 1, and prints no report" with scenarios {
   with_tool(() => {
     write_file("in/returns.csv", "order,returned,quantity\na,2025-01-11,21")

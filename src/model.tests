@@ -242,6 +242,29 @@ pub fn Model.products(self) -> List<Row> {
   }))
 }
 
+// The products report's rows, with other columns.
+pub fn Model.fees(self) -> List<Row> {
+  @products().map(product => {
+    shows = @ranked.filter(show => show.item.name == product["product"])
+    seconds = shows.sum(show => show.end - show.start)
+    sales = @earned_by(shows).sum(each => each.profit())
+    fees = shows.sum(show => show.fee)
+
+    var row = copy product
+    row.retain((name, _) => name is not "expected_profit" | "profit_per_minute" | "above_slot")
+    row["sales_profit"] = "{sales}"
+    row["fees"] = "{fees}"
+    row["paid_per_hour"] = "{mean(fees * 3600, seconds)}"
+    row["needed_per_hour"] = if product["slot_per_minute"].to_int() is some(usual) {
+      "{(60 * usual * seconds - 3600 * sales).ceil_div(seconds)}"
+    } else {
+      ""
+    }
+
+    row
+  })
+}
+
 // The whole units that a history expects back on the days from `first` to `last`.
 fn Model.due(self, history: History, first: Int, last: Int) -> Int {
   @entries.sum(each => {

@@ -23,6 +23,17 @@ pub fn Standing.profit(self) -> i128 { @tally.profit() + @fees }
 // How many won a minute it earns above its slots.
 pub fn Standing.lift(self) -> i128? { @rate - (try @usual).rate }
 
+pub fn Standing.paid_per_hour(self) -> i128 { divide(@fees * korean_time.hour, @seconds) }
+
+// The fee for each hour at which it would match its slots, rounded up to a won.
+pub fn Standing.needed_per_hour(self) -> i128? {
+  require @seconds >= 1
+
+  slots_per_hour = 60 * (try @usual).rate
+  shortfall = slots_per_hour * @seconds - @tally.profit() * korean_time.hour
+  shortfall.div_round(@seconds, :ceiling)
+}
+
 pub data Ranking { products: List<Standing>, segments: List<Standing> }
 
 pub data Aired { position: Size, segment: Segment, tally: Tally }

@@ -49,3 +49,14 @@ test "the only product on air has no place" {
   expect ranking.segments.map(each => each.id) == [1, 0]
   expect places(ranking.segments).all(place => place is none)
 }
+
+// The rival earns 10 won a minute, and product 0 has two hours.
+test "the fee that's needed is rounded up, and the one that's paid to the even won" {
+  (margin, needed) = each((1203, -1), (1202, -1), (1201, 0), (1200, 0), (1199, 1), (-1, 601))
+  standings = rank_rows([(0, 9, 120, margin), (1, 9 + week, 120, 1200)]).products
+  own = standings.first_where(each => each.id == 0) else panic("it aired")
+  expect own.needed_per_hour() == needed
+
+  (fees, paid) = each((1, 0), (3, 2), (-3, -2), (-5, -2))
+  expect Standing { ..own, fees }.paid_per_hour() == paid
+}

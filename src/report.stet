@@ -1,12 +1,13 @@
 // The reports that the command prints.
 import csv
-import ./analysis { Analysis, journal_of }
+import ./analysis { Analysis, Settings, journal_of }
 import ./columns { Column, in_hundredths, two_places }
 import ./forecast { one_unit }
-import ./input { Books }
+import ./input { Books, schedule_file }
 import ./korean_time { minute }
 import ./ledger { Figure, Journal, Tally }
 import ./ranking { Standing }
+import ./rounding { nearest }
 import ./sales { Order }
 import ./schedule { Kind }
 
@@ -15,6 +16,7 @@ pub table View | heading: Str {
   segments     | "Segments by expected profit per minute, against their slots"
   sources      | "Each product's orders, from live segments, reruns and background demand"
   orders       | "Each order, and what it's credited to"
+  fees         | "The fee that each product pays, and the fee that it needs to match its slots"
 }
 
 type Source = live | rerun | background
@@ -46,6 +48,7 @@ spec fn fits_standing(column: Column, cell: [u8], standing: Standing) -> Bool {
   tally = standing.tally
   sales_profit = tally.margin - tally.actual_loss - tally.expected_loss
   match column {
+    :sales_profit => cell == signed_decimal(sales_profit)
     :fees => cell == signed_decimal(standing.fees)
     :expected_profit => cell == signed_decimal(sales_profit + standing.fees)
     :profit_per_minute => cell == signed_decimal(standing.rate)
@@ -56,6 +59,12 @@ spec fn fits_standing(column: Column, cell: [u8], standing: Standing) -> Bool {
     }
     :above_slot => if standing.usual is some(usual) {
       cell == signed_decimal(standing.rate - usual.rate)
+    } else {
+      cell.is_empty()
+    }
+    :paid_per_hour => cell == signed_decimal(nearest(3600 * standing.fees, standing.seconds))
+    :needed_per_hour => if standing.usual is some(usual) and standing.seconds > 0 {
+      cell == signed_decimal(60 * usual.rate - (3600 * sales_profit).floor_div(standing.seconds))
     } else {
       cell.is_empty()
     }
@@ -92,8 +101,18 @@ fn account_cells(tally: Tally) -> List<Text> {
     + ["{tally.margin}", "{tally.actual_loss}", "{tally.expected_loss}", "{tally.profit()}"]
 }
 
+const airtime_columns: List<Column> = [Column.minutes] + unit_columns
+
+fn airtime_cells(standing: Standing) -> List<Text> {
+  claim shows_standing(airtime_columns, result, standing)
+
+  [two_places(standing.seconds, minute).without_trailing_zeros()] + unit_cells(standing.tally)
+}
+
+const no_basis = "no other product"
+
 fn standing_columns(has_fees: Bool) -> List<Column> {
-  var shown = [Column.minutes] + unit_columns
+  var shown = copy airtime_columns
   if has_fees { shown.push(:fees) }
   shown + [:expected_profit, :profit_per_minute, :slot_per_minute, :above_slot, :slot_basis]
 }
@@ -101,14 +120,31 @@ fn standing_columns(has_fees: Bool) -> List<Column> {
 fn standing_cells(standing: Standing, has_fees: Bool) -> List<Text> {
   claim shows_standing(standing_columns(has_fees), result, standing)
 
-  var cells: List<Text> = [two_places(standing.seconds, minute).without_trailing_zeros()]
-  cells.append(unit_cells(standing.tally))
+  var cells = airtime_cells(standing)
   if has_fees { cells.push("{standing.fees}") }
   cells.append(["{standing.profit()}", "{standing.rate}"])
   if standing.usual is some(usual) and standing.lift() is some(lift) {
     cells.append(["{usual.rate}", "{lift}", usual.basis.label])
   } else {
-    cells.append(["", "", "no other product"])
+    cells.append(["", "", no_basis])
+  }
+
+  cells
+}
+
+const fee_columns: List<Column> = airtime_columns
+  + [:sales_profit, :fees, :slot_per_minute, :paid_per_hour, :needed_per_hour, :slot_basis]
+
+fn fee_cells(standing: Standing) -> List<Text> {
+  claim shows_standing(fee_columns, result, standing)
+
+  var cells = airtime_cells(standing)
+  cells.append(["{standing.tally.profit()}", "{standing.fees}"])
+  paid = "{standing.paid_per_hour()}"
+  if standing.usual is some(usual) and standing.needed_per_hour() is some(needed) {
+    cells.append(["{usual.rate}", paid, "{needed}", usual.basis.label])
+  } else {
+    cells.append(["", paid, "", no_basis])
   }
 
   cells
@@ -124,6 +160,14 @@ fn product_row(standing: Standing, place: Int?, books: Books) -> List<Text> {
 
   product = books.products[standing.id]
   [place_cell(place), product.code, product.name] + standing_cells(standing, books.has_fee_column)
+}
+
+fn fee_row(standing: Standing, place: Int?, books: Books) -> List<Text> {
+  claim shows_standing(View.fees.columns(books.has_fee_column), result, standing)
+  claim result[0] == place_cell(place) and result[1] == books.products[standing.id].code
+
+  product = books.products[standing.id]
+  [place_cell(place), product.code, product.name] + fee_cells(standing)
 }
 
 fn segment_row(standing: Standing, place: Int?, books: Books) -> List<Text> {
@@ -143,18 +187,14 @@ fn segment_row(standing: Standing, place: Int?, books: Books) -> List<Text> {
   cells + standing_cells(standing, books.has_fee_column)
 }
 
-fn product_rows<E>(analysis: Analysis, add: fn(List<Text>) fails E) {
-  places = ranking.places(analysis.ranking.products)
-  for at, standing in analysis.ranking.products {
-    add(product_row(standing, places[at], analysis.books))
-  }
-}
-
-fn segment_rows<E>(analysis: Analysis, add: fn(List<Text>) fails E) {
-  places = ranking.places(analysis.ranking.segments)
-  for at, standing in analysis.ranking.segments {
-    add(segment_row(standing, places[at], analysis.books))
-  }
+fn ranked_rows<E>(
+  standings: [Standing],
+  books: Books,
+  row_of: fn(Standing, Int?, Books) -> List<Text>,
+  add: fn(List<Text>) fails E,
+) {
+  places = ranking.places(standings)
+  for at, standing in standings { add(row_of(standing, places[at], books)) }
 }
 
 fn source_row(code: Text, name: Text, source: Text, tally: Tally) -> List<Text> {
@@ -286,15 +326,17 @@ fn View.columns(self, has_fees: Bool) -> List<Column> {
       [Column.rank, :segment, :weekday, :start, :source, :product] + standing_columns(has_fees)
     :sources => [Column.product, :product_name, :source, :orders] + account_columns
     :orders => [Column.order, :placed, :product, :source, :segment] + account_columns
+    :fees => [Column.rank, :product, :product_name] + fee_columns
   }
 }
 
 fn View.each_row<E>(self, analysis: Analysis, add: fn(List<Text>) fails E) {
   match self {
-    :products => product_rows(analysis, add)
-    :segments => segment_rows(analysis, add)
+    :products => ranked_rows(analysis.ranking.products, analysis.books, product_row, add)
+    :segments => ranked_rows(analysis.ranking.segments, analysis.books, segment_row, add)
     :sources => source_rows(analysis, add)
     :orders => for at in 0..analysis.books.orders.size { add(order_row(analysis, at)) }
+    :fees => ranked_rows(analysis.ranking.products, analysis.books, fee_row, add)
   }
 }
 
@@ -316,4 +358,16 @@ pub fn for_spreadsheet<E>(analysis: Analysis, view: View, write: fn([u8]) fails 
     sheet.write_row(row)
     write(sheet.take_text())
   })
+}
+
+pub fn notes(analysis: Analysis, view: View, settings: Settings) -> List<Text> {
+  // Every report has all of the analysis's notes.
+  claim every note in analysis.notes(settings) { result.has(note) }
+
+  var all = analysis.notes(settings)
+  if view is :fees and not analysis.books.has_fee_column {
+    all.push("{schedule_file} has no fee column, so no fees are counted")
+  }
+
+  all
 }

@@ -29,6 +29,7 @@ test "every cell of every report is the model's" (recipe: Recipe) {
   expect rows_of(found, :sources) == expected.sources()
   expect rows_of(found, :segments) == expected.segments()
   expect rows_of(found, :products) == expected.products()
+  expect rows_of(found, :fees) == expected.fees()
   expect for_terminal(found, :products).contains("As of {expected.date()}.")
 }
 

@@ -97,6 +97,14 @@ pub fn tally_of(order: Order, product: Product, forecast: Forecast) -> Tally {
   }
 }
 
+// Adding, changing or removing terms from after an order never changes what it earned.
+pub proof fn later_terms_are_ignored(order: Order, a: Product, b: Product, forecast: Forecast) {
+  require a.is_same_until(b, order.placed)
+  claim every figure: Figure {
+    share(figure, order, a, forecast) == share(figure, order, b, forecast)
+  }
+}
+
 pub data Ledger {
   credits: List<Size?>,  // For each order, its segment's position, or none for background demand.
   by_segment: List<Tally>,

@@ -28,6 +28,14 @@ pub fn Standing.paid_per_hour(self) -> i128 { divide(@fees * korean_time.hour, @
 // The fee for each hour at which it would match its slots, rounded up to a won.
 pub fn Standing.needed_per_hour(self) -> i128? {
   require @seconds >= 1
+  claim (result is none) == (@usual is none)
+
+  // With that fee it earns as much as its slots do, and with a won less for each hour it doesn't.
+  claim if result is some(fee) and @usual is some(usual) {
+    sales = @tally.margin - @tally.actual_loss - @tally.expected_loss
+    slots_earn = 60 * usual.rate * @seconds
+    3600 * sales + (fee - 1) * @seconds < slots_earn <= 3600 * sales + fee * @seconds
+  }
 
   slots_per_hour = 60 * (try @usual).rate
   shortfall = slots_per_hour * @seconds - @tally.profit() * korean_time.hour
@@ -166,6 +174,7 @@ fn Score.add(edit self, aired: Aired, channel: Channel) {
 // Either all airtime has a slot average or none does, since the whole channel is the last resort.
 fn Standing.new(id: Size, own: [Aired], channel: Channel) -> Standing {
   claim result.id == id and result.is_of(own, channel.aired)
+  claim result.fees == own.sum(each => each.segment.fee)
 
   var score = Score {}
   for done, aired in own {
@@ -193,6 +202,7 @@ fn merit(standing: Standing) -> i128 { standing.lift() else standing.rate }
 
 fn best_first(standings: [Standing]) -> List<Standing> {
   claim is_permutation(result, standings)
+  claim result.sum(row => row.fees) == standings.sum(row => row.fees)
   claim every later in 0..result.size {
     every earlier in 0..later { merit(result[earlier]) >= merit(result[later]) }
   }
@@ -206,12 +216,20 @@ pub fn rank(aired: [Aired]) -> Ranking {
   claim are_segment_standings(result.segments, aired)
   claim is_best_first(result.products) and is_best_first(result.segments)
 
+  // No fee is lost or counted twice.
+  claim result.products.sum(row => row.fees) == aired.sum(each => each.segment.fee)
+  claim result.segments.sum(row => row.fees) == aired.sum(each => each.segment.fee)
+
   channel = Channel(aired)
   by_product = aired.group_by(each => each.segment.product)
-  Ranking {
-    products: best_first(by_product.map((id, own) => Standing(id, own, channel))),
-    segments: best_first(aired.map(each => Standing(each.position, [each], channel))),
-  }
+  proof sum_by_groups(aired, each => each.segment.product, by_product, each => each.segment.fee)
+  products = by_product.map((id, own) => Standing(id, own, channel))
+  prove products.sum(row => row.fees)
+    == by_product.entry_list().sum(entry => entry.value.sum(each => each.segment.fee))
+  segments = aired.map(each => Standing(each.position, [each], channel))
+  prove every at, each in aired { segments[at].fees == each.segment.fee }
+  prove segments.sum(row => row.fees) == aired.sum(each => each.segment.fee)
+  Ranking { products: best_first(products), segments: best_first(segments) }
 }
 
 // Nothing is ranked below something that beats its slots by less.

@@ -126,11 +126,15 @@ pub proof fn all_are_judged(standings: [Standing], aired: [Aired]) {
   prove every each in aired { has_rival(each, aired) == has_two_products }
 }
 
-// Whatever a product's own segments earn, the slot average that it's judged by stays the same.
+spec fn Aired.without_fee(self) -> Segment { Segment { ..@segment, fee: 0 } }
+
+// Whatever a product's own segments earn or are paid, the slot average that it's judged by stays
+// the same.
 pub proof fn own_earnings_are_ignored(a: [Aired], b: [Aired], product: Size) {
   require a.size == b.size
   require every at in 0..a.size {
-    a[at].segment == b[at].segment and (a[at].segment.product == product or a[at] == b[at])
+    a[at].without_fee() == b[at].without_fee()
+      and (a[at].segment.product == product or a[at] == b[at])
   }
 
   claim if rank(a) returns with_a and rank(b) returns with_b {
@@ -151,15 +155,58 @@ pub proof fn own_earnings_are_ignored(a: [Aired], b: [Aired], product: Size) {
   prove own_a.any(each => has_rival(each, a)) == own_b.any(each => has_rival(each, b))
 }
 
+// Whatever fees a product pays, the fee that it needs stays the same.
+pub proof fn own_fees_are_ignored(a: [Aired], b: [Aired], product: Size) {
+  require a.size == b.size
+  require every at in 0..a.size {
+    a[at].without_fee() == b[at].without_fee()
+      and a[at].tally == b[at].tally
+      and (a[at].segment.product == product or a[at] == b[at])
+  }
+
+  claim if rank(a) returns with_a and rank(b) returns with_b {
+    every first in with_a.products {
+      every second in with_b.products {
+        if first.id == product and second.id == product {
+          if first.needed_per_hour() returns fee_a and second.needed_per_hour() returns fee_b {
+            fee_a == fee_b
+          }
+        }
+      }
+    }
+  }
+
+  own_earnings_are_ignored(a, b, product)
+  spec (own_a, own_b) = (segments_of(a, product), segments_of(b, product))
+  prove every figure: Figure {
+    own_a.sum(each => each.tally.figure(figure)) == own_b.sum(each => each.tally.figure(figure))
+  }
+
+  prove own_a.sum(each => each.seconds()) == own_b.sum(each => each.seconds())
+  prove if rank(a) returns with_a and rank(b) returns with_b {
+    every first in with_a.products {
+      every second in with_b.products {
+        if first.id == product and second.id == product {
+          first.seconds == second.seconds
+            and first.tally.figure(:margin) == second.tally.figure(:margin)
+            and first.tally.figure(:actual_loss) == second.tally.figure(:actual_loss)
+            and first.tally.figure(:expected_loss) == second.tally.figure(:expected_loss)
+        }
+      }
+    }
+  }
+}
+
 proof fn same_but_for_earnings(a: [Aired], b: [Aired], product: Int, size: Int) {
   require 0 <= size <= a.size == b.size
   require every at in 0..a.size {
-    a[at].segment == b[at].segment and (a[at].segment.product == product or a[at] == b[at])
+    a[at].without_fee() == b[at].without_fee()
+      and (a[at].segment.product == product or a[at] == b[at])
   }
 
   claim rivals_of(a[..size], product) == rivals_of(b[..size], product)
-  claim segments_of(a[..size], product).map(each => each.segment)
-    == segments_of(b[..size], product).map(each => each.segment)
+  claim segments_of(a[..size], product).map(each => each.without_fee())
+    == segments_of(b[..size], product).map(each => each.without_fee())
 
   if size > 0 { same_but_for_earnings(a, b, product, size - 1) }
 }

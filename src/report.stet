@@ -319,6 +319,7 @@ fn order_row(analysis: Analysis, at: Size) -> List<Text> {
 
 fn View.columns(self, has_fees: Bool) -> List<Column> {
   claim result.has(:actual_returns) and result.has(:expected_returns)
+  claim result.has(:fees) == (self is :fees or (has_fees and self is :products | :segments))
 
   match self {
     :products => [Column.rank, :product, :product_name] + standing_columns(has_fees)

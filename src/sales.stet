@@ -28,9 +28,19 @@ pub spec fn Product.in_force(self, placed: Int) -> Terms? {
 // Returns none for a time before the earliest terms.
 pub fn Product.terms_at(self, placed: Time) -> Terms? {
   claim result == @in_force(placed)
+  claim if result is some(found) { @terms.has(found) and found.from <= placed }
+  claim every other in @terms {
+    if other.from <= placed { result is some(found) and other.from <= found.from }
+  }
 
   begun = @terms.partition_point(terms => terms.from <= placed)
   if begun == 0 { none } else { @terms[begun - 1] }
+}
+
+// True if the two have the same terms up to that time, whatever either has afterward.
+pub spec fn Product.is_same_until(self, other: Product, until: Int) -> Bool {
+  (every terms in @terms { terms.from > until or other.terms.has(terms) })
+    and every terms in other.terms { terms.from > until or @terms.has(terms) }
 }
 
 // `days_after` counts calendar days from the order, so it's 0 on the same day.

@@ -159,6 +159,8 @@ fn Score.add(edit self, aired: Aired, channel: Channel) {
     invariant @usual
       == old @usual
         + hours[..done].sum(hour => slot_average(rivals, hour) * seconds_in(aired.segment, hour))
+
+    // If there are rivals, the first hour already gives it a basis.
     invariant (@basis is not none)
       == (old @basis is not none or (done > 0 and not rivals.is_empty()))
     invariant if not rivals.is_empty() {

@@ -251,7 +251,6 @@ fn by_source(analysis: Analysis) -> List<[Tally; 3]> {
 
   var tallies = analysis.ledger.background.map(background => [Tally {}, Tally {}, background])
   for at, segment in analysis.books.schedule.segments {
-    invariant tallies.size == journal.products.size
     invariant every product, own in tallies {
       every source: Source, figure: Figure {
         own[Int(source)].figure(figure) == of_source(journal, figure, product, source, at)

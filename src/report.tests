@@ -95,6 +95,27 @@ test "a new margin changes nothing for earlier orders or other products, and no 
   }
 }
 
+fn coat_in_fees(world: World) -> Row? {
+  rows_of(world.analyze(), :fees).first_where(row => row["product"] == "coat")
+}
+
+// Each segment gets its share of the fee, rounded up.
+test "a product that pays the fee it needs matches its slots, and needs the same" (recipe: Recipe) {
+  var world = World { ..World(recipe), has_fee_column: true }
+  if Model(world) is none { return }
+  needed = coat_in_fees(world)?.get("needed_per_hour")?.to_int() else return
+  orders_before = [View.sources, :orders].map(view => rows_of(world.analyze(), view))
+  for edit show in world.shows {
+    if show.item == :coat { show.fee = (needed * (show.end - show.start)).ceil_div(3600) }
+  }
+
+  found = world.analyze()
+  coat = found.ranking.products.first_where(row => found.books.products[row.id].code == "coat")
+  expect coat?.lift() is some(lift) and lift >= 0
+  expect coat_in_fees(world)?.get("needed_per_hour") == "{needed}"
+  expect [View.sources, :orders].map(view => rows_of(found, view)) == orders_before
+}
+
 test "a damaged file is refused or reported on, and never panics" (
   file: Few,
   position: u16,

@@ -10,6 +10,7 @@ import os
 import random
 import subprocess
 import sys
+from collections import Counter
 from datetime import datetime, timedelta
 
 ORDERS_PER_HOUR = int(sys.argv[1]) if len(sys.argv) > 1 else 60
@@ -93,3 +94,29 @@ assert int(dud["above_slot"]) < 0, dud
 # The last segment's tail runs past the last order.
 assert sum(1 for _ in report("segments")) == 365 * 24 - 1
 assert sum(int(row["expected_profit"]) for row in report("orders")) == int(total["expected_profit"])
+
+# Now every product is on sale in each even week, and each live segment has a fee.
+sale_weeks = range(0, 53, 2)
+with create("margins", "product,margin,return_cost,from") as margins:
+    for week in reversed(range(53)):
+        terms = "12000,1000" if week in sale_weeks else "20000,3000"
+        start = FIRST + timedelta(weeks=week)
+        margins.writelines(f"{product},{terms},{start.date()}\n" for product in appeal)
+
+with open("schedule.csv") as schedule:
+    shows = [{**show, "fee": rng.randrange(-10**5, 10**6) if show["kind"] == "live" else 0}
+             for show in csv.DictReader(schedule)]
+with create("schedule", ",".join(shows[0])) as schedule:
+    schedule.writelines(",".join(map(str, show.values())) + "\n" for show in shows)
+
+with open("orders.csv") as orders:
+    on_sale = sum((datetime.fromisoformat(order["placed"]) - FIRST).days // 7 in sale_weeks
+                  for order in csv.DictReader(orders))
+sale_total = list(report("sources"))[-1]
+assert int(sale_total["gross_margin"]) == 20000 * order_count - 8000 * on_sale, sale_total
+assert sale_total["expected_returns"] == total["expected_returns"], sale_total
+
+paid = Counter()
+for show in shows[:-1]:
+    paid[show["product"]] += show["fee"]
+assert {row["product"]: int(row["fees"]) for row in report("fees")} == dict(paid)

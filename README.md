@@ -23,6 +23,7 @@ The sample is a part-time channel, so it also gets a note on days with no segmen
 | `--show segments` | Ranks each segment instead. |
 | `--show sources` | Splits each product's orders into live, rerun and background, with actual and expected losses in won. |
 | `--show orders` | Lists each order and what it's credited to. |
+| `--show fees` | Shows the fee that each product pays, and the fee that it needs to match its slots. |
 | `--csv` | Prints the report as CSV that Excel opens. |
 | `--as-of 2025-11-15` | Says that the files are complete through this day, and ignores anything later. By default the report is as of the last order or return. |
 | `--tail-minutes 30` | How long after it ends a segment still earns orders. |
@@ -33,14 +34,34 @@ Notes on what the figures leave out go to standard error. It exits with 1 for a 
 A year with 5.6 million orders took 6 seconds and 1.1 GB. To list that many orders use `--csv`, as
 the table took 4 GB.
 
+## What to ask of a supplier
+The sample has no fees. Give its schedule.csv a `fee` column, with 150000 for each of kimchi's two
+live segments, and you get:
+
+    $ out/airtime sample --show fees
+    The fee that each product pays, and the fee that it needs to match its slots
+    As of 2025-11-22. Money is in won, and returns are in units.
+
+                                           Units   Actual  Expected      Sales              Slot    Paid    Needed  Slot
+    Rank  Product  Name           Minutes   sold  returns   returns     profit     Fees  /minute   /hour     /hour  basis
+       1  coat     캐시미어 코트      120     38        6      3.44  1,152,307        0    7,607       0  -119,733  weekday and hour
+       2  ginseng  홍삼 스틱          180     18        1      0.00    761,000        0    3,437       0   -47,446  weekday and hour
+       3  pan      프라이팬 세트      240     40        1      0.12  1,084,015        0    4,766       0    14,957  weekday and hour
+       4  kimchi   포기김치 10kg      300     54        0      0.09    646,308  300,000    4,369  60,000   132,879  weekday and hour
+
+Kimchi's supplier pays 60,000 won for each hour on air, and would have to pay 132,879 in all for it
+to match its slots. A negative figure means that sales alone beat the slots, and an empty one that
+there's no slot average. "Sales profit" is expected profit without fees. The rows and ranks are the
+products report's. If schedule.csv has no `fee` column, this report says so in a note.
+
 ## The folder
 It has four UTF-8 CSV files. Their rows and columns can be in any order, and other columns are ignored.
 
 | File | Columns |
 |-|-|
-| schedule.csv | `segment`, `product`, `kind` (live or rerun), `start`, `end` |
+| schedule.csv | `segment`, `product`, `kind` (live or rerun), `start`, `end`, and optionally `fee` (won for the segment) |
 | orders.csv | `order`, `product`, `placed`, `quantity` |
-| margins.csv | `product`, `margin` (won for each unit), and optionally `name` and `return_cost` (won for each returned unit) |
+| margins.csv | `product`, `margin` (won for each unit), and optionally `name`, `return_cost` (won for each returned unit) and `from` |
 | returns.csv | `order`, `returned` (a date), `quantity` |
 
 The report's last day is taken as whole, so expected returns are too low if the files were saved
@@ -50,6 +71,15 @@ last day that they cover in full.
 
 Without a `return_cost` column, returns cost nothing to handle, and a note says so. An empty cell in
 that column is 0, with no note.
+
+A product whose margin changes has several rows in margins.csv. Each is in force from its `from` until
+the product's next row. That's a time, or a date, which means 00:00 in Korea, and it may be in the
+future. An empty one means from the beginning. An order and its returns take the margin and return
+cost that were in force when it was placed, and an order from before the earliest row is refused.
+
+A `fee` is what the supplier pays for a segment, live or rerun. An empty one is 0, and a negative one
+is a cost, such as a guest host. With that column, the products and segments reports have one for
+"Fees". The sources and orders reports are about orders, and have no fees.
 
 Times look like `2025-03-04 21:30:05` or `2025-03-04 9:05`, and are Korean unless they have an offset.
 
@@ -64,16 +94,19 @@ take in a whole Korean day, isn't noticed.
 2. **Returns.** For each day after an order, it learns what share of the units still out came back
    that day, from the orders old enough to tell. A product with little history follows the channel's
    timing, scaled by its own returns so far. A return loses its margin and costs `return_cost`.
-3. **Slots.** Each minute of a segment is set against the other products' profit per minute in that
+3. **Fees.** A ranked segment's fee is added to its expected profit, and returns never reduce it.
+4. **Slots.** Each minute of a segment is set against the other products' profit per minute in that
    hour and weekday. The rank goes by the difference, which is the "Above slot" column.
 
 ## What's proved, and what's tested
-The proofs start from the orders, segments and options as they were read, and stop at the cells of
-a row. In between, these hold for all inputs:
+The proofs start from the orders, margins, segments and options as they were read, and stop at the
+cells of a row. In between, these hold for all inputs:
 - **What's counted.** Without `--as-of`, every order and return is kept. With it, just those from
   after that day are dropped, before the forecast learns anything.
 - **Credit.** Each order gets exactly one. It goes to the latest segment for its product that had
   begun and was on air or within its tail, and to background demand only if there's none.
+- **Margins.** An order, and its actual and expected returns, are valued by its product's latest row
+  that had begun when it was placed. Rows from after that make no difference to it.
 - **Totals.** Each segment, and each product's live, rerun and background demand, has the orders,
   units, margin, returns and losses of just its own orders. Over all segments and background demand,
   nothing is lost or counted twice.
@@ -86,29 +119,37 @@ a row. In between, these hold for all inputs:
   the profit per minute of its own ranked segments. No segment is ranked before its tail is over.
   That the files have every order and return can't be proved. Notes point out days with no orders
   and returns that seem to be missing, and those are only tested.
+- **Fees.** A row's fees are those of its own ranked segments, and its expected profit and profit per
+  minute include them. In each ranking, the rows' fees add up to those of the ranked segments.
+- **The fee that's needed.** "Needed /hour" is the least whole number of won for each hour that,
+  with the product's sales profit, reaches its "Slot /minute". Its own fees can't move it.
 - **Days off the air.** If a day has a background order and no segment on air, the list of notes
   has one about the schedule. All such days are found, and no others. The count and the date in the
   note, its absence when there's no such day, and printing it are only tested.
 - **Slots.** A row's slot average is worked out from the other products' ranked segments alone, for
   each hour that it was on air, with a stand-in only where one is needed. So a change in what a
-  product's segments earn can't move it. The product's returns still can, through the other products'
-  forecasts, and by a lot if those have little history.
+  product's segments earn or are paid can't move it. The product's returns still can, through the
+  other products' forecasts, and by a lot if those have little history.
 - **Order.** A ranking is in order of its "Above slot" figures, which are rounded to a won. A row's
   place is one more than the number of rows with a higher figure.
 - **Cells.** Every report has a column for actual returns and another for expected ones. A row's
   cells for units, each kind of return, money and rates have those figures, each in its own column.
 
-Checked at run time: sums and indexes that aren't proved to be in range, and that a chance is from 0
-to 1. If a check failed, the command would stop, and wouldn't print a wrong figure.
+Checked at run time: sums and indexes that aren't proved to be in range, that a chance is from 0 to
+1, that a product's rows are in order, and that each order has one in force. If a check failed, the
+command would stop, and wouldn't print a wrong figure.
 
 Only tested:
-- Reading the options, the files and their times, including that `9:05` is read as `09:05`.
+- Reading the options, the files and their times, including that `9:05` is read as `09:05`. So are
+  gathering a product's rows, choosing its name, refusing a repeated `from` or an order with no
+  margin, and noticing whether there's a `fee` column.
+- That a folder without `from` and `fee` gets reports and notes with no trace of them.
 - How the forecast's chances are learned, and how good they are. On a made-up year, the forecast has
   to come within 5% of the true returns. It hasn't been tried on a real channel's data.
 - The loops that print each row once and give it its place, the order of ties, the sources report's
   total, the other cells, the headings, the layout, the other notes and the exit codes.
 
-Every cell of all four reports, and the notes, are compared with a slow model on generated channels.
+Every cell of all five reports, and the notes, are compared with a slow model on generated channels.
 Those have times to the second, several tails and values of `--return-days`, with and without
-`--as-of`, and orders that cover only part of the schedule. The model has the forecast's formulas,
-so it would catch a slip in them, but not a poor choice of them.
+`--as-of`, changing margins and fees, and orders that cover only part of the schedule. The model has
+the forecast's formulas, so it would catch a slip in them, but not a poor choice of them.

@@ -5,27 +5,32 @@ None.
 
 ## Rules that must always hold
 1. Each order is credited exactly once: to one live segment, one rerun or background demand.
-2. An order is never credited to a segment that began after it was placed, or to another product's.
+2. An order is never credited to a segment that began after it was placed, or to one with another code, even of the same product.
 3. Actual and expected returns are always shown separately.
 4. Nothing is expected back that has already come back: actual and expected returns together never exceed what was sold.
-5. A product is never judged against a slot average that includes its own segments.
+5. A product is never judged against a slot average that includes its own segments, under any of its codes. Nor is any one of its segments.
 6. A product that beats its slots by more is never ranked below one that beats them by less.
 7. A segment is never ranked while it can still earn orders.
 8. A day with background orders and nothing on air is never passed over without a note, in a report that's printed whole.
 9. A time with a one-digit hour is treated exactly as the same time with two digits.
 10. An order and its returns are valued by the row of margins.csv that was in force when it was placed, so adding a later row never changes what it earned.
-11. Each ranked segment's fee is counted exactly once, and a product's own fees never move the fee that it needs.
+11. Each ranked segment's fee is counted exactly once, and a product's own fees, under any of its codes, never move the fee that it needs.
 12. A folder with no `from` column and no `fee` column gets the products, segments, sources and orders reports, and their notes, with no trace of either.
+13. Each ranked segment counts in exactly one row of the products report, which is its main code's.
+14. `same_as` never changes what an order earned or what it's credited to.
+15. A folder with no `same_as` column gets the reports and notes that it would if every code were a product of its own.
 
 ## Other rules
 - Case, spaces, hyphens and underscores don't count in a column's heading, so `Return cost` is `return_cost`. Nothing else is guessed, so `Return cost (won)` isn't.
 - A file that's a link to somewhere outside the folder is refused.
 - An order has one product, and its id appears once. Give each line of a mixed order its own id. Ids and product codes have to match exactly, apart from spaces around them.
-- Every product in the schedule or the orders has to be in margins.csv. A margin may be negative.
-- A product with several rows in margins.csv is one product, with one history of returns. Its name is its earliest row's, even if that's empty, and the sources report lists it where the file first does.
-- Two rows for a product whose `from` is the same moment, however it's written, or is empty in both, are refused as "listed twice".
-- An order from before its product's earliest row is refused, even if it's after `--as-of`. A segment from before that row isn't.
+- Every code in the schedule or the orders has to be in margins.csv. A margin may be negative.
+- A code with several rows in margins.csv has one history of returns. Its name is its earliest row's, even if that's empty, and the sources report lists it where the file first does.
+- Two rows for a code whose `from` is the same moment, however it's written, or is empty in both, are refused as "listed twice".
+- An order from before its code's earliest row is refused, even if it's after `--as-of`. A segment from before that row isn't.
 - A row takes nothing from the row before it, so an empty return cost is 0.
+- A `same_as` counts even in a row whose `from` is in the future or after `--as-of`, and a wrong one is refused even if its code has never aired or sold.
+- A refusal of a `same_as` names the row's code and the main code. Its line is the first that gives that code that main code or, if two rows disagree, the later of the two. Two codes that name each other are refused.
 - A ranked segment's fee counts in full, even if it sold nothing or everything came back. An unranked segment's counts nowhere.
 - "Needed /hour" is the whole fee that a product needs, and not what it needs on top of "Paid /hour". Other products' fees move it, as they're in its slot average.
 - Amounts are whole won up to a trillion, and a quantity is from 1 to a million. `12,000` is read as 12000.
@@ -38,12 +43,12 @@ None.
 - An order may come back in several rows. Two identical rows are two returns, as long as that many were sold, so exports that overlap can count a return twice.
 - A return whose order isn't in orders.csv is left out, with a note.
 - A segment is ranked, and counts toward slot averages, only if the orders cover it. It has to start on or after the first order's day, and end after that order. Its tail has to end by the last order or, with `--as-of`, by the end of that day or the last order's, whichever is earlier. That's the last order in the file, even if it's after `--as-of`. A tail that ends today or later has to end by both the last order and the present time, with or without `--as-of`. Other segments keep their orders in the sources and orders reports.
-- A product with no ranked segment is only in those two reports. If just one product is ranked, it has no place and no slot average.
+- A product with no ranked segment is only in those two reports. If just one product is ranked, however many codes it has, it and its segments have no place and no slot average.
 - A segment that was on air at the first order is ranked, even if the export began partway through it, which can underrate it.
 - The orders are taken to be unbroken from the first to the last, so segments in a gap are ranked as if they had sold nothing. One mistyped year can make such a gap. The files aren't refused, and a note counts the ranked segments from days with no orders at all. A shorter gap, or one product's, isn't noticed.
 - "Above slot" is a difference in won per minute, and not a ratio.
 - A slot's average has both live segments and reruns.
-- Ties share a place, and are listed in the order in which they first aired.
+- Ties share a place, and are listed in the order in which they first aired, going by ranked segments alone.
 - If no other product has aired in a slot, the same hour on any weekday stands in, and failing that the whole channel. "Slot basis" shows the widest stand-in that any of the row's airtime needed.
 - A product's returns inform the forecast for rivals with little history, and so can move the slot average that it's judged by. If 60% of the coats came back and their one rival is new, the rival is expected back as often, the slot average falls by 60%, and the two tie.
 - A bulk order teaches the forecast as much as its units, so one huge returned order raises other products' expected returns.

@@ -57,10 +57,43 @@ fn product_of(code: Str, take rows: List<MarginRow>) -> Product {
   Product { code, name: rows[0].name, terms: rows.map(row => row.terms) }
 }
 
+// The main code that a code is the same as, and the first line that says so.
+data Link { main: Text, line: Int }
+
+fn read_link(row: Sheet, code: Str, edit links: Map<Text, Link>) {
+  main = row.cell("same_as")
+  if main.is_empty() or main == code { return }
+  first = links.get_or_insert(code, Link { main, line: row.line() })
+  if first.main != main {
+    fail row.mistake("same_as for {code} is {main}, but an earlier row has {first.main}")
+  }
+}
+
+fn Link.mistake(self, code: Str, fault: Str) -> Mistake {
+  Mistake {
+    file: margins_file,
+    line: @line,
+    message: "same_as for {code} is {@main}, which {fault}",
+  }
+}
+
+// This comes after all the rows, since a main code may be further down the file.
+fn Catalog.join_codes(edit self, links: Map<Text, Link>) {
+  for code, link in links {
+    main = @ids.get(link.main) else fail link.mistake(code, "isn't in {margins_file}")
+    if links.get(link.main) is some(onward) {
+      fail link.mistake(code, "is itself the same as {onward.main}")
+    }
+
+    @products[@ids[code]].same_as = main
+  }
+}
+
 fn read_margins(text: Str) -> Catalog {
-  var row =
-    Sheet(margins_file, text, ["product", "margin"], optional: ["name", "return_cost", "from"])
+  optional = ["name", "return_cost", "from", "same_as"]
+  var row = Sheet(margins_file, text, ["product", "margin"], optional)
   var rows_by_code = Map<Text, List<MarginRow>>(), starts = Set<(Text, Int)>()
+  var links = Map<Text, Link>()
   while row.next() {
     code = row.id("product")
     from = margin_start(row)
@@ -73,6 +106,7 @@ fn read_margins(text: Str) -> Catalog {
     }
 
     rows_by_code.get_or_insert(code, []).push(MarginRow { name: row.cell("name"), terms })
+    read_link(row, code, edit links)
   }
 
   var catalog = Catalog { has_return_cost_column: row.has_column("return_cost") }
@@ -81,6 +115,7 @@ fn read_margins(text: Str) -> Catalog {
     catalog.products.push(product_of(code, rows))
   }
 
+  catalog.join_codes(links)
   catalog
 }
 

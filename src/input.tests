@@ -108,6 +108,44 @@ test "a from that's neither a date nor a segment's start is refused" {
     == "margins.csv, line 2: from must be {expected}, but is \"{from}\""
 }
 
+const linked = "product,margin,from,same_as"
+
+test "one filled same_as is enough, and an empty one or the row's own code says nothing" {
+  text = """
+    product,margin,from,Same as
+    old,1,,old
+    old,1,2099-01-01, new
+    old,1,2025-03-04,
+    new,1,,new
+    older,1,,new
+    older,1,2025-03-04,new
+    pot,1,,
+    """
+  expect read_margins(text).products.map(product => product.same_as)
+    == [some(1), none, some(1), none]
+}
+
+test "a main code has to be in the margins, as it's written" {
+  main = each("hat", "POT")
+  expect margins_mistake(
+    "{linked}\npan,1,,\npan,1,2025-03-04,{main}\npan,1,2025-03-05,{main}\npot,1,,"
+  ) == "margins.csv, line 3: same_as for pan is {main}, which isn't in margins.csv"
+}
+
+test "a main code can't itself be the same as another" {
+  expect margins_mistake("{linked}\na,1,,b\nb,1,,\nb,1,2025-03-04,c\nc,1,,")
+    == "margins.csv, line 2: same_as for a is b, which is itself the same as c"
+  expect margins_mistake("{linked}\nc,1,,\nb,1,,c\na,1,,b")
+    == "margins.csv, line 4: same_as for a is b, which is itself the same as c"
+  expect margins_mistake("{linked}\na,1,,b\nb,1,,a")
+    == "margins.csv, line 2: same_as for a is b, which is itself the same as a"
+}
+
+test "a code can't have two main codes" {
+  expect margins_mistake("{linked}\na,1,,b\na,1,2025-03-04,\na,1,2025-03-05,c\nb,1,,\nc,1,,")
+    == "margins.csv, line 4: same_as for a is c, but an earlier row has b"
+}
+
 test "the schedule may be in any order" {
   text = """
     segment,product,kind,start,end

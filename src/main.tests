@@ -646,6 +646,67 @@ test "the fees report alone has a note if there's no fee column" with scenarios 
   })
 }
 
+const pan_margins = """
+  product,name,margin,return_cost,same_as
+  pan1,Pan set,12000,3000,pan2
+  pot,Stock pot,10000,2000,
+  pan2,Pan set with lid,15000,3000,
+  """
+
+const pan_shows = """
+  segment,product,kind,start,end
+  s1,pan1,live,2025-03-04 10:00,2025-03-04 11:00
+  s2,pot,live,2025-03-05 20:00,2025-03-05 21:00
+  s3,pot,live,2025-03-11 10:00,2025-03-11 11:00
+  s4,pan2,rerun,2025-03-12 20:00,2025-03-12 20:30
+  """
+
+// a4 is for the old code, while the new one is on air.
+const pan_orders = """
+  order,product,placed,quantity
+  a1,pan1,2025-03-04 10:05,4
+  a2,pan1,2025-03-04 10:40,3
+  b1,pot,2025-03-05 20:10,6
+  b2,pot,2025-03-11 10:10,3
+  a3,pan2,2025-03-12 20:10,5
+  a4,pan1,2025-03-12 20:15,1
+  b3,pot,2025-03-12 23:00,1
+  """
+
+fn with_two_codes(scene: fn()) {
+  with_tool(() => {
+    write_file("in/margins.csv", pan_margins)
+    write_file("in/schedule.csv", pan_shows)
+    write_file("in/orders.csv", pan_orders)
+    write_file("in/returns.csv", "order,returned,quantity\na1,2025-03-08,1")
+    scene()
+  })
+}
+
+test "a wrong same_as exits with 1, and names its line and its codes" with scenarios {
+  (wrong, message) = each(
+    (
+      pan_margins.replace("3000,pan2", "3000,pan9"),
+      "line 2: same_as for pan1 is pan9, which isn't in margins.csv",
+    ),
+    (
+      "{pan_margins}pan3\npan3,Pan trio,16000,3000,",
+      "line 2: same_as for pan1 is pan2, which is itself the same as pan3",
+    ),
+    (
+      "product,margin,from,same_as\npan1,12000,,pan2\npan1,11000,2025-03-10,pot\n"
+        + "pot,10000,,\npan2,15000,,",
+      "line 3: same_as for pan1 is pot, but an earlier row has pan2",
+    ),
+  )
+
+  with_two_codes(() => {
+    write_file("in/margins.csv", wrong)
+    expect run_command("in")
+      == CommandResult { exit_code: 1, stderr: "airtime: margins.csv, {message}\n" }
+  })
+}
+
 test "a mistake in a file exits with 1, and prints no report" with scenarios {
   with_tool(() => {
     write_file("in/returns.csv", "order,returned,quantity\na,2025-01-11,21")

@@ -16,8 +16,9 @@ pub const beginning = Int.min_value()
 // Both amounts are in won for each unit. A returned unit loses its margin and costs `return_cost`.
 pub data Terms { from: Int = beginning, margin: Margin, return_cost: Cost }
 
-// Each of the terms is in force from its own `from` until the next one's.
-pub data Product { code: Text, name: Text, terms: List<Terms> }
+// One code of a product. `same_as` is the product's main code, if that's another one. Each of the
+// terms is in force from its own `from` until the next one's.
+pub data Product { code: Text, name: Text, terms: List<Terms>, same_as: ProductId? = none }
   where every at in 1..terms.size { terms[at - 1].from < terms[at].from }
 
 // The latest terms that had begun by then.

@@ -57,8 +57,10 @@ pub fn Sheet.next(edit self) -> Bool {
   }
 }
 
+pub fn Sheet.line(self) -> Int { @reader.line }
+
 pub fn Sheet.mistake(self, message: Str) -> Mistake {
-  Mistake { file: @file, line: @reader.line, message }
+  Mistake { file: @file, line: @line(), message }
 }
 
 pub fn Sheet.has_column(self, column: Str) -> Bool { @positions.has(column) }

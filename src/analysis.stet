@@ -5,7 +5,7 @@ import ./korean_time { Time, day_of }
 import ./ledger { Journal, Ledger, Tally }
 import ./missing_returns
 import ./ranking { Aired, Ranking }
-import ./sales { Order }
+import ./sales { Order, Product }
 import ./schedule { Segment, Tail }
 import ./sheet { Mistake }
 
@@ -114,7 +114,13 @@ fn drop_after(edit orders: List<Order>, as_of: Time) {
   for edit order in orders { order.drop_returns_after(as_of) }
 }
 
-fn Coverage.select(self, segments: [Segment], tallies: [Tally], tail: Tail) -> List<Aired> {
+fn Coverage.select(
+  self,
+  segments: [Segment],
+  products: [Product],
+  tallies: [Tally],
+  tail: Tail,
+) -> List<Aired> {
   claim result.map(each => Int(each.position))
     == range_list(0, segments.size).filter(at => @has(segments[at], tail))
   claim every each in result {
@@ -124,7 +130,8 @@ fn Coverage.select(self, segments: [Segment], tallies: [Tally], tail: Tail) -> L
   var aired = List<Aired>()
   for position, segment in segments {
     if @has(segment, tail) {
-      aired.push(Aired { position, segment, tally: tallies[position] })
+      product = products[segment.product].same_as else segment.product
+      aired.push(Aired { position, segment, product, tally: tallies[position] })
     }
   }
 
@@ -187,7 +194,7 @@ pub fn analyze(take books: Books, settings: Settings) -> Analysis {
   drop_after(edit books.orders, as_of)
   learned = forecast.learn(books.orders, books.products.size, as_of, settings.return_days)
   posted = ledger.post(books.orders, books.products, books.schedule, settings.tail, learned)
-  aired = coverage.select(books.schedule.segments, posted.by_segment, settings.tail)
+  aired = coverage.select(books.schedule.segments, books.products, posted.by_segment, settings.tail)
   Analysis {
     books,
     as_of,

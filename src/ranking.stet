@@ -4,10 +4,10 @@ part ranking_rules
 import ./korean_time { minute }
 import ./ledger { Figure, Tally }
 import ./rounding { divide, nearest }
-import ./schedule { Segment }
+import ./schedule { ProductId, Segment }
 import ./slots { Airing, Averages, Basis, Usual, hours_of, seconds_in, seconds_in_slot }
 
-// A segment, or all of one product's segments. `id` is the segment's position or the product's.
+// A segment, or all of one product's segments. `id` is the segment's position or the main code's.
 pub data Standing {
   id: Size,
   tally: Tally,
@@ -44,15 +44,16 @@ pub fn Standing.needed_per_hour(self) -> i128? {
 
 pub data Ranking { products: List<Standing>, segments: List<Standing> }
 
-pub data Aired { position: Size, segment: Segment, tally: Tally }
+// `product` is the main code, which rows and slot averages go by. The segment has its own code.
+pub data Aired { position: Size, segment: Segment, product: ProductId, tally: Tally }
 
 fn per_minute(won: i128, seconds: Int) -> i128 { divide(won * minute, seconds) }
 
 fn Aired.airings(self) -> List<Airing> {
-  claim slots.is_cut_from(result, @segment, @rate())
+  claim slots.is_cut_from(result, @segment, @product, @rate())
 
   profit = @tally.profit() + @segment.fee
-  slots.airings_of(@segment, per_minute(profit, @segment.end - @segment.start))
+  slots.airings_of(@segment, @product, per_minute(profit, @segment.end - @segment.start))
 }
 
 // For each product and slot, the airings have the same airtime and earnings as the segments.
@@ -67,7 +68,8 @@ spec fn are_airings_of(airings: [Airing], aired: [Aired]) -> Bool {
 }
 
 proof fn one_more_segment(airings: [Airing], aired: [Aired], cut: [Airing], next: Aired) {
-  require are_airings_of(airings, aired), slots.is_cut_from(cut, next.segment, next.rate())
+  require are_airings_of(airings, aired),
+    slots.is_cut_from(cut, next.segment, next.product, next.rate())
   claim are_airings_of(airings + cut, aired + [next])
 
   prove every judged: Airing, basis: Basis {
@@ -78,7 +80,7 @@ proof fn one_more_segment(airings: [Airing], aired: [Aired], cut: [Airing], next
       and slots.rival_weighted(airings + cut, judged.product, basis, slot)
         == earnings(rivals, basis, judged.hour)
   } by {
-    slots.rivals_in_segment(cut, next.segment, next.rate(), judged, basis)
+    slots.rivals_in_segment(cut, next.segment, next.product, next.rate(), judged, basis)
   }
 }
 
@@ -151,7 +153,7 @@ fn Score.add(edit self, aired: Aired, channel: Channel) {
 
   @tally = @tally.plus(aired.tally)
   @fees += aired.segment.fee
-  spec rivals = rivals_of(channel.aired, aired.segment.product)
+  spec rivals = rivals_of(channel.aired, aired.product)
   spec hours = hours_of(aired.segment)
   airings = aired.airings()
   for done, airing in airings {
@@ -223,8 +225,8 @@ pub fn rank(aired: [Aired]) -> Ranking {
   claim result.segments.sum(row => row.fees) == aired.sum(each => each.segment.fee)
 
   channel = Channel(aired)
-  by_product = aired.group_by(each => each.segment.product)
-  proof sum_by_groups(aired, each => each.segment.product, by_product, each => each.segment.fee)
+  by_product = aired.group_by(each => each.product)
+  proof sum_by_groups(aired, each => each.product, by_product, each => each.segment.fee)
   products = by_product.map((id, own) => Standing(id, own, channel))
   prove products.sum(row => row.fees)
     == by_product.entry_list().sum(entry => entry.value.sum(each => each.segment.fee))

@@ -6,7 +6,7 @@ fn rank_rows(rows: [(Int, Int, Int, Int)]) -> Ranking {
   for position, (product, hour, minutes, margin) in rows {
     start = hour * korean_time.hour
     segment = Segment { id: "", product, kind: :live, start, end: start + minutes * minute }
-    aired.push(Aired { position, segment, tally: Tally { margin } })
+    aired.push(Aired { position, segment, product, tally: Tally { margin } })
   }
 
   rank(aired)

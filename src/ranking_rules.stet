@@ -10,12 +10,13 @@ spec fn Aired.profit(self) -> Int {
 spec fn Aired.rate(self) -> Int { nearest(60 * @profit(), @seconds()) }
 
 spec fn segments_of(aired: [Aired], product: Int) -> List<Aired> {
-  aired.filter(each => each.segment.product == product)
+  aired.filter(each => each.product == product)
 }
 
-// A slot average is worked out from these alone, so it has none of the product's own segments.
+// A slot average is worked out from these alone, so it has none of the product's own segments,
+// under any of its codes.
 spec fn rivals_of(aired: [Aired], product: Int) -> List<Aired> {
-  aired.filter(each => each.segment.product != product)
+  aired.filter(each => each.product != product)
 }
 
 spec fn airtime(rivals: [Aired], basis: Basis, hour: Int) -> Int {
@@ -40,17 +41,17 @@ spec fn slot_average(rivals: [Aired], hour: Int) -> Int {
 
 // Adds up the slot average for each second of a segment.
 spec fn usual_total(judged: Aired, aired: [Aired]) -> Int {
-  rivals = rivals_of(aired, judged.segment.product)
+  rivals = rivals_of(aired, judged.product)
   hours_of(judged.segment)
     .sum(hour => slot_average(rivals, hour) * seconds_in(judged.segment, hour))
 }
 
 spec fn has_rival(judged: Aired, aired: [Aired]) -> Bool {
-  not rivals_of(aired, judged.segment.product).is_empty()
+  not rivals_of(aired, judged.product).is_empty()
 }
 
 spec fn needs_basis(judged: Aired, aired: [Aired], basis: Basis) -> Bool {
-  rivals = rivals_of(aired, judged.segment.product)
+  rivals = rivals_of(aired, judged.product)
   not rivals.is_empty()
     and any hour in hours_of(judged.segment) { basis_for(rivals, hour) == basis }
 }
@@ -98,7 +99,7 @@ pub spec fn are_segment_standings(standings: [Standing], aired: [Aired]) -> Bool
 // Each product that aired has one row, and there are no others.
 pub spec fn are_product_standings(standings: [Standing], aired: [Aired]) -> Bool {
   (every each in aired {
-    any standing in standings { standing.id == each.segment.product }
+    any standing in standings { standing.id == each.product }
   })
     and (every later in 0..standings.size {
       every earlier in 0..later { standings[earlier].id != standings[later].id }
@@ -120,21 +121,22 @@ pub spec fn place_of(standing: Standing, standings: [Standing]) -> Int {
 pub proof fn all_are_judged(standings: [Standing], aired: [Aired]) {
   require are_product_standings(standings, aired) or are_segment_standings(standings, aired)
 
-  spec has_two_products = any each in aired { each.segment.product != aired[0].segment.product }
+  spec has_two_products = any each in aired { each.product != aired[0].product }
   claim every standing in standings { (standing.usual is not none) == has_two_products }
 
   prove every each in aired { has_rival(each, aired) == has_two_products }
 }
 
-spec fn Aired.without_fee(self) -> Segment { Segment { ..@segment, fee: 0 } }
+spec fn Aired.without_fee(self) -> (Segment, ProductId) {
+  (Segment { ..@segment, fee: 0 }, @product)
+}
 
 // Whatever a product's own segments earn or are paid, the slot average that it's judged by stays
 // the same.
 pub proof fn own_earnings_are_ignored(a: [Aired], b: [Aired], product: Size) {
   require a.size == b.size
   require every at in 0..a.size {
-    a[at].without_fee() == b[at].without_fee()
-      and (a[at].segment.product == product or a[at] == b[at])
+    a[at].without_fee() == b[at].without_fee() and (a[at].product == product or a[at] == b[at])
   }
 
   claim if rank(a) returns with_a and rank(b) returns with_b {
@@ -161,7 +163,7 @@ pub proof fn own_fees_are_ignored(a: [Aired], b: [Aired], product: Size) {
   require every at in 0..a.size {
     a[at].without_fee() == b[at].without_fee()
       and a[at].tally == b[at].tally
-      and (a[at].segment.product == product or a[at] == b[at])
+      and (a[at].product == product or a[at] == b[at])
   }
 
   claim if rank(a) returns with_a and rank(b) returns with_b {
@@ -200,8 +202,7 @@ pub proof fn own_fees_are_ignored(a: [Aired], b: [Aired], product: Size) {
 proof fn same_but_for_earnings(a: [Aired], b: [Aired], product: Int, size: Int) {
   require 0 <= size <= a.size == b.size
   require every at in 0..a.size {
-    a[at].without_fee() == b[at].without_fee()
-      and (a[at].segment.product == product or a[at] == b[at])
+    a[at].without_fee() == b[at].without_fee() and (a[at].product == product or a[at] == b[at])
   }
 
   claim rivals_of(a[..size], product) == rivals_of(b[..size], product)

@@ -4,7 +4,7 @@ import ./rounding { divide, nearest }
 import ./schedule { ProductId, Segment }
 
 // The part of a segment that falls in one hour of the clock. `hour` counts from the start of 1970,
-// and `rate` is the whole segment's profit in won per minute.
+// `product` is the main code, and `rate` is the whole segment's profit in won per minute.
 pub data Airing { product: ProductId, hour: Int, seconds: Seconds, rate: i128 }
 type Seconds = Int where 1 <= it <= korean_time.hour
 
@@ -18,21 +18,21 @@ pub spec fn seconds_in(segment: Segment, hour: Int) -> Int {
 }
 
 // There's an airing for each of the segment's hours, with the seconds that fall in that hour.
-pub spec fn is_cut_from(airings: [Airing], segment: Segment, rate: Int) -> Bool {
+pub spec fn is_cut_from(airings: [Airing], segment: Segment, product: Int, rate: Int) -> Bool {
   airings.size == hours_of(segment).size and every at, airing in airings {
-    airing.product == segment.product
+    airing.product == product
       and airing.rate == rate
       and airing.hour == hours_of(segment)[at]
       and airing.seconds == seconds_in(segment, airing.hour)
   }
 }
 
-pub fn airings_of(segment: Segment, rate: i128) -> List<Airing> {
+pub fn airings_of(segment: Segment, product: ProductId, rate: i128) -> List<Airing> {
   // They cover the segment's airtime, and carry its product, by which an average leaves them out.
   claim result.sum(airing => Int(airing.seconds)) == segment.end - segment.start
-  claim every airing in result { airing.product == segment.product and airing.rate == rate }
+  claim every airing in result { airing.product == product and airing.rate == rate }
 
-  claim is_cut_from(result, segment, rate)
+  claim is_cut_from(result, segment, product, rate)
 
   var airings = List<Airing>(), from: Int = segment.start
   while from < segment.end {
@@ -47,7 +47,7 @@ pub fn airings_of(segment: Segment, rate: i128) -> List<Airing> {
 
     hour = from.floor_div(korean_time.hour)
     until = min((hour + 1) * korean_time.hour, segment.end)
-    airings.push(Airing { product: segment.product, hour, seconds: until - from, rate })
+    airings.push(Airing { product, hour, seconds: until - from, rate })
     from = until
   }
 
@@ -126,14 +126,15 @@ pub spec fn rival_weighted(airings: [Airing], product: Int, basis: Basis, slot: 
 pub proof fn rivals_in_segment(
   airings: [Airing],
   segment: Segment,
+  product: Int,
   rate: Int,
   judged: Airing,
   basis: Basis,
 ) {
-  require is_cut_from(airings, segment, rate)
+  require is_cut_from(airings, segment, product, rate)
 
   spec slot = basis.slot(judged.hour)
-  spec seconds = if segment.product == judged.product {
+  spec seconds = if product == judged.product {
     0
   } else {
     seconds_in_slot(segment, basis, judged.hour)

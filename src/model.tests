@@ -9,8 +9,14 @@ pub type Row = Map<Text, Text>
 // The margin and the return cost are those that were in force when it was placed.
 data Entry { sale: Sale, earner: Show?, expected: Int, margin: Int, return_cost: Int }
 
-// `ranked` has the segments that the orders cover.
-pub data Model { last_day: Int, entries: List<Entry>, ranked: List<Show>, has_fee_column: Bool }
+// `ranked` has the segments that the orders cover, and `mains` has each code's main code.
+pub data Model {
+  last_day: Int,
+  entries: List<Entry>,
+  ranked: List<Show>,
+  mains: Map<Item, Item>,
+  has_fee_column: Bool,
+}
 
 // There's no report if there are no orders by the last day.
 pub fn Model.new(world: World) -> Model? {
@@ -52,7 +58,8 @@ pub fn Model.new(world: World) -> Model? {
     show.start / day >= first_order / day and show.end > first_order and is_over
   })
 
-  Model { last_day, entries, ranked, has_fee_column: world.has_fee_column }
+  mains = Map.of(Item.all, item => (item, world.main_of(item)))
+  Model { last_day, entries, ranked, mains, has_fee_column: world.has_fee_column }
 }
 
 // The nearest whole number, or the even one of two that are as near.
@@ -161,8 +168,8 @@ fn Model.spells(self) -> List<Spell> {
 const bases = ["weekday and hour", "hour only", "whole channel"]
 
 // Returns the basis's position and the rate.
-fn slot_average(all: [Spell], judged: Spell) -> (Int, Int)? {
-  channel = all.filter(other => other.show.item != judged.show.item)
+fn Model.slot_average(self, all: [Spell], judged: Spell) -> (Int, Int)? {
+  channel = all.filter(other => @mains[other.show.item] != @mains[judged.show.item])
   same_hour = channel.filter(other => other.hour % 24 == judged.hour % 24)
   same_weekday = same_hour.filter(other => other.hour / 24 % 7 == judged.hour / 24 % 7)
   for basis, rivals in [same_weekday, same_hour, channel] {
@@ -181,7 +188,6 @@ fn Model.standing(self, shows: [Show], all: [Spell]) -> Standing {
   var row = unit_row(@earned_by(shows))
   seconds = shows.sum(show => show.end - show.start)
   rate = @rate(shows)
-  row["product"] = shows[0].item.name
   row["minutes"] = two_places(seconds, 60).without_trailing_zeros()
   if @has_fee_column { row["fees"] = "{shows.sum(show => show.fee)}" }
   row["expected_profit"] = "{@profit(shows)}"
@@ -189,7 +195,7 @@ fn Model.standing(self, shows: [Show], all: [Spell]) -> Standing {
 
   var weighted = 0, widest = 0
   for spell in all.filter(each => shows.has(each.show)) {
-    (basis, average) = slot_average(all, spell) else {
+    (basis, average) = @slot_average(all, spell) else {
       for column in ["slot_per_minute", "above_slot"] { row[column] = "" }
       row["slot_basis"] = "no other product"
       return Standing { row, rate, lift: none }
@@ -225,6 +231,7 @@ pub fn Model.segments(self) -> List<Row> {
   in_order(@ranked.map(show => {
     var standing = @standing([show], all)
     standing.row["segment"] = show.id
+    standing.row["product"] = show.item.name
     standing.row["weekday"] =
       ["Thu", "Fri", "Sat", "Sun", "Mon", "Tue", "Wed"][show.start / day % 7]
     standing.row["start"] = clock(show.start)
@@ -235,8 +242,9 @@ pub fn Model.segments(self) -> List<Row> {
 
 pub fn Model.products(self) -> List<Row> {
   all = @spells()
-  in_order(@ranked.group_by(show => show.item).map((item, shows) => {
+  in_order(@ranked.group_by(show => @mains[show.item]).map((item, shows) => {
     var standing = @standing(shows, all)
+    standing.row["product"] = item.name
     standing.row["product_name"] = "A {item.name}"
     standing
   }))
@@ -245,7 +253,7 @@ pub fn Model.products(self) -> List<Row> {
 // The products report's rows, with other columns.
 pub fn Model.fees(self) -> List<Row> {
   @products().map(product => {
-    shows = @ranked.filter(show => show.item.name == product["product"])
+    shows = @ranked.filter(show => @mains[show.item].name == product["product"])
     seconds = shows.sum(show => show.end - show.start)
     sales = @earned_by(shows).sum(each => each.profit())
     fees = shows.sum(show => show.fee)
@@ -336,7 +344,10 @@ pub fn Model.notes(self, world: World) -> List<Text> {
     notes.push("{days} orders but no segment on air, first on {date_of(first)}.")
   }
 
-  if Set.of(@ranked.map(show => show.item)).size == 1 { notes.push("only one product is ranked") }
+  if Set.of(@ranked.map(show => @mains[show.item])).size == 1 {
+    notes.push("only one product is ranked")
+  }
+
   for age in 1..=world.return_days {
     if @entries.count(each => @last_day - each.sale.placed / day >= age) >= 30 { continue }
     notes.push("expected returns are too low: fewer than 30 orders are {age} day")

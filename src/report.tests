@@ -2,7 +2,7 @@ import ./analysis { Settings }
 import ./input { Files }
 import ./model { Model, Row }
 import ./sheet { Mistake }
-import ./worlds { Change, Few, Recipe, World }
+import ./worlds { Change, Few, Item, Recipe, World }
 
 // Reads a report back from its CSV, so that each cell is found by the name that's above it.
 fn rows_of(found: Analysis, view: View) -> List<Row> {
@@ -51,9 +51,14 @@ test "the terminal has the same rows as the CSV" (recipe: Recipe, view: View) {
     == rows_of(found, view).map(row => squeezed(row.values().join(" ")))
 }
 
+// True for any code of the product that has the code "coat".
+fn is_coat(world: World, code: Str) -> Bool {
+  Item.from_name(code) is some(item) and world.main_of(item) == world.main_of(:coat)
+}
+
 fn slot_averages_of_coats(world: World, view: View) -> List<Text> {
   rows_of(world.analyze(), view)
-    .filter(row => row["product"] == "coat")
+    .filter(row => is_coat(world, row["product"]))
     .map(row => "{row.get("segment") else ""} {row["slot_per_minute"]}")
     .sorted()
 }
@@ -95,8 +100,23 @@ test "a new margin changes nothing for earlier orders or other products, and no 
   }
 }
 
+fn total_of(column: Str, rows: [Row]) -> Int {
+  rows.sum(row => row[column].to_int() else panic("it's a whole number"))
+}
+
+test "same_as changes no order or source, and no total of the products report" (recipe: Recipe) {
+  world = World { ..World(recipe), has_fee_column: true }
+  if Model(world) is none { return }
+  (joined, apart) = (world.analyze(), World { ..world, same_as: Map() }.analyze())
+  for view in [View.orders, :sources] { expect rows_of(joined, view) == rows_of(apart, view) }
+  for column in ["units", "actual_returns", "fees", "expected_profit"] {
+    expect total_of(column, rows_of(joined, :products))
+      == total_of(column, rows_of(apart, :segments))
+  }
+}
+
 fn coat_in_fees(world: World) -> Row? {
-  rows_of(world.analyze(), :fees).first_where(row => row["product"] == "coat")
+  rows_of(world.analyze(), :fees).first_where(row => is_coat(world, row["product"]))
 }
 
 // Each segment gets its share of the fee, rounded up.
@@ -105,12 +125,14 @@ test "a product that pays the fee it needs matches its slots, and needs the same
   if Model(world) is none { return }
   needed = coat_in_fees(world)?.get("needed_per_hour")?.to_int() else return
   orders_before = [View.sources, :orders].map(view => rows_of(world.analyze(), view))
+  coats = Item.all.filter(item => is_coat(world, item.name))
   for edit show in world.shows {
-    if show.item == :coat { show.fee = (needed * (show.end - show.start)).ceil_div(3600) }
+    if coats.has(show.item) { show.fee = (needed * (show.end - show.start)).ceil_div(3600) }
   }
 
   found = world.analyze()
-  coat = found.ranking.products.first_where(row => found.books.products[row.id].code == "coat")
+  coat =
+    found.ranking.products.first_where(row => is_coat(world, found.books.products[row.id].code))
   expect coat?.lift() is some(lift) and lift >= 0
   expect coat_in_fees(world)?.get("needed_per_hour") == "{needed}"
   expect [View.sources, :orders].map(view => rows_of(found, view)) == orders_before

@@ -18,6 +18,7 @@ pub data Change { item: Item, from: Int, margin: Int, return_cost: Int }
 
 pub data World {
   changes: List<Change>,
+  same_as: Map<Item, Item>,
   shows: List<Show>,
   has_fee_column: Bool,
   sales: List<Sale>,
@@ -144,6 +145,10 @@ table Window | days: Int {
 // When the command is run: long afterward, or on the day of the last order.
 type Run = next_year | at_last_order | at_dawn
 
+// The codes that are the same product as `main`, which may be among them.
+data Family { main: Item, codes: Codes }
+type Codes = List<Item> where it.size <= 2
+
 pub data Recipe {
   crowd: Crowd,
   window: Window,
@@ -156,6 +161,7 @@ pub data Recipe {
   starts_late: Bool,
   stops_early: Bool,
   run: Run,
+  family: Family?,
 }
 
 fn World.sell(edit self, item: Item, placed: Int, kept: Int, parcels: [Parcel] = []) {
@@ -195,6 +201,7 @@ pub fn World.new(recipe: Recipe) -> World {
   tail = recipe.tail.seconds
   var world = World {
     changes: [],
+    same_as: Map(),
     shows: [],
     has_fee_column: recipe.has_fee_column,
     sales: [],
@@ -202,6 +209,10 @@ pub fn World.new(recipe: Recipe) -> World {
     last_day: none,
     return_days: recipe.window.days,
     now: (first_day + 365) * day,
+  }
+
+  if recipe.family is some(family) {
+    for code in family.codes { world.same_as[code] = family.main }
   }
 
   var now = first_day * day + recipe.opening.seconds
@@ -245,18 +256,23 @@ pub fn World.new(recipe: Recipe) -> World {
   world
 }
 
+pub fn World.main_of(self, item: Item) -> Item { @same_as.get(item) else item }
+
 fn in_utc(korean: Int) -> Text { "{Moment.from_seconds(korean - 9 * 3600)}" }
 
 // Each item's changes come before its earliest row. With no changes there's no `from` column.
+// Only an item's last row has its `same_as`, and that column too is left out if it would be empty.
 fn World.margins_text(self) -> Text {
   (from_heading, no_from) = if @changes.is_empty() { ("", "") } else { (",from", ",") }
-  var text = "product,name,margin,return_cost{from_heading}\n"
+  (same_as_heading, comma) = if @same_as.is_empty() { ("", "") } else { (",same_as", ",") }
+  var text = "product,name,margin,return_cost{from_heading}{same_as_heading}\n"
   for item in Item.all {
     for Change { from, margin, return_cost, .. } in @changes.filter(each => each.item == item) {
-      text.add("{item.name},Changed,{margin},{return_cost},{in_utc(from)}\n")
+      text.add("{item.name},Changed,{margin},{return_cost},{in_utc(from)}{comma}\n")
     }
 
-    text.add("{item.name},A {item.name},{item.margin},{item.return_cost}{no_from}\n")
+    main = @same_as.get(item)?.name else ""
+    text.add("{item.name},A {item.name},{item.margin},{item.return_cost}{no_from}{comma}{main}\n")
   }
 
   text

@@ -2,10 +2,10 @@
 import ./forecast { Forecast }
 import ./input { Books, margins_file, orders_file, returns_file, schedule_file }
 import ./korean_time { Time, day_of }
-import ./ledger { Journal, Ledger, Tally }
+import ./ledger { Figure, Journal, Ledger, Tally }
 import ./missing_returns
 import ./ranking { Aired, Ranking }
-import ./sales { Order, Product }
+import ./sales { Order, Product, main_code }
 import ./schedule { Segment, Tail }
 import ./sheet { Mistake }
 
@@ -27,6 +27,10 @@ pub type Analysis {
   claim every each in @aired {
     @books.schedule.segments.get(each.position) == each.segment
       and @ledger.by_segment.get(each.position) == each.tally
+  }
+  // Its row and its rivals go by its main code.
+  claim every each in @aired {
+    each.product == main_code(@books.products, each.segment.product)
   }
   claim ranking.are_product_standings(@ranking.products, @aired)
   claim ranking.are_segment_standings(@ranking.segments, @aired)
@@ -127,6 +131,8 @@ fn Coverage.select(
     segments.get(each.position) == each.segment and tallies.get(each.position) == each.tally
   }
 
+  claim every each in result { each.product == main_code(products, each.segment.product) }
+
   var aired = List<Aired>()
   for position, segment in segments {
     if @has(segment, tail) {
@@ -203,6 +209,23 @@ pub fn analyze(take books: Books, settings: Settings) -> Analysis {
     ledger: posted,
     aired: proof_only(aired),
     ranking: ranking.rank(aired),
+  }
+}
+
+// Whatever `same_as` says, each order has the same credit and earns the same.
+pub proof fn same_as_is_ignored(a: Books, b: Books, settings: Settings) {
+  require a.orders == b.orders, a.schedule == b.schedule, a.products.size == b.products.size
+  require every at in 0..a.products.size { a.products[at].terms == b.products[at].terms }
+
+  claim if analyze(a, settings) returns first and analyze(b, settings) returns second {
+    first.books.orders == second.books.orders
+      and first.ledger.credits == second.ledger.credits
+      and every order in first.books.orders {
+        every figure: Figure {
+          journal_of(first.books, first.tail, first.forecast).share(figure, order)
+            == journal_of(second.books, second.tail, second.forecast).share(figure, order)
+        }
+      }
   }
 }
 

@@ -179,6 +179,7 @@ fn Score.add(edit self, aired: Aired, channel: Channel) {
 fn Standing.new(id: Size, own: [Aired], channel: Channel) -> Standing {
   claim result.id == id and result.is_of(own, channel.aired)
   claim result.fees == own.sum(each => each.segment.fee)
+  claim result.seconds == own.sum(each => each.seconds())
 
   var score = Score {}
   for done, aired in own {
@@ -207,6 +208,7 @@ fn merit(standing: Standing) -> i128 { standing.lift() else standing.rate }
 fn best_first(standings: [Standing]) -> List<Standing> {
   claim is_permutation(result, standings)
   claim result.sum(row => row.fees) == standings.sum(row => row.fees)
+  claim result.sum(row => row.seconds) == standings.sum(row => row.seconds)
   claim every later in 0..result.size {
     every earlier in 0..later { merit(result[earlier]) >= merit(result[later]) }
   }
@@ -224,12 +226,18 @@ pub fn rank(aired: [Aired]) -> Ranking {
   claim result.products.sum(row => row.fees) == aired.sum(each => each.segment.fee)
   claim result.segments.sum(row => row.fees) == aired.sum(each => each.segment.fee)
 
+  // Nor is any airtime, in the products report.
+  claim result.products.sum(row => row.seconds) == aired.sum(each => each.seconds())
+
   channel = Channel(aired)
   by_product = aired.group_by(each => each.product)
   proof sum_by_groups(aired, each => each.product, by_product, each => each.segment.fee)
   products = by_product.map((id, own) => Standing(id, own, channel))
   prove products.sum(row => row.fees)
     == by_product.entry_list().sum(entry => entry.value.sum(each => each.segment.fee))
+  proof sum_by_groups(aired, each => each.product, by_product, each => each.seconds())
+  prove products.sum(row => row.seconds)
+    == by_product.entry_list().sum(entry => entry.value.sum(each => each.seconds()))
   segments = aired.map(each => Standing(each.position, [each], channel))
   prove every at, each in aired { segments[at].fees == each.segment.fee }
   prove segments.sum(row => row.fees) == aired.sum(each => each.segment.fee)

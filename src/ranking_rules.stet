@@ -110,6 +110,12 @@ pub spec fn are_product_standings(standings: [Standing], aired: [Aired]) -> Bool
     }
 }
 
+// Each segment counts in exactly one row of the products report.
+pub proof fn counts_in_one_row(standings: [Standing], aired: [Aired], segment: Aired) {
+  require are_product_standings(standings, aired), aired.has(segment)
+  claim standings.count(row => segments_of(aired, row.id).has(segment)) == 1
+}
+
 pub spec fn Standing.above_slots(self) -> Int { @rate - (@usual?.rate else 0) }
 
 // One more than the number that beat their slots by more.

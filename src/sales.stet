@@ -21,6 +21,11 @@ pub data Terms { from: Int = beginning, margin: Margin, return_cost: Cost }
 pub data Product { code: Text, name: Text, terms: List<Terms>, same_as: ProductId? = none }
   where every at in 1..terms.size { terms[at - 1].from < terms[at].from }
 
+// A product's codes are those that have the same main code.
+pub spec fn main_code(products: [Product], code: Int) -> Int {
+  products.get(code)?.same_as else code
+}
+
 // The latest terms that had begun by then.
 pub spec fn Product.in_force(self, placed: Int) -> Terms? {
   @terms.last_where(terms => terms.from <= placed)

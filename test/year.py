@@ -120,3 +120,16 @@ paid = Counter()
 for show in shows[:-1]:
     paid[show["product"]] += show["fee"]
 assert {row["product"]: int(row["fees"]) for row in report("fees")} == dict(paid)
+
+# Now the regulars are joined in fours, each under the code of its last.
+main = {product: regulars[at | 3] for at, product in enumerate(regulars)}
+with open("margins.csv") as margins:
+    header, *rows = margins.read().splitlines()
+with create("margins", f"{header},same_as") as margins:
+    margins.writelines(f"{row},{main.get(row.split(',')[0], '')}\n" for row in rows)
+
+assert list(report("sources"))[-1] == sale_total
+joined = Counter()
+for product, fees in paid.items():
+    joined[main.get(product, product)] += fees
+assert sorted((row["product"], int(row["fees"])) for row in report("fees")) == sorted(joined.items())

@@ -191,11 +191,14 @@ pub proof fn own_fees_are_ignored(a: [Aired], b: [Aired], product: Size) {
   }
 
   prove own_a.sum(each => each.seconds()) == own_b.sum(each => each.seconds())
+
+  // The row has some airtime, which `needed_per_hour` requires. Saying so saves a long search.
+  prove if not own_a.is_empty() { own_a.sum(each => each.seconds()) >= 1 }
   prove if rank(a) returns with_a and rank(b) returns with_b {
     every first in with_a.products {
       every second in with_b.products {
         if first.id == product and second.id == product {
-          first.seconds == second.seconds
+          first.seconds == second.seconds >= 1
             and first.tally.figure(:margin) == second.tally.figure(:margin)
             and first.tally.figure(:actual_loss) == second.tally.figure(:actual_loss)
             and first.tally.figure(:expected_loss) == second.tally.figure(:expected_loss)

@@ -21,7 +21,7 @@ The sample is a part-time channel, so it also gets a note on days with no segmen
 | Option | |
 |-|-|
 | `--show segments` | Ranks each segment instead. |
-| `--show sources` | Splits each product's orders into live, rerun and background, with actual and expected losses in won. |
+| `--show sources` | Splits each code's orders into live, rerun and background, with actual and expected losses in won. |
 | `--show orders` | Lists each order and what it's credited to. |
 | `--show fees` | Shows the fee that each product pays, and the fee that it needs to match its slots. |
 | `--csv` | Prints the report as CSV that Excel opens. |
@@ -61,7 +61,7 @@ It has four UTF-8 CSV files. Their rows and columns can be in any order, and oth
 |-|-|
 | schedule.csv | `segment`, `product`, `kind` (live or rerun), `start`, `end`, and optionally `fee` (won for the segment) |
 | orders.csv | `order`, `product`, `placed`, `quantity` |
-| margins.csv | `product`, `margin` (won for each unit), and optionally `name`, `return_cost` (won for each returned unit) and `from` |
+| margins.csv | `product`, `margin` (won for each unit), and optionally `name`, `return_cost` (won for each returned unit), `from` and `same_as` |
 | returns.csv | `order`, `returned` (a date), `quantity` |
 
 The report's last day is taken as whole, so expected returns are too low if the files were saved
@@ -72,10 +72,26 @@ last day that they cover in full.
 Without a `return_cost` column, returns cost nothing to handle, and a note says so. An empty cell in
 that column is 0, with no note.
 
-A product whose margin changes has several rows in margins.csv. Each is in force from its `from` until
-the product's next row. That's a time, or a date, which means 00:00 in Korea, and it may be in the
+A code whose margin changes has several rows in margins.csv. Each is in force from its `from` until
+the code's next row. That's a time, or a date, which means 00:00 in Korea, and it may be in the
 future. An empty one means from the beginning. An order and its returns take the margin and return
 cost that were in force when it was placed, and an order from before the earliest row is refused.
+
+A product that has had several codes is joined up by `same_as`, which names its main code:
+
+    product,name,margin,same_as
+    pan1,Pan set,12000,pan2
+    pan2,Pan set with lid,15000,
+
+The products and fees reports then have one row for all of its codes' ranked segments, under the main
+code and its name, even if that code has never aired. Neither that row nor any of those segments is
+judged against the product's other codes. Each code keeps its own margins and its own forecast of
+returns, and the other three reports list each code as it's written. An order is only credited to a
+segment with its own code, so one for pan1 doesn't count toward pan2's segment.
+
+An empty `same_as`, or one with the row's own code, says nothing. If a code has several rows, one
+filled cell is enough, and it holds for all time. A main code is refused if it isn't in margins.csv or
+is itself the same as another, and so are two rows that give one code different main codes.
 
 A `fee` is what the supplier pays for a segment, live or rerun. An empty one is 0, and a negative one
 is a cost, such as a guest host. With that column, the products and segments reports have one for
@@ -89,10 +105,10 @@ segment on air, so a part-time channel gets it too. A shorter gap in the schedul
 take in a whole Korean day, isn't noticed.
 
 ## How it ranks
-1. **Credit.** An order goes to its product's latest segment that had begun and was on air or within
+1. **Credit.** An order goes to its code's latest segment that had begun and was on air or within
    its tail. Any other order is background demand, which isn't counted toward airtime.
 2. **Returns.** For each day after an order, it learns what share of the units still out came back
-   that day, from the orders old enough to tell. A product with little history follows the channel's
+   that day, from the orders old enough to tell. A code with little history follows the channel's
    timing, scaled by its own returns so far. A return loses its margin and costs `return_cost`.
 3. **Fees.** A ranked segment's fee is added to its expected profit, and returns never reduce it.
 4. **Slots.** Each minute of a segment is set against the other products' profit per minute in that
@@ -103,11 +119,11 @@ The proofs start from the orders, margins, segments and options as they were rea
 cells of a row. In between, these hold for all inputs:
 - **What's counted.** Without `--as-of`, every order and return is kept. With it, just those from
   after that day are dropped, before the forecast learns anything.
-- **Credit.** Each order gets exactly one. It goes to the latest segment for its product that had
+- **Credit.** Each order gets exactly one. It goes to the latest segment for its code that had
   begun and was on air or within its tail, and to background demand only if there's none.
-- **Margins.** An order, and its actual and expected returns, are valued by its product's latest row
+- **Margins.** An order, and its actual and expected returns, are valued by its code's latest row
   that had begun when it was placed. Rows from after that make no difference to it.
-- **Totals.** Each segment, and each product's live, rerun and background demand, has the orders,
+- **Totals.** Each segment, and each code's live, rerun and background demand, has the orders,
   units, margin, returns and losses of just its own orders. Over all segments and background demand,
   nothing is lost or counted twice.
 - **Returns.** An order's actual returns and their loss don't depend on the forecast. Its expected
@@ -119,6 +135,9 @@ cells of a row. In between, these hold for all inputs:
   the profit per minute of its own ranked segments. No segment is ranked before its tail is over.
   That the files have every order and return can't be proved. Notes point out days with no orders
   and returns that seem to be missing, and those are only tested.
+- **Several codes.** In a ranking, a product is all the codes that have one main code. Each ranked
+  segment counts in exactly one row of the products report, its main code's, and the rows' airtime
+  adds up to the segments'. `same_as` changes no order's credit, and nothing that an order earned.
 - **Fees.** A row's fees are those of its own ranked segments, and its expected profit and profit per
   minute include them. In each ranking, the rows' fees add up to those of the ranked segments.
 - **The fee that's needed.** "Needed /hour" is the least whole number of won for each hour that,
@@ -128,22 +147,23 @@ cells of a row. In between, these hold for all inputs:
   note, its absence when there's no such day, and printing it are only tested.
 - **Slots.** A row's slot average is worked out from the other products' ranked segments alone, for
   each hour that it was on air, with a stand-in only where one is needed. So a change in what a
-  product's segments earn or are paid can't move it. The product's returns still can, through the
-  other products' forecasts, and by a lot if those have little history.
+  product's segments earn or are paid, under any of its codes, can't move it. The product's returns
+  still can, through the other products' forecasts, and by a lot if those have little history.
 - **Order.** A ranking is in order of its "Above slot" figures, which are rounded to a won. A row's
   place is one more than the number of rows with a higher figure.
 - **Cells.** Every report has a column for actual returns and another for expected ones. A row's
   cells for units, each kind of return, money and rates have those figures, each in its own column.
 
 Checked at run time: sums and indexes that aren't proved to be in range, that a chance is from 0 to
-1, that a product's rows are in order, and that each order has one in force. If a check failed, the
+1, that a code's rows are in order, and that each order has one in force. If a check failed, the
 command would stop, and wouldn't print a wrong figure.
 
 Only tested:
 - Reading the options, the files and their times, including that `9:05` is read as `09:05`. So are
-  gathering a product's rows, choosing its name, refusing a repeated `from` or an order with no
+  gathering a code's rows, choosing its name, refusing a repeated `from` or an order with no
   margin, and noticing whether there's a `fee` column.
-- That a folder without `from` and `fee` gets reports and notes with no trace of them.
+- Reading `same_as`, which gives each code its main code, and its three refusals.
+- That a folder without `from`, `fee` and `same_as` gets reports and notes with no trace of them.
 - How the forecast's chances are learned, and how good they are. On a made-up year, the forecast has
   to come within 5% of the true returns. It hasn't been tried on a real channel's data.
 - The loops that print each row once and give it its place, the order of ties, the sources report's
@@ -151,5 +171,6 @@ Only tested:
 
 Every cell of all five reports, and the notes, are compared with a slow model on generated channels.
 Those have times to the second, several tails and values of `--return-days`, with and without
-`--as-of`, changing margins and fees, and orders that cover only part of the schedule. The model has
-the forecast's formulas, so it would catch a slip in them, but not a poor choice of them.
+`--as-of`, changing margins and fees, products with several codes, and orders that cover only part of
+the schedule. The model has the forecast's formulas, so it would catch a slip in them, but not a poor
+choice of them.

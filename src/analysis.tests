@@ -1,3 +1,4 @@
+import unicode
 import ./input { Files }
 
 const shows = """
@@ -105,14 +106,40 @@ fn Analysis.has_note_on_return_cost(self) -> Bool {
   @notes(plain).any(note => note.starts_with("margins.csv has no return_cost column"))
 }
 
+// How a column with a 3 in it is refused, if its heading is that of another column that's read.
+fn refusal_under(heading: Str) -> Text? {
+  var key = ""
+  for char in unicode.name_key(heading).chars {
+    if not char.is_space() and char is not '_' | '-' { key.push_char(char) }
+  }
+
+  match key {
+    "product" | "margin" => "two columns are named {key}"
+    "from" => "from must be a date or a time such as 2025-03-04 21:30, but is \"3\""
+    "sameas" => "same_as for pan is 3, which isn't in margins.csv"
+    else => none
+  }
+}
+
 test "a return cost is either read or noted as missing, whatever its heading" (drawn: Text) {
-  stem = each("", "cost", "returncost", "Return Cost", "return_costs", "반품비")
+  stem = each(
+    "",
+    "cost",
+    "returncost",
+    "Return Cost",
+    "return_costs",
+    "반품비",
+    "Margin",
+    "from",
+    "Same as",
+  )
   heading = each(stem, "{stem}{drawn}", "{drawn}{stem}").replace("\"", "\"\"")
   found = with_margins("product,margin,\"{heading}\"\npan,100,3\ncoat,200,") catch mistake {
-    expect mistake.message.starts_with("two columns are named")  // It drew "product" or "margin".
+    expect mistake.message == refusal_under(heading)
     return
   }
 
+  expect refusal_under(heading) is none
   expect found.has_note_on_return_cost() == (found.books.products[0].terms[0].return_cost != 3)
 }
 

@@ -115,10 +115,11 @@ take in a whole Korean day, isn't noticed.
    hour and weekday. The rank goes by the difference, which is the "Above slot" column.
 
 ## What's proved, and what's tested
-The proofs start from the orders, margins, segments and options as they were read, and stop at the
-cells of a row. In between, these hold for all inputs:
-- **What's counted.** Without `--as-of`, every order and return is kept. With it, just those from
-  after that day are dropped, before the forecast learns anything.
+The proofs cover the work between reading the files and printing the report. Reading and printing are
+only tested. So is the forecast's chance that a unit will come back, on which every expected figure
+and rank depends. Given what was read and those chances, these hold for all inputs:
+- **What's counted.** Without `--as-of`, every order is kept, with all its returns. With it, just the
+  orders and returns from after that day are dropped, before the forecast learns anything.
 - **Credit.** Each order gets exactly one. It goes to the latest segment for its code that had
   begun and was on air or within its tail, and to background demand only if there's none.
 - **Margins.** An order, and its actual and expected returns, are valued by its code's latest row
@@ -127,9 +128,9 @@ cells of a row. In between, these hold for all inputs:
   units, margin, returns and losses of just its own orders. Over all segments and background demand,
   nothing is lost or counted twice.
 - **Returns.** An order's actual returns and their loss don't depend on the forecast. Its expected
-  returns are the units still out times the forecast's chance. Neither is negative, and together they
-  never exceed what was sold. The forecast reaches as many days as 30 orders have lived through, up
-  to `--return-days`. The chances themselves are only tested.
+  returns are the units still out times the forecast's chance. Neither count is negative, and
+  together they never exceed what was sold. The forecast looks no further than `--return-days` after
+  an order, and stops sooner only if fewer than 30 orders are that old.
 - **What's ranked.** Each segment that the orders cover, by the rule in NOTES.md, has one row, and so
   does each product that has such a segment. There are no other rows, and each has the totals and
   the profit per minute of its own ranked segments. No segment is ranked before its tail is over.
@@ -146,9 +147,10 @@ cells of a row. In between, these hold for all inputs:
   has one about the schedule. All such days are found, and no others. The count and the date in the
   note, its absence when there's no such day, and printing it are only tested.
 - **Slots.** A row's slot average is worked out from the other products' ranked segments alone, for
-  each hour that it was on air, with a stand-in only where one is needed. So a change in what a
-  product's segments earn or are paid, under any of its codes, can't move it. The product's returns
-  still can, through the other products' forecasts, and by a lot if those have little history.
+  each hour that it was on air. That hour on any weekday, or else the whole channel, stands in only
+  if no other product has aired in the slot. So a product's own margins and fees, under any of its
+  codes, can't move its slot average. Its orders and returns can, since the other products' forecasts
+  learn from them, and by a lot if those products have little history.
 - **Order.** A ranking is in order of its "Above slot" figures, which are rounded to a won. A row's
   place is one more than the number of rows with a higher figure.
 - **Cells.** Every report has a column for actual returns and another for expected ones. A row's
@@ -162,12 +164,15 @@ Only tested:
 - Reading the options, the files and their times, including that `9:05` is read as `09:05`. So are
   gathering a code's rows, choosing its name, refusing a repeated `from` or an order with no
   margin, and noticing whether there's a `fee` column.
+- Matching each return to its order. One whose order isn't in orders.csv is left out, with a note.
 - Reading `same_as`, which gives each code its main code, and its three refusals.
 - That a folder without `from`, `fee` and `same_as` gets reports and notes with no trace of them.
 - How the forecast's chances are learned, and how good they are. On a made-up year, the forecast has
-  to come within 5% of the true returns. It hasn't been tried on a real channel's data.
-- The loops that print each row once and give it its place, the order of ties, the sources report's
-  total, the other cells, the headings, the layout, the other notes and the exit codes.
+  to come within 5% of the true returns for the whole channel. A new code's can be far too high if a
+  few of its units come back early, as REVIEWS.md shows. It hasn't been tried on a real channel's data.
+- Printing each row once and beside its place, the order of ties, the sources report's total, the
+  headings, the layout, the other notes and the exit codes.
+- The other cells, such as "Minutes", "Name", "Slot basis" and "Source" (live, rerun or background).
 
 Every cell of all five reports, and the notes, are compared with a slow model on generated channels.
 Those have times to the second, several tails and values of `--return-days`, with and without

@@ -168,8 +168,9 @@ Only tested:
 - Reading `same_as`, which gives each code its main code, and its three refusals.
 - That a folder without `from`, `fee` and `same_as` gets reports and notes with no trace of them.
 - How the forecast's chances are learned, and how good they are. On a made-up year, the forecast has
-  to come within 5% of the true returns for the whole channel. A new code's can be far too high if a
-  few of its units come back early, as REVIEWS.md shows. It hasn't been tried on a real channel's data.
+  to come within 5% of the true returns for the whole channel. It hasn't been tried on a real
+  channel's data. A new code's expected returns can be far too high if a few of its units come back
+  early, as REVIEWS.md shows.
 - Printing each row once and beside its place, the order of ties, the sources report's total, the
   headings, the layout, the other notes and the exit codes.
 - The other cells, such as "Minutes", "Name", "Slot basis" and "Source" (live, rerun or background).

@@ -839,6 +839,63 @@ test "a wrong same_as exits with 1, and names its line and its codes" with scena
   })
 }
 
+const launch_shows = """
+  segment,product,kind,start,end
+  s1,pan,live,2025-03-01 09:00,2025-03-01 10:00
+  s2,coat,live,2025-04-05 22:00,2025-04-05 23:00
+  """
+
+// Rows for the orders `{prefix}0` and on, each with the cells that follow its id.
+fn numbered(prefix: Str, count: Int, cells: fn(Int) -> Text) -> Text {
+  var rows = ""
+  for number in 0..count { rows.add("{prefix}{number},{cells(number)}\n") }
+  rows
+}
+
+// Each of the pan's 40 orders has `units`, and `returned` of them come back on one of days 3 to 22.
+fn with_launch(units: Int, returned: Int, more_orders: Str, more_returns: Str, scene: fn()) {
+  pans = numbered("a", 40, _ => "pan,2025-03-01 09:10,{units}")
+  back = numbered("a", 40, number => "2025-03-{(4 + number % 20).zero_pad(2)},{returned}")
+  with_tool(() => {
+    write_file("in/margins.csv", "product,margin,return_cost\ncoat,10000,3000\npan,10000,3000")
+    write_file("in/schedule.csv", launch_shows)
+    write_file("in/orders.csv", "order,product,placed,quantity\n{pans}{more_orders}")
+    write_file("in/returns.csv", "order,returned,quantity\n{back}{more_returns}")
+    scene()
+  })
+}
+
+test "a new product that's canceled on its first night isn't all expected back" with scenarios {
+  coats = numbered("b", 10, _ => "coat,2025-04-05 22:50,100")
+  with_launch(500, 100, coats, numbered("b", 10, _ => "2025-04-05,4"), () => {
+    expect rows_in(run_command("in --as-of 2025-04-05"))[2..] == [
+      "1 pan 60 20,000 4,000 0.00 148,000,000 2,466,667 116,400 2,350,267 whole channel",
+      "2 coat 60 1,000 40 192.00 6,984,000 116,400 2,466,667 -2,350,267 whole channel",
+    ]
+  })
+}
+
+test "nor is one that's canceled over its first three days" with scenarios {
+  coats = numbered("b", 10, _ => "coat,2025-04-05 22:50,100")
+  with_launch(500, 100, coats, numbered("b", 10, number => "2025-04-0{5 + number % 3},4"), () => {
+    expect rows_in(run_command("in --show sources --as-of 2025-04-07"))[2..] == [
+      "coat live 10 1,000 40 192.00 10,000,000 520,000 2,496,000 6,984,000",
+      "pan live 40 20,000 4,000 0.00 200,000,000 52,000,000 0 148,000,000",
+      "total 50 21,000 4,040 192.00 210,000,000 52,520,000 2,496,000 154,984,000",
+    ]
+  })
+}
+
+test "a new product that airs too late to be canceled is still expected back" with scenarios {
+  coats = numbered("b", 7, _ => "coat,2025-04-05 22:50,500")
+  with_launch(100, 19, coats, numbered("a", 40, _ => "2025-03-01,5"), () => {
+    expect rows_in(run_command("in --as-of 2025-04-05"))[2..] == [
+      "1 pan 60 4,000 960 0.00 27,520,000 458,667 431,667 27,000 whole channel",
+      "2 coat 60 3,500 0 700.00 25,900,000 431,667 458,667 -27,000 whole channel",
+    ]
+  })
+}
+
 test "a mistake in a file exits with 1, and prints no report" with scenarios {
   with_tool(() => {
     write_file("in/returns.csv", "order,returned,quantity\na,2025-01-11,21")

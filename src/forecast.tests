@@ -39,6 +39,12 @@ test "a product with no history follows the channel" {
   expect expected_units(history(), order(1, 0, 100)) == "20.0"
 }
 
+test "returns on days 1 and 2 are forecast too, whatever a new product's day 0 was like" {
+  channel = List.filled(30, order(0, 40, 100, [(0, 20), (1, 4), (2, 4), (10, 8)]))
+  expect expected_units(channel, order(1, 0, 1000)) == "200.0"
+  expect expected_units(channel, order(1, 0, 1000, [(0, 500)])) == "100.0"
+}
+
 test "a product with a long history follows its own" {
   never_returned = List.filled(30, order(1, 40, 100))
   expect expected_units(history() + never_returned, order(1, 0, 100)) == "0.0"
@@ -101,6 +107,40 @@ test "later orders and returns teach the forecast nothing" (sales: List<Sale>, d
   var known = orders.filter(each => each.placed <= then)
   for edit each in known { each.drop_returns_after(then) }
   expect learn(orders, 2, then, 30) == learn(known, 2, then, 30)
+}
+
+type EarlyDay = Int where 0 <= it <= 2
+
+// An order with `kept` units, of which a quarter come back on `late_day` if it's that old.
+// It has `canceled` units more, which come back on `early_day`.
+data Purchase {
+  product: EarlyDay,
+  age: Few,
+  kept: Few,
+  late_day: Few,
+  canceled: u8,
+  early_day: EarlyDay,
+}
+
+fn Purchase.order(self, with_canceled: Bool) -> Order {
+  canceled = if with_canceled { Int(@canceled) } else { 0 }
+  returns: List<(Int, Int)> = [(min(@early_day, @age), canceled), (3 + @late_day, 10 * @kept)]
+  arrived = returns.filter(((day, units)) => day <= @age and units > 0)
+  order(@product, @age, 40 * @kept + 1 + canceled, arrived)
+}
+
+// So any two channels that differ only in such returns have one forecast from day 3 on.
+test "units that came back on days 0 to 2 might never have been sold, for all later days" (
+  purchases: List<Purchase>,
+) {
+  with_canceled = learn(history() + purchases.map(each => each.order(true)), 3, today, 30)
+  without = learn(history() + purchases.map(each => each.order(false)), 3, today, 30)
+  for product in 0..3 {
+    for age in 2..=10 {
+      unit = order(product, age, 1)
+      expect with_canceled.expected_returns(unit) == without.expected_returns(unit)
+    }
+  }
 }
 
 test "any history gives chances that fall as an order ages" (sales: List<Sale>) {

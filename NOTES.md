@@ -19,6 +19,7 @@ None.
 13. Each ranked segment counts in exactly one row of the products report, which is its main code's.
 14. `same_as` never changes what an order earned or what it's credited to.
 15. A folder with no `same_as` column gets the reports and notes that it would if every code were a product of its own.
+16. A code's returns on days 0 to 2 never scale its forecast for later days. Day 0 is an order's own day.
 
 ## Other rules
 - Case, spaces, hyphens and underscores don't count in a column's heading, so `Return cost` is `return_cost`. Nothing else is guessed, so `Return cost (won)` isn't.
@@ -52,6 +53,7 @@ None.
 - If no other product has aired in a slot, the same hour on any weekday stands in, and failing that the whole channel. "Slot basis" shows the widest stand-in that any of the row's airtime needed.
 - A product's returns inform the forecast for rivals with little history, and so can move the slot average that it's judged by. If 60% of the coats came back and their one rival is new, the rival is expected back as often, the slot average falls by 60%, and the two tie.
 - A bulk order teaches the forecast as much as its units, so one huge returned order raises other products' expected returns.
+- From day 3 on, the forecast is just what it would be if the units that came back on days 0 to 2 had never been sold. A code's returns from day 3 on scale its forecast for days 1 and 2 as well, but those on day 0 or 1 don't.
 - Returns on a given day after an order are forecast only once 30 orders are that old. Until then a note says that expected returns are too low.
 - A return that takes longer than `--return-days` is an actual return, but teaches the forecast nothing. A note counts them.
 - A gap in the schedule is taken for time off the air, so those shows' orders are background demand. The note on it counts the Korean days, up to `--as-of`, that have a background order and no segment on air at any moment. An unranked segment is on air. A tail isn't, and nor is a segment on the day that begins as it ends.

@@ -11,10 +11,10 @@ Build it with `stet release -o out/airtime`, and try it on the made-up data in s
 
                                            Units   Actual  Expected   Expected   Profit     Slot   Above  Slot
     Rank  Product  Name           Minutes   sold  returns   returns     profit  /minute  /minute    slot  basis
-       1  coat     캐시미어 코트      120     38        6      3.44  1,152,307    9,603    6,607   2,996  weekday and hour
-       2  ginseng  홍삼 스틱          180     18        1      0.00    761,000    4,228    3,159   1,069  weekday and hour
-       3  pan      프라이팬 세트      240     40        1      0.12  1,084,015    4,517    4,266     251  weekday and hour
-       4  kimchi   포기김치 10kg      300     54        0      0.09    646,308    2,154    4,369  -2,215  weekday and hour
+       1  coat     캐시미어 코트      120     38        6      2.89  1,178,088    9,817    6,607   3,210  weekday and hour
+       2  ginseng  홍삼 스틱          180     18        1      0.00    761,000    4,228    3,182   1,046  weekday and hour
+       3  pan      프라이팬 세트      240     40        1      0.13  1,083,775    4,516    4,308     208  weekday and hour
+       4  kimchi   포기김치 10kg      300     54        0      0.11    646,048    2,153    4,402  -2,249  weekday and hour
 
 The sample is a part-time channel, so it also gets a note on days with no segment on air.
 
@@ -44,12 +44,12 @@ live segments, and you get:
 
                                            Units   Actual  Expected      Sales              Slot    Paid    Needed  Slot
     Rank  Product  Name           Minutes   sold  returns   returns     profit     Fees  /minute   /hour     /hour  basis
-       1  coat     캐시미어 코트      120     38        6      3.44  1,152,307        0    7,607       0  -119,733  weekday and hour
-       2  ginseng  홍삼 스틱          180     18        1      0.00    761,000        0    3,437       0   -47,446  weekday and hour
-       3  pan      프라이팬 세트      240     40        1      0.12  1,084,015        0    4,766       0    14,957  weekday and hour
-       4  kimchi   포기김치 10kg      300     54        0      0.09    646,308  300,000    4,369  60,000   132,879  weekday and hour
+       1  coat     캐시미어 코트      120     38        6      2.89  1,178,088        0    7,607       0  -132,624  weekday and hour
+       2  ginseng  홍삼 스틱          180     18        1      0.00    761,000        0    3,460       0   -46,066  weekday and hour
+       3  pan      프라이팬 세트      240     40        1      0.13  1,083,775        0    4,808       0    17,537  weekday and hour
+       4  kimchi   포기김치 10kg      300     54        0      0.11    646,048  300,000    4,402  60,000   134,911  weekday and hour
 
-Kimchi's supplier pays 60,000 won for each hour on air, and would have to pay 132,879 in all for it
+Kimchi's supplier pays 60,000 won for each hour on air, and would have to pay 134,911 in all for it
 to match its slots. A negative figure means that sales alone beat the slots, and an empty one that
 there's no slot average. "Sales profit" is expected profit without fees. The rows and ranks are the
 products report's. If schedule.csv has no `fee` column, this report says so in a note.
@@ -109,7 +109,10 @@ take in a whole Korean day, isn't noticed.
    its tail. Any other order is background demand, which isn't counted toward airtime.
 2. **Returns.** For each day after an order, it learns what share of the units still out came back
    that day, from the orders old enough to tell. A code with little history follows the channel's
-   timing, scaled by its own returns so far. A return loses its margin and costs `return_cost`.
+   timing, scaled by its own returns from day 3 on, where day 0 is the order's own. Those on days 0
+   to 2 are counted and forecast, but scale nothing. From day 3, a few returns can still mislead: a
+   new code that has them sooner than the channel does can be expected back in full. A return loses
+   its margin and costs `return_cost`.
 3. **Fees.** A ranked segment's fee is added to its expected profit, and returns never reduce it.
 4. **Slots.** Each minute of a segment is set against the other products' profit per minute in that
    hour and weekday. The rank goes by the difference, which is the "Above slot" column.
@@ -169,8 +172,8 @@ Only tested:
 - That a folder without `from`, `fee` and `same_as` gets reports and notes with no trace of them.
 - How the forecast's chances are learned, and how good they are. On a made-up year, the forecast has
   to come within 5% of the true returns for the whole channel. It hasn't been tried on a real
-  channel's data. A new code's expected returns can be far too high if a few of its units come back
-  early, as REVIEWS.md shows.
+  channel's data.
+- That returns on days 0 to 2 move no chance for a later day, on generated orders.
 - Printing each row once and beside its place, the order of ties, the sources report's total, the
   headings, the layout, the other notes and the exit codes.
 - The other cells, such as "Minutes", "Name", "Slot basis" and "Source" (live, rerun or background).

@@ -18,9 +18,18 @@ pub const min_orders = 30
 const returns_to_trust_level = 5.0
 const units_to_trust_day = 100.0
 
-// One day after an order. Of the units `sold` at least that long ago, customers still `held` some
-// as the day began, and `returned` some of those during it.
-data Day { sold: Int = 0, held: Int = 0, returned: Int = 0 }
+// What comes back on days 0 to 2 is mostly canceled, and depends on the hour of the show. It says
+// little about the late days, which are all the rest.
+const early_days = 3
+
+// One day after an order. Of the units sold at least that long ago, customers still `held` some as
+// the day began, and `returned` some of those during it. `settled` counts all that didn't come back
+// on an early day.
+data Day { settled: Int = 0, held: Int = 0, returned: Int = 0 }
+
+fn Day.rate(self) -> F64 {
+  if @held == 0 { 0.0 } else { F64(@returned) / F64(@held) }
+}
 
 pub type Forecast {
   pub readonly as_of: Time,
@@ -67,22 +76,23 @@ fn histories(orders: [Order], products: Size, as_of: Time, last_day: Size) -> Li
     oldest = min(order.age(as_of), last_day)
     if oldest < 0 { continue }
     edit days = by_product[order.product]
-    var held: Int = order.quantity
+    var settled: Int = order.quantity, held: Int = order.quantity
     for back in order.returns {
       if back.days_after > oldest { continue }
       days[back.days_after].held += back.quantity
       days[back.days_after].returned += back.quantity
       held -= back.quantity
+      if back.days_after < early_days { settled -= back.quantity }
     }
 
     edit latest = days[oldest]
-    latest.sold += order.quantity
+    latest.settled += settled
     latest.held += held
   }
 
   for edit days in by_product {
     for day in reverse 0..last_day {
-      days[day].sold += days[day + 1].sold
+      days[day].settled += days[day + 1].settled
       days[day].held += days[day + 1].held
     }
   }
@@ -90,13 +100,11 @@ fn histories(orders: [Order], products: Size, as_of: Time, last_day: Size) -> Li
   by_product
 }
 
-// For each day, the share of all units sold that comes back on that day.
-fn channel_shares(by_product: [List<Day>], last_day: Size) -> List<F64> {
+// For each late day, the share of the settled units that comes back on it.
+fn late_shares(late: [Day]) -> List<F64> {
   var shares = List<F64>(), kept = 1.0
-  for day in 0..=last_day {
-    held = by_product.sum(days => days[day].held)
-    returned = by_product.sum(days => days[day].returned)
-    share = if held == 0 { 0.0 } else { kept * (F64(returned) / F64(held)) }
+  for day in late {
+    share = kept * day.rate()
     shares.push(share)
     kept -= share
   }
@@ -104,19 +112,35 @@ fn channel_shares(by_product: [List<Day>], last_day: Size) -> List<F64> {
   shares
 }
 
+// How the whole channel's units come back.
+data Timing { early_rates: List<F64>, late_shares: List<F64> }
+
+fn Timing.new(by_product: [List<Day>], last_day: Size) -> Timing {
+  days = List.filled_by(last_day + 1, at => Day {
+    settled: by_product.sum(own => own[at].settled),
+    held: by_product.sum(own => own[at].held),
+    returned: by_product.sum(own => own[at].returned),
+  })
+
+  early_rates = days.first_items(early_days).map(day => day.rate())
+  Timing { early_rates, late_shares: late_shares(days[early_rates.size..]) }
+}
+
 // Guesses a product's rate for each day from the channel's timing, scaled by how much more or less
-// often it has come back so far. So a new product's first week tells on its later ones.
-fn guessed_rates(days: [Day], shares: [F64]) -> List<F64> {
+// often it has come back on late days so far. So a new product's first week tells on its later
+// ones.
+fn guessed_rates(days: [Day], channel: Timing) -> List<F64> {
   var returned = 0.0, usual = 0.0
-  for at, day in days {
+  for at, day in days[channel.early_rates.size..] {
     returned += F64(day.returned)
-    usual += F64(day.sold) * shares[at]
+    usual += F64(day.settled) * channel.late_shares[at]
   }
 
+  // A high level can use up all the units.
   level = (returned + returns_to_trust_level) / (usual + returns_to_trust_level)
-  var rates = List<F64>(), kept = 1.0
-  for channel_share in shares {
-    share = min(level * channel_share, kept)  // A high level can use up all the units.
+  var rates = channel.early_rates.map(rate => min(level * rate, 1.0)), kept = 1.0
+  for channel_share in channel.late_shares {
+    share = min(level * channel_share, kept)
     rates.push(if share == 0.0 { 0.0 } else { share / kept })
     kept -= share
   }
@@ -125,8 +149,8 @@ fn guessed_rates(days: [Day], shares: [F64]) -> List<F64> {
 }
 
 // Each day's rate is the guess at first, and the product's own as its history grows.
-fn chances_by_age(days: [Day], shares: [F64]) -> List<Chance> {
-  guesses = guessed_rates(days, shares)
+fn chances_by_age(days: [Day], channel: Timing) -> List<Chance> {
+  guesses = guessed_rates(days, channel)
   var chances = List<Chance>(), kept = 1.0
   for at, day in reverse days {
     chance = ((1.0 - kept) * F64(one_unit)).round().to_int(0, one_unit)
@@ -150,8 +174,8 @@ pub fn learn(orders: [Order], products: Size, as_of: Time, return_days: Size) ->
 
   days = min(return_days, days_of_history(orders, as_of))
   by_product = histories(orders, products, as_of, days)
-  shares = channel_shares(by_product, days)
-  Forecast { as_of, days, chances: by_product.map(own => chances_by_age(own, shares)) }
+  channel = Timing(by_product, days)
+  Forecast { as_of, days, chances: by_product.map(own => chances_by_age(own, channel)) }
 }
 
 // The chance that a unit of this order will come back, if its customer still has it.

@@ -92,8 +92,10 @@ test "the histories match a count of each day" (sales: List<Sale>, last_day: Few
       seen = orders.filter(each => each.product == product and each.age(today) >= at)
       backs = seen.flat_map(each => each.returns)
       gone = backs.sum(back => if back.days_after < at { Int(back.quantity) } else { 0 })
-      expect day.sold == seen.sum(each => Int(each.quantity))
-      expect day.held == day.sold - gone
+      early = backs.sum(back => if back.days_after <= 2 { Int(back.quantity) } else { 0 })
+      sold = seen.sum(each => Int(each.quantity))
+      expect day.held == sold - gone
+      if at >= 2 { expect day.settled == sold - early }
       expect day.returned
         == backs.sum(back => if back.days_after == at { Int(back.quantity) } else { 0 })
     }

@@ -7,30 +7,45 @@ pub type History { rates: Map<Item, List<F64>> }
 
 fn age(sale: Sale, today: Int) -> Int { today - sale.placed / day }
 
-// Of the orders that are at least `wait` days old: the units sold, those that were still out as
-// that day began, and those that came back on it.
-data Counts { sold: F64, held: F64, returned: F64 }
+// Of the orders that are at least `wait` days old: the units that were still out as day 3 began,
+// those that were as that day began, and those that came back on it.
+data Counts { wait: Int, on_day_3: F64, held: F64, returned: F64 }
 
 fn Counts.new(sales: [Sale], today: Int, wait: Int) -> Counts {
-  var sold = 0, gone = 0, returned = 0
+  var sold = 0, canceled = 0, gone = 0, returned = 0
   for sale in sales {
     if age(sale, today) < wait { continue }
     sold += sale.quantity
     for back in sale.backs {
+      if back.day < sale.placed / day + 3 { canceled += back.quantity }
       if back.day < sale.placed / day + wait { gone += back.quantity }
       if back.day == sale.placed / day + wait { returned += back.quantity }
     }
   }
 
-  Counts { sold: F64(sold), held: F64(sold - gone), returned: F64(returned) }
+  Counts { wait, on_day_3: F64(sold - canceled), held: F64(sold - gone), returned: F64(returned) }
 }
 
-// A product's own record counts as much as the channel's at 5 returns in all, or 100 units a day.
+// For days 0 to 2, the share of the units still out that comes back. For each later day, the share
+// of those that were out as day 3 began.
+fn shares_of(channel: [Counts]) -> List<F64> {
+  var shares = List<F64>(), left = 1.0
+  for counts in channel {
+    rate = if counts.held > 0.0 { counts.returned / counts.held } else { 0.0 }
+    shares.push(left * rate)
+    if counts.wait >= 3 { left -= shares[counts.wait] }
+  }
+
+  shares
+}
+
+// A product's own record counts as much as the channel's at 5 returns from day 3 on, or 100 units a
+// day.
 fn rates_of(own: [Counts], channel_shares: [F64]) -> List<F64> {
   var returned = 0.0, usual = 0.0
-  for wait, counts in own {
+  for counts in own.filter(each => each.wait >= 3) {
     returned += counts.returned
-    usual += counts.sold * channel_shares[wait]
+    usual += counts.on_day_3 * channel_shares[counts.wait]
   }
 
   var rates = List<F64>(), left = 1.0
@@ -38,7 +53,7 @@ fn rates_of(own: [Counts], channel_shares: [F64]) -> List<F64> {
     share = min((returned + 5.0) / (usual + 5.0) * channel_shares[wait], left)
     guess = if share > 0.0 { share / left } else { 0.0 }
     rates.push((counts.returned + 100.0 * guess) / (counts.held + 100.0))
-    left -= share
+    if wait >= 3 { left -= share }
   }
 
   rates
@@ -50,13 +65,7 @@ pub fn History.new(sales: [Sale], today: Int, return_days: Int) -> History {
     if sales.count(sale => age(sale, today) >= wait) >= 30 { waits.push(wait) }
   }
 
-  var shares = List<F64>(), left = 1.0
-  for wait in waits {
-    counts = Counts(sales, today, wait)
-    shares.push(if counts.held > 0.0 { left * (counts.returned / counts.held) } else { 0.0 })
-    left -= shares[wait]
-  }
-
+  shares = shares_of(waits.map(wait => Counts(sales, today, wait)))
   rates = Map.of(Item.all, item => {
     own = sales.filter(sale => sale.item == item)
     (item, rates_of(waits.map(wait => Counts(own, today, wait)), shares))

@@ -855,7 +855,7 @@ fn numbered(prefix: Str, count: Int, cells: fn(Int) -> Text) -> Text {
 // Each of the pan's 40 orders has `units`, and `returned` of them come back on one of days 3 to 22.
 fn with_launch(units: Int, returned: Int, more_orders: Str, more_returns: Str, scene: fn()) {
   pans = numbered("a", 40, _ => "pan,2025-03-01 09:10,{units}")
-  back = numbered("a", 40, number => "2025-03-{(4 + number % 20).zero_pad(2)},{returned}")
+  back = numbered("a", 40, number => "{march(4 + number % 20)},{returned}")
   with_tool(() => {
     write_file("in/margins.csv", "product,margin,return_cost\ncoat,10000,3000\npan,10000,3000")
     write_file("in/schedule.csv", launch_shows)
@@ -893,6 +893,31 @@ test "a new product that airs too late to be canceled is still expected back" wi
       "1 pan 60 4,000 960 0.00 27,520,000 458,667 431,667 27,000 whole channel",
       "2 coat 60 3,500 0 700.00 25,900,000 431,667 458,667 -27,000 whole channel",
     ]
+  })
+}
+
+fn march(day: Int) -> Text {
+  if day <= 31 { "2025-03-{day.zero_pad(2)}" } else { "2025-04-{(day - 31).zero_pad(2)}" }
+}
+
+// 5% of the pans came back and 40% of the new codes' units will, evenly over days 1 to 20. The
+// report is as of their day 10.
+test "a large launch's high rate of returns is believed" with scenarios {
+  (sold, codes) = each((3000, 1), (20_000, 1), (3000, 10), (20_000, 10))
+  old_orders = numbered("a", 100, _ => "pan,2025-03-01 09:10,20")
+  old_returns = numbered("a", 100, number => "{march(2 + number % 20)},1")
+  new_orders =
+    numbered("b", 200, number => "new{number / 20 % codes},2025-03-22 21:10,{sold / 200}")
+  new_returns = numbered("b", 200, number => "{march(23 + number % 20)},{sold / 500}")
+  with_tool(() => {
+    write_file("in/margins.csv", "product,margin\npan,1\n{numbered("new", codes, _ => "1")}")
+    write_file("in/schedule.csv", "segment,product,kind,start,end")
+    write_file("in/orders.csv", "order,product,placed,quantity\n{old_orders}{new_orders}")
+    write_file("in/returns.csv", "order,returned,quantity\n{old_returns}{new_returns}")
+    total = rows_in(run_command("in --show sources --as-of 2025-04-01")).last() else ""
+    expected = total.replace(",", "").words().get(4)?.to_float() else panic("it has a total")
+    to_come = F64(sold / 5)
+    expect 0.8 * to_come <= expected <= 1.2 * to_come
   })
 }
 

@@ -1,3 +1,4 @@
+import random
 import ./sales { Quantity, Return }
 
 const today: Time = 100 * korean_time.day
@@ -156,4 +157,99 @@ test "any history gives chances that fall as an order ages" (sales: List<Sale>) 
   for chances in learn(orders, 2, today, 30).chances {
     expect chances.reversed().is_sorted() and chances.last() == 0
   }
+}
+
+type Spread = even | falling | peaked
+
+// The 400ths of a code's returns that come on one of days 1 to 20.
+fn Spread.weight(self, day: Int) -> Int {
+  match self {
+    :even => 20
+    :falling => 41 - 2 * day
+    :peaked => 4 * min(day, 21 - day) - 2
+  }
+}
+
+table Volume | units: Int {
+  small      | 8000
+  large      | 80_000
+  huge       | 960_000
+}
+
+table Habit | percent: Int {
+  rarely    | 5
+  often     | 20
+  very      | 40
+}
+
+type LaunchAge = Int where 6 <= it <= 19
+data Code { volume: Volume, habit: Habit }
+data Launch { code: Code, age: LaunchAge }
+type Launches = List<Launch> where it.size <= 10
+
+fn Code.due_on(self, day: Int, spread: Spread) -> Int {
+  @volume.units * @habit.percent * spread.weight(day) / 40_000
+}
+
+fn Code.order(self, product: Size, age: Int, spread: Spread) -> Order {
+  var returns = List<(Int, Int)>()
+  for day in 1..=min(age, 20) { returns.push((day, @due_on(day, spread))) }
+  order(product, age, @volume.units, returns)
+}
+
+// The oldest orders are three weeks old, and nothing here is left to chance.
+test "any mix of launches is forecast within a fifth, if they share the channel's timing" (
+  oldest: Code,
+  launches: Launches,
+  spread: Spread,
+) {
+  var orders = List.filled(min_orders, order(0, 21, 1)) + [oldest.order(0, 21, spread)]
+  for at, launch in launches { orders.push(launch.code.order(at + 1, launch.age, spread)) }
+  forecast = learn(orders, launches.size + 1, today, 30)
+  for at, launch in launches {
+    var to_come = 0
+    for day in launch.age + 1..=20 { to_come += launch.code.due_on(day, spread) * one_unit }
+    expected = forecast.expected_returns(launch.code.order(at + 1, launch.age, spread))
+    expect 4 * to_come <= 5 * expected <= 6 * to_come
+  }
+}
+
+// Each day one of 12 codes sells 200 units, each of which may come back on one of days 1 to 20.
+// Returns how far the codes' forecasts are from what's likely to come, in thousandths of that.
+fn error_on_short_channels(days: Int, lowest_percent: Int, highest_percent: Int) -> Int {
+  var rng = random.new(1), error = 0, to_come = 0
+  for _ in 0..200 {
+    percents =
+      List.filled_by(12, _ => lowest_percent + rng.below(highest_percent - lowest_percent + 1))
+    var orders = List<Order>(), likely = List.filled(12, 0)
+    for age in 0..days {
+      product = rng.below(12)
+      var returns = List<(Int, Int)>()
+      for _ in 0..200 {
+        day = 1 + rng.below(20)
+        if rng.below(100) < percents[product] and day <= age { returns.push((day, 1)) }
+      }
+
+      orders.push(order(product, age, 200, returns))
+      likely[product] += 200 * percents[product] * max(20 - age, 0) * one_unit / 2000
+    }
+
+    orders += List.filled(min_orders, order(0, days - 1, 1))
+    forecast = learn(orders, 12, today, 30)
+    for product, truth in likely {
+      own = orders.filter(each => each.product == product)
+      error += (own.sum(each => forecast.expected_returns(each)) - truth).abs()
+      to_come += truth
+    }
+  }
+
+  1000 * error / to_come
+}
+
+// Each limit is within 2 of the error of a forecast that pools all orders for each day's rate.
+test "three or four weeks of orders are enough for a fair forecast" {
+  expect error_on_short_channels(21, 15, 15) <= 164
+  expect error_on_short_channels(28, 15, 15) <= 139
+  expect error_on_short_channels(21, 3, 35) <= 216
+  expect error_on_short_channels(28, 3, 35) <= 150
 }

@@ -11,10 +11,10 @@ Build it with `stet release -o out/airtime`, and try it on the made-up data in s
 
                                            Units   Actual  Expected   Expected   Profit     Slot   Above  Slot
     Rank  Product  Name           Minutes   sold  returns   returns     profit  /minute  /minute    slot  basis
-       1  coat     캐시미어 코트      120     38        6      2.89  1,178,088    9,817    6,607   3,210  weekday and hour
-       2  ginseng  홍삼 스틱          180     18        1      0.00    761,000    4,228    3,182   1,046  weekday and hour
-       3  pan      프라이팬 세트      240     40        1      0.13  1,083,775    4,516    4,308     208  weekday and hour
-       4  kimchi   포기김치 10kg      300     54        0      0.11    646,048    2,153    4,402  -2,249  weekday and hour
+       1  coat     캐시미어 코트      120     38        6      2.91  1,177,458    9,812    6,607   3,205  weekday and hour
+       2  ginseng  홍삼 스틱          180     18        1      0.00    761,000    4,228    3,181   1,047  weekday and hour
+       3  pan      프라이팬 세트      240     40        1      0.13  1,083,742    4,516    4,308     208  weekday and hour
+       4  kimchi   포기김치 10kg      300     54        0      0.11    646,044    2,153    4,402  -2,249  weekday and hour
 
 The sample is a part-time channel, so it also gets a note on days with no segment on air.
 
@@ -44,12 +44,12 @@ live segments, and you get:
 
                                            Units   Actual  Expected      Sales              Slot    Paid    Needed  Slot
     Rank  Product  Name           Minutes   sold  returns   returns     profit     Fees  /minute   /hour     /hour  basis
-       1  coat     캐시미어 코트      120     38        6      2.89  1,178,088        0    7,607       0  -132,624  weekday and hour
-       2  ginseng  홍삼 스틱          180     18        1      0.00    761,000        0    3,460       0   -46,066  weekday and hour
-       3  pan      프라이팬 세트      240     40        1      0.13  1,083,775        0    4,808       0    17,537  weekday and hour
-       4  kimchi   포기김치 10kg      300     54        0      0.11    646,048  300,000    4,402  60,000   134,911  weekday and hour
+       1  coat     캐시미어 코트      120     38        6      2.91  1,177,458        0    7,607       0  -132,309  weekday and hour
+       2  ginseng  홍삼 스틱          180     18        1      0.00    761,000        0    3,459       0   -46,126  weekday and hour
+       3  pan      프라이팬 세트      240     40        1      0.13  1,083,742        0    4,808       0    17,545  weekday and hour
+       4  kimchi   포기김치 10kg      300     54        0      0.11    646,044  300,000    4,402  60,000   134,912  weekday and hour
 
-Kimchi's supplier pays 60,000 won for each hour on air, and would have to pay 134,911 in all for it
+Kimchi's supplier pays 60,000 won for each hour on air, and would have to pay 134,912 in all for it
 to match its slots. A negative figure means that sales alone beat the slots, and an empty one that
 there's no slot average. "Sales profit" is expected profit without fees. The rows and ranks are the
 products report's. If schedule.csv has no `fee` column, this report says so in a note.
@@ -108,11 +108,12 @@ take in a whole Korean day, isn't noticed.
 1. **Credit.** An order goes to its code's latest segment that had begun and was on air or within
    its tail. Any other order is background demand, which isn't counted toward airtime.
 2. **Returns.** For each day after an order, it learns what share of the units still out came back
-   that day, from the orders old enough to tell. A code with little history follows the channel's
-   timing, scaled by its own returns from day 3 on, where day 0 is the order's own. Those on days 0
-   to 2 are counted and forecast, but scale nothing. From day 3, a few returns can still mislead: a
-   new code that has them sooner than the channel does can be expected back in full. A return loses
-   its margin and costs `return_cost`.
+   that day, from the orders old enough to tell. The channel's timing allows for older orders that
+   come back more or less often than newer ones, so a large launch doesn't bend it. A code with
+   little history follows that timing, scaled by its own returns from day 3 on, where day 0 is the
+   order's own. Those on days 0 to 2 are counted and forecast, but scale nothing. From day 3, a few
+   returns can still mislead: a new code that has them sooner than the channel does can be expected
+   back in full. A return loses its margin and costs `return_cost`.
 3. **Fees.** A ranked segment's fee is added to its expected profit, and returns never reduce it.
 4. **Slots.** Each minute of a segment is set against the other products' profit per minute in that
    hour and weekday. The rank goes by the difference, which is the "Above slot" column.
@@ -171,7 +172,9 @@ Only tested:
 - Reading `same_as`, which gives each code its main code, and its three refusals.
 - That a folder without `from`, `fee` and `same_as` gets reports and notes with no trace of them.
 - How the forecast's chances are learned, and how good they are. On a made-up year, the forecast has
-  to come within 5% of the true returns for the whole channel. It hasn't been tried on a real
+  to come within 5% of the true returns for the whole channel. Launches of 8,000 units or more,
+  from their day 6, have to come within a fifth, if they have the channel's timing and nothing is left
+  to chance. A small one is drawn toward the channel's rate. The forecast hasn't been tried on a real
   channel's data.
 - That returns on days 0 to 2 move no chance for a later day, on generated orders.
 - Printing each row once and beside its place, the order of ties, the sources report's total, the

@@ -100,16 +100,40 @@ fn histories(orders: [Order], products: Size, as_of: Time, last_day: Size) -> Li
   by_product
 }
 
+// How many times the `usual` returns some units have had. A gap within two standard deviations is
+// put down to chance, and a wider one is believed the more, the wider it is.
+fn credible_level(returned: F64, usual: F64) -> F64 {
+  gap = returned - usual
+  noise = 2.0 * (returned + usual)
+  if gap * gap <= noise { 1.0 } else { (returned - noise / gap) / usual }
+}
+
 // For each late day, the share of the settled units that comes back on it.
+//
+// Only the older orders have reached the later days, and they may come back more or less often than
+// a launch that fills the first ones. So each day's returns are set against how the same orders did
+// on the late days before it.
 fn late_shares(late: [Day]) -> List<F64> {
-  var shares = List<F64>(), kept = 1.0
+  var shares = List<F64>(), so_far = 0.0
   for day in late {
-    share = kept * day.rate()
+    level = credible_level(F64(day.settled - day.held), F64(day.settled) * so_far)
+    own_share = if day.returned == 0 { 0.0 } else { F64(day.returned) / F64(day.settled) }
+    share = min(own_share / level, 1.0)  // However low the level, a day can't take more than all.
     shares.push(share)
-    kept -= share
+    so_far += share
   }
 
-  shares
+  // That gives their timing. Their size is whatever accounts for the returns that have come.
+  returned = late.sum(day => day.returned)
+  if returned == 0 { return shares }
+  scale = F64(returned) / usual_returns(late, shares)
+  shares.map(share => scale * share)
+}
+
+fn usual_returns(late: [Day], shares: [F64]) -> F64 {
+  var usual = 0.0
+  for at, day in late { usual += F64(day.settled) * shares[at] }
+  usual
 }
 
 // How the whole channel's units come back.
@@ -130,11 +154,9 @@ fn Timing.new(by_product: [List<Day>], last_day: Size) -> Timing {
 // often it has come back on late days so far. So a new product's first week tells on its later
 // ones.
 fn guessed_rates(days: [Day], channel: Timing) -> List<F64> {
-  var returned = 0.0, usual = 0.0
-  for at, day in days[channel.early_rates.size..] {
-    returned += F64(day.returned)
-    usual += F64(day.settled) * channel.late_shares[at]
-  }
+  late = days[channel.early_rates.size..]
+  returned = F64(late.sum(day => day.returned))
+  usual = usual_returns(late, channel.late_shares)
 
   // A high level can use up all the units.
   level = (returned + returns_to_trust_level) / (usual + returns_to_trust_level)

@@ -53,9 +53,9 @@ test "a product with a long history follows its own" {
 }
 
 test "a new product that comes back early is expected to come back later too" {
-  // The channel's shares are now 10.6% on day 3 and 9.9% on day 10, and the level is 35 / 15.6.
-  // So the guess for day 10 is 22.2% out of the 76.2% left, applied to the 70 units still held.
-  expect expected_units(history(), order(1, 5, 100, [(3, 30)])) == "20.4"
+  // The channel's shares are now 10.6% on day 3 and 10% on day 10, and the level is 35 / 15.6.
+  // So the guess for day 10 is 22.4% out of the 76.2% left, applied to the 70 units still held.
+  expect expected_units(history(), order(1, 5, 100, [(3, 30)])) == "20.6"
 }
 
 test "a product that comes back far more than the channel's is expected back in full, at most" {
@@ -252,4 +252,12 @@ test "three or four weeks of orders are enough for a fair forecast" {
   expect error_on_short_channels(28, 15, 15) <= 139
   expect error_on_short_channels(21, 3, 35) <= 216
   expect error_on_short_channels(28, 3, 35) <= 150
+}
+
+// A tenth of every order came back today, so none had a return before the day that it teaches
+// about.
+test "a year's returns that all have one date still give a fair forecast" {
+  orders = List.filled_by(400, age => order(0, age, 10_000, [(age, 1000)]))
+  forecast = learn(orders, 2, today, 365)
+  expect 10 * one_unit <= forecast.expected_returns(order(1, 2, 100)) <= 30 * one_unit
 }

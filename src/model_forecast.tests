@@ -26,14 +26,33 @@ fn Counts.new(sales: [Sale], today: Int, wait: Int) -> Counts {
   Counts { wait, on_day_3: F64(sold - canceled), held: F64(sold - gone), returned: F64(returned) }
 }
 
+// How these orders' returns since day 3 compare with `usual_share`, less what chance could explain.
+fn Counts.level(self, usual_share: F64) -> F64 {
+  (gone, usual) = (@on_day_3 - @held, @on_day_3 * usual_share)
+  if (gone - usual) * (gone - usual) <= 2.0 * (gone + usual) { return 1.0 }
+  (gone - 2.0 * (gone + usual) / (gone - usual)) / usual
+}
+
 // For days 0 to 2, the share of the units still out that comes back. For each later day, the share
 // of those that were out as day 3 began.
 fn shares_of(channel: [Counts]) -> List<F64> {
-  var shares = List<F64>(), left = 1.0
+  var shares = List<F64>(), so_far = 0.0, returned = 0.0, accounted_for = 0.0
   for counts in channel {
-    rate = if counts.held > 0.0 { counts.returned / counts.held } else { 0.0 }
-    shares.push(left * rate)
-    if counts.wait >= 3 { left -= shares[counts.wait] }
+    if counts.returned == 0.0 {
+      shares.push(0.0)
+    } else if counts.wait < 3 {
+      shares.push(counts.returned / counts.held)
+    } else {
+      share = min(counts.returned / counts.on_day_3 / counts.level(so_far), 1.0)
+      shares.push(share)
+      so_far += share
+      returned += counts.returned
+      accounted_for += counts.on_day_3 * share
+    }
+  }
+
+  for wait, edit share in shares {
+    if wait >= 3 and share > 0.0 { share *= returned / accounted_for }
   }
 
   shares

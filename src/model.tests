@@ -173,9 +173,9 @@ fn Model.slot_average(self, all: [Spell], judged: Spell) -> (Int, Int)? {
   same_hour = channel.filter(other => other.hour % 24 == judged.hour % 24)
   same_weekday = same_hour.filter(other => other.hour / 24 % 7 == judged.hour / 24 % 7)
   for basis, rivals in [same_weekday, same_hour, channel] {
-    if rivals.is_empty() { continue }
-    weighted = rivals.sum(each => each.rate * each.seconds)
-    return (basis, mean(weighted, rivals.sum(each => each.seconds)))
+    seconds = rivals.sum(each => each.seconds)
+    if rivals.is_empty() or (seconds < 10 * 60 and bases[basis] != "whole channel") { continue }
+    return (basis, mean(rivals.sum(each => each.rate * each.seconds), seconds))
   }
 
   none

@@ -111,6 +111,13 @@ fn Channel.usual(self, judged: Airing) -> Usual? {
       and usual.rate == slot_average(rivals, judged.hour)
   }
 
+  // Under 10 minutes of rivals never set it, unless that's all the channel has.
+  claim if result is some(usual) {
+    seconds = airtime(rivals, usual.basis, judged.hour)
+    usual.rate == nearest(earnings(rivals, usual.basis, judged.hour), seconds)
+      and (seconds >= 600 or seconds == airtime(rivals, :channel, judged.hour))
+  }
+
   @averages.usual(judged)
 }
 

@@ -52,6 +52,8 @@ table Length | seconds: Int {
   long       | 4200
   uneven     | 1807
   blink      | 1
+  spot       | 600
+  short_spot | 599
 }
 
 table Tail | seconds: Int {

@@ -20,6 +20,7 @@ None.
 14. `same_as` never changes what an order earned or what it's credited to.
 15. A folder with no `same_as` column gets the reports and notes that it would if every code were a product of its own.
 16. A code's returns on days 0 to 2 never scale its forecast for later days. Day 0 is an order's own day.
+17. Under 10 minutes of rivals' airtime never sets a slot average, unless that's all the channel has.
 
 ## Other rules
 - Case, spaces, hyphens and underscores don't count in a column's heading, so `Return cost` is `return_cost`. Nothing else is guessed, so `Return cost (won)` isn't.
@@ -50,7 +51,7 @@ None.
 - "Above slot" is a difference in won per minute, and not a ratio.
 - A slot's average has both live segments and reruns.
 - Ties share a place, and are listed in the order in which they first aired, going by ranked segments alone.
-- If no other product has aired in a slot, the same hour on any weekday stands in, and failing that the whole channel. "Slot basis" shows the widest stand-in that any of the row's airtime needed.
+- A weekday and hour counts only if the other products' ranked segments have at least 10 minutes in it, all told. Otherwise that hour on any weekday stands in, on the same terms, and failing that the whole channel, however little airtime it has. "Slot basis" shows the widest stand-in that any of the row's airtime needed.
 - A product's returns inform the forecast for rivals with little history, and so can move the slot average that it's judged by. If 60% of the coats came back and their one rival is new, the rival is expected back as often, the slot average falls by 60%, and the two tie.
 - A bulk order teaches the forecast as much as its units, so one huge returned order raises other products' expected returns.
 - From day 3 on, the forecast is just what it would be if the units that came back on days 0 to 2 had never been sold. A code's returns from day 3 on scale its forecast for days 1 and 2 as well, but those on day 0 or 1 don't.

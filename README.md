@@ -116,7 +116,9 @@ take in a whole Korean day, isn't noticed.
    back in full. A return loses its margin and costs `return_cost`.
 3. **Fees.** A ranked segment's fee is added to its expected profit, and returns never reduce it.
 4. **Slots.** Each minute of a segment is set against the other products' profit per minute in that
-   hour and weekday. The rank goes by the difference, which is the "Above slot" column.
+   hour and weekday. If they have under 10 minutes there, that hour on any weekday stands in, on the
+   same terms, and failing that the whole channel. The rank goes by the difference, which is the
+   "Above slot" column.
 
 ## What's proved, and what's tested
 The proofs cover the work between reading the files and printing the report. Reading and printing are
@@ -151,10 +153,11 @@ and rank depends. Given what was read and those chances, these hold for all inpu
   has one about the schedule. All such days are found, and no others. The count and the date in the
   note, its absence when there's no such day, and printing it are only tested.
 - **Slots.** A row's slot average is worked out from the other products' ranked segments alone, for
-  each hour that it was on air. That hour on any weekday, or else the whole channel, stands in only
-  if no other product has aired in the slot. So a product's own margins and fees, under any of its
-  codes, can't move its slot average. Its orders and returns can, since the other products' forecasts
-  learn from them, and by a lot if those products have little history.
+  each hour that it was on air. So a product's own margins and fees, under any of its codes, can't
+  move its slot average. Its orders and returns can, since the other products' forecasts learn from
+  them, and by a lot if those products have little history. That hour on any weekday, or else the
+  whole channel, stands in just where the other products have under 10 minutes in the narrower slot.
+  Under 10 minutes of theirs never set an hour's average, unless that's all that they have.
 - **Order.** A ranking is in order of its "Above slot" figures, which are rounded to a won. A row's
   place is one more than the number of rows with a higher figure.
 - **Cells.** Every report has a column for actual returns and another for expected ones. A row's

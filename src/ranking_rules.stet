@@ -30,8 +30,8 @@ spec fn earnings(rivals: [Aired], basis: Basis, hour: Int) -> Int {
 }
 
 spec fn basis_for(rivals: [Aired], hour: Int) -> Basis {
-  if airtime(rivals, :weekday_hour, hour) > 0 { return :weekday_hour }
-  if airtime(rivals, :hour, hour) > 0 { :hour } else { :channel }
+  if airtime(rivals, :weekday_hour, hour) >= 600 { return :weekday_hour }
+  if airtime(rivals, :hour, hour) >= 600 { :hour } else { :channel }
 }
 
 spec fn slot_average(rivals: [Aired], hour: Int) -> Int {

@@ -55,11 +55,11 @@ pub fn airings_of(segment: Segment, product: ProductId, rate: i128) -> List<Airi
 }
 
 // Which hours make up a slot: those that are a multiple of `period` hours apart. Each one stands in
-// for the one above, where no other product has aired in that.
-pub table Basis | period: Int | label: Str {
-  weekday_hour  | 168         | "weekday and hour"
-  hour          | 24          | "hour only"
-  channel       | 1           | "whole channel"
+// for the one above, where the other products have less than that one's `min_seconds` in it.
+pub table Basis | period: Int | min_seconds: Int | label: Str {
+  weekday_hour  | 168         | 600              | "weekday and hour"
+  hour          | 24          | 600              | "hour only"
+  channel       | 1           | 1                | "whole channel"
 }
 
 pub fn Basis.slot(self, hour: Int) -> Int { hour.floor_mod(@period) }
@@ -188,12 +188,12 @@ pub spec fn is_rival_average(usual: Usual, airings: [Airing], judged: Airing) ->
   seconds > 0 and usual.rate == nearest(weighted, seconds)
 }
 
-pub spec fn has_rivals(airings: [Airing], judged: Airing, basis: Basis) -> Bool {
-  rival_seconds(airings, judged.product, basis, basis.slot(judged.hour)) > 0
+pub spec fn has_enough_rivals(airings: [Airing], judged: Airing, basis: Basis) -> Bool {
+  rival_seconds(airings, judged.product, basis, basis.slot(judged.hour)) >= basis.min_seconds
 }
 
 fn Pool.usual(self, judged: Airing) -> Usual? {
-  claim (result is not none) == has_rivals(@airings, judged, @basis)
+  claim (result is not none) == has_enough_rivals(@airings, judged, @basis)
   claim if result is some(usual) {
     usual.basis == @basis and is_rival_average(usual, @airings, judged)
   }
@@ -202,7 +202,7 @@ fn Pool.usual(self, judged: Airing) -> Usual? {
   everyone = @everyone.get(slot) else Total {}
   own = @own.get((judged.product, slot)) else Total {}
   seconds = everyone.seconds - own.seconds
-  if seconds <= 0 { return none }
+  if seconds < @basis.min_seconds { return none }
   rate = divide(everyone.weighted - own.weighted, seconds)
   Usual { basis: @basis, rate }
 }
@@ -230,12 +230,14 @@ pub fn Averages.new(airings: [Airing]) -> Averages {
 
 // Returns what an airing's slot usually earns, or none if no other product has aired at all.
 pub fn Averages.usual(self, judged: Airing) -> Usual? {
-  // It's the average of the other products alone.
-  claim if result is some(usual) { is_rival_average(usual, @airings, judged) }
+  // It's the average of the other products alone, and they have enough airtime in the slot.
+  claim if result is some(usual) {
+    is_rival_average(usual, @airings, judged) and has_enough_rivals(@airings, judged, usual.basis)
+  }
 
   // It's for that hour and weekday if it can be, and otherwise for the narrowest basis that can.
   claim every basis: Basis {
-    if has_rivals(@airings, judged, basis) {
+    if has_enough_rivals(@airings, judged, basis) {
       result is some(usual) and usual.basis.period >= basis.period
     }
   }

@@ -31,6 +31,15 @@ test "a product with a slot to itself is judged by that hour on other days, or t
   expect usual_earnings(airings) == [usual(:hour, 30), usual(:hour, 10), usual(:channel, 20)]
 }
 
+test "an hour needs 10 minutes of rivals over all its weekdays, and the channel needs none" {
+  judged = airing(0, 9, 60, 0)
+  thin = [judged, airing(1, 9 + 168, 9, 10), airing(2, 21, 1, 110)]
+  expect usual_earnings(thin)[0] == usual(:channel, 20)
+  expect usual_earnings(thin + [airing(2, 9 + 24, 1, 60)])[0] == usual(:hour, 15)
+  expect usual_earnings([judged, Airing { ..judged, product: 1, seconds: 1, rate: 7 }])[0]
+    == usual(:channel, 7)
+}
+
 test "the only product on air has nothing to be judged against" {
   expect usual_earnings([airing(0, 9, 60, 10), airing(0, 10, 60, 20)]).all(each => each is none)
   expect usual_earnings([]).is_empty()

@@ -978,6 +978,53 @@ test "a slot counts once its rivals have 10 minutes in it, all told" with scenar
   })
 }
 
+// The pan sells 6 units and the coat 12, a week later.
+fn with_headings(in_schedule: Str, in_margins: Str, scene: fn()) {
+  segments = """
+    segment,product,kind,start,end,{in_schedule}
+    s1,pan,live,2025-03-01 21:00,2025-03-01 22:00,900000
+    s2,coat,live,2025-03-08 21:00,2025-03-08 22:00,
+    """
+  sales = "order,product,placed,quantity\na,pan,2025-03-01 21:05,6\nb,coat,2025-03-08 21:10,12"
+  with_tool(() => {
+    write_file(
+      "in/margins.csv",
+      "product,margin,return_cost,{in_margins}\ncoat,10000,3000,\npan,10000,3000,coat",
+    )
+    write_file("in/schedule.csv", segments)
+    write_file("in/orders.csv", sales)
+    write_file("in/returns.csv", "order,returned,quantity")
+    scene()
+  })
+}
+
+test "every report has a note on a column that may be meant as fee" with scenarios {
+  note = `schedule.csv has a column "Fee (won)" that's ignored. If it's meant as fee, rename it`
+  with_headings("Fee (won)", "Main code", () => {
+    expect rows_in(run_command("in --as-of 2025-03-08"))[2..] == [
+      "1 coat 60 12 0 0.00 120,000 2,000 1,000 1,000 weekday and hour",
+      "2 pan 60 6 0 0.00 60,000 1,000 2,000 -1,000 weekday and hour",
+    ]
+
+    result = run_command("in --show {each(View.all).name}{each("", " --csv")}")
+    expect notes_in(result).filter(each => each.contains("that's ignored")) == [note]
+  })
+}
+
+test "a column that may be meant as same_as gets that note too" with scenarios {
+  with_headings("Host", "Same as code", () => {
+    result = run_command("in --show orders --as-of 2025-03-08")
+    expect rows_in(result)[2..] == [
+      "a 2025-03-01 21:05:00 pan live s1 6 0 0.00 60,000 0 0 60,000",
+      "b 2025-03-08 21:10:00 coat live s2 12 0 0.00 120,000 0 0 120,000",
+    ]
+
+    expect notes_in(result).has(
+      `margins.csv has a column "Same as code" that's ignored. If it's meant as same_as, rename it`
+    )
+  })
+}
+
 test "a mistake in a file exits with 1, and prints no report" with scenarios {
   with_tool(() => {
     write_file("in/returns.csv", "order,returned,quantity\na,2025-01-11,21")

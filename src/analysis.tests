@@ -106,13 +106,18 @@ fn Analysis.has_note_on_return_cost(self) -> Bool {
   @notes(plain).any(note => note.starts_with("margins.csv has no return_cost column"))
 }
 
-// How a column with a 3 in it is refused, if its heading is that of another column that's read.
-fn refusal_under(heading: Str) -> Text? {
+fn key_of(heading: Str) -> Text {
   var key = ""
   for char in unicode.name_key(heading).chars {
     if not char.is_space() and char is not '_' | '-' { key.push_char(char) }
   }
 
+  key
+}
+
+// How a column with a 3 in it is refused, if its heading is that of another column that's read.
+fn refusal_under(heading: Str) -> Text? {
+  key = key_of(heading)
   match key {
     "product" | "margin" => "two columns are named {key}"
     "from" => "from must be a date or a time such as 2025-03-04 21:30, but is \"3\""
@@ -148,6 +153,60 @@ test "it's the column that counts for that note, and not what's in it" {
   expect not with_margins("product,margin,return_cost\npan,1,{cell}\ncoat,2,{cell}")
     .has_note_on_return_cost()
   expect with_margins("product,margin\npan,1\ncoat,2").has_note_on_return_cost()
+}
+
+table Stem   | text: Str {
+  fee        | "fee"
+  wide_fee   | " Ｆ-E e"
+  from       | "From"
+  same_as    | "same_as"
+  same_space | "Same As"
+  short      | "fe"
+  inner      | "Host fee"
+  nothing    | ""
+}
+
+table Ending  | text: Str {
+  none_at_all | ""
+  plural      | "s"
+  unit        | " (원) "
+  blank       | " _"
+}
+
+data Heading { stem: Stem, ending: Ending }
+type Headings = List<Heading> where it.size <= 4
+
+// Both files get the same further columns, whose cells are empty.
+test "a column that's all but named fee, from or same_as is never dropped unsaid" (
+  drawn: Headings,
+) {
+  headings = drawn.map(each => "{each.stem.text}{each.ending.text}")
+  (more, cells) = (headings.map(each => ",{each}").join(""), ",".repeat(headings.size))
+  files = Files {
+    margins: "product,margin{more}\npan,100{cells}",
+    schedule: "segment,product,kind,start,end{more}",
+    orders: "order,product,placed,quantity\n0,pan,2025-03-04 10:05,1",
+    returns: "order,returned,quantity",
+  }
+
+  var expected = List<Text>(), is_repeated = false
+  for (file, name) in [("schedule", "fee"), ("margins", "from"), ("margins", "same_as")] {
+    exact = headings.count(each => key_of(each) == key_of(name))
+    if exact > 1 { is_repeated = true }
+    first = headings.first_where(each => key_of(each).starts_with(key_of(name))) else continue
+    if exact > 0 { continue }
+    expected.push(
+      "{file}.csv has a column \"{first.trim()}\" that's ignored. If it's meant as {name}, rename it"
+    )
+  }
+
+  if is_repeated {
+    expect input.read(files, plain.now) fails Mistake { line: some(1), .. }
+    return
+  }
+
+  notes = analyze(input.read(files, plain.now), plain).notes(plain)
+  expect notes.filter(note => note.contains("that's ignored")) == expected
 }
 
 const days_of_sales = 20

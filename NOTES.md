@@ -15,15 +15,16 @@ None.
 9. A time with a one-digit hour is treated exactly as the same time with two digits.
 10. An order and its returns are valued by the row of margins.csv that was in force when it was placed, so adding a later row never changes what it earned.
 11. Each ranked segment's fee is counted exactly once, and a product's own fees, under any of its codes, never move the fee that it needs.
-12. A folder with no `from` column and no `fee` column gets the products, segments, sources and orders reports, and their notes, with no trace of either.
+12. A folder with no `from` column and no `fee` column gets the products, segments, sources and orders reports, and their notes, with no trace of either. The one exception is the note on a heading that begins with one of those names.
 13. Each ranked segment counts in exactly one row of the products report, which is its main code's.
 14. `same_as` never changes what an order earned or what it's credited to.
-15. A folder with no `same_as` column gets the reports and notes that it would if every code were a product of its own.
+15. A folder with no `same_as` column gets the reports and notes that it would if every code were a product of its own, apart from the note on a heading that begins with that name.
 16. A code's returns on days 0 to 2 never scale its forecast for later days. Day 0 is an order's own day.
 17. Under 10 minutes of rivals' airtime never sets a slot average, unless that's all the channel has.
 
 ## Other rules
 - Case, spaces, hyphens and underscores don't count in a column's heading, so `Return cost` is `return_cost`. Nothing else is guessed, so `Return cost (won)` isn't.
+- The note on an ignored column goes by its heading alone, so an empty column or one headed `Feedback` gets it too. It quotes the heading without the spaces around it, and with a line break as `\x0a`.
 - A file that's a link to somewhere outside the folder is refused.
 - An order has one product, and its id appears once. Give each line of a mixed order its own id. Ids and product codes have to match exactly, apart from spaces around them.
 - Every code in the schedule or the orders has to be in margins.csv. A margin may be negative.

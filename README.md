@@ -72,6 +72,10 @@ last day that they cover in full.
 Without a `return_cost` column, returns cost nothing to handle, and a note says so. An empty cell in
 that column is 0, with no note.
 
+If a file has no `fee`, `from` or `same_as` column but a heading begins with that name, as `Fee (won)`
+and `Fees` do, the column is still ignored, and every report has a note that quotes the first such
+heading. Other wordings, such as `Main code`, go unnoticed.
+
 A code whose margin changes has several rows in margins.csv. Each is in force from its `from` until
 the code's next row. That's a time, or a date, which means 00:00 in Korea, and it may be in the
 future. An empty one means from the beginning. An order and its returns take the margin and return
@@ -173,7 +177,8 @@ Only tested:
   margin, and noticing whether there's a `fee` column.
 - Matching each return to its order. One whose order isn't in orders.csv is left out, with a note.
 - Reading `same_as`, which gives each code its main code, and its three refusals.
-- That a folder without `from`, `fee` and `same_as` gets reports and notes with no trace of them.
+- That a folder without `from`, `fee` and `same_as` gets reports and notes with no trace of them,
+  apart from the note on a heading that begins with one, and when that note appears.
 - How the forecast's chances are learned, and how good they are. On a made-up year, the forecast has
   to come within 5% of the true returns for the whole channel. Launches of 8,000 units or more,
   from their day 6, have to come within a fifth, if they have the channel's timing and nothing is left

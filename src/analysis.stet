@@ -347,6 +347,13 @@ pub fn Analysis.notes(self, settings: Settings) -> List<Text> {
     )
   }
 
+  for miss in @books.near_misses {
+    notes.push(
+      "{miss.file} has a column \"{miss.heading}\" that's ignored. "
+        + "If it's meant as {miss.column}, rename it"
+    )
+  }
+
   if @forecast.days < settings.return_days {
     age = (@forecast.days + 1).with_noun("day", "days")
     notes.push(

@@ -2,7 +2,7 @@
 import ./korean_time { Time }
 import ./sales { Order, Product, Return, Terms, beginning, max_quantity, max_won }
 import ./schedule { Kind, ProductId, Schedule, Segment }
-import ./sheet { Mistake, Sheet }
+import ./sheet { Mistake, NearMiss, Sheet }
 
 pub const margins_file = "margins.csv"
 pub const schedule_file = "schedule.csv"
@@ -17,6 +17,7 @@ pub data Books {
   has_return_cost_column: Bool,
   schedule: Schedule,
   has_fee_column: Bool,
+  near_misses: List<NearMiss>,
   orders: List<Order>,
   // Rows of returns for orders that aren't in the file. An export by date always has some, for
   // orders from before it begins.
@@ -27,6 +28,7 @@ type Catalog {
   products: List<Product> = [],
   ids: Map<Text, ProductId> = Map(),
   has_return_cost_column: Bool,
+  near_misses: List<NearMiss>,
 }
 
 fn Catalog.product_in(self, row: Sheet) -> ProductId {
@@ -109,7 +111,11 @@ fn read_margins(text: Str) -> Catalog {
     read_link(row, code, edit links)
   }
 
-  var catalog = Catalog { has_return_cost_column: row.has_column("return_cost") }
+  var catalog = Catalog {
+    has_return_cost_column: row.has_column("return_cost"),
+    near_misses: row.near_misses(["from", "same_as"]),
+  }
+
   for code, rows in rows_by_code {
     catalog.ids[code] = catalog.products.size
     catalog.products.push(product_of(code, rows))
@@ -119,7 +125,7 @@ fn read_margins(text: Str) -> Catalog {
   catalog
 }
 
-data Lineup { schedule: Schedule, has_fee_column: Bool }
+data Lineup { schedule: Schedule, has_fee_column: Bool, near_misses: List<NearMiss> }
 
 fn read_schedule(text: Str, catalog: Catalog) -> Lineup {
   var row =
@@ -144,7 +150,7 @@ fn read_schedule(text: Str, catalog: Catalog) -> Lineup {
     }
   }
 
-  Lineup { schedule, has_fee_column: row.has_column("fee") }
+  Lineup { schedule, has_fee_column: row.has_column("fee"), near_misses: row.near_misses(["fee"]) }
 }
 
 // One mistyped year would make every order look too old to come back.
@@ -210,6 +216,7 @@ pub fn read(files: Files, now: Time) -> Books {
     has_return_cost_column: catalog.has_return_cost_column,
     schedule: lineup.schedule,
     has_fee_column: lineup.has_fee_column,
+    near_misses: lineup.near_misses + catalog.near_misses,
     orders: book.orders,
     unmatched_returns,
   }

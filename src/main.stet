@@ -75,7 +75,7 @@ fn main() -> u8 {
   }
 
   for note in report.notes(found, options.show, settings) {
-    io.print_error("airtime: note: {note}")
+    io.print_error("airtime: note: {system.unquoted_line(note)}")
   }
 
   0

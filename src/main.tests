@@ -1025,6 +1025,16 @@ test "a column that may be meant as same_as gets that note too" with scenarios {
   })
 }
 
+test "a first heading that's on two lines is quoted on one, with no byte-order mark"
+    with scenarios {
+  with_two_shows(() => {
+    write_file("in/schedule.csv", "\u{feff}\"Fee\n(원)\",segment,product,kind,start,end")
+    expect notes_in(run_command("in")).has(
+      `schedule.csv has a column "Fee\x0a(원)" that's ignored. If it's meant as fee, rename it`
+    )
+  })
+}
+
 test "a mistake in a file exits with 1, and prints no report" with scenarios {
   with_tool(() => {
     write_file("in/returns.csv", "order,returned,quantity\na,2025-01-11,21")

@@ -9,8 +9,8 @@ pub fn Mistake.describe(self) -> Text {
   if @line is some(line) { "{@file}, line {line}: {@message}" } else { "{@file}: {@message}" }
 }
 
-// Every row has `width` cells, and `positions` has just the columns that are read.
-pub type Sheet { file: Text, reader: csv.Reader, width: Size, positions: Map<Text, Size> }
+// Every row has a cell for each heading, and `positions` has just the columns that are read.
+pub type Sheet { file: Text, reader: csv.Reader, headings: List<Text>, positions: Map<Text, Size> }
 
 fn csv_mistake(file: Str, error: csv.ParseError) -> Mistake {
   Mistake { file, line: error.line, message: "{error.kind.message()}" }
@@ -43,8 +43,8 @@ pub fn Sheet.new(file: Str, text: Str, required: [Str], optional: [Str] = []) ->
     }
   }
 
-  width = reader.row.size
-  Sheet { file, reader, width, positions }
+  headings = reader.row.map(heading => "{unicode.trim(heading)}")
+  Sheet { file, reader, headings, positions }
 }
 
 // Moves to the next row, past any that a spreadsheet saved as just commas.
@@ -52,7 +52,10 @@ pub fn Sheet.next(edit self) -> Bool {
   loop {
     has_row = @reader.next() catch e { fail csv_mistake(@file, e) }
     if not has_row { return false }
-    if @reader.row.size != @width { fail @mistake("{csv.ErrorKind.wrong_cell_count.message()}") }
+    if @reader.row.size != @headings.size {
+      fail @mistake("{csv.ErrorKind.wrong_cell_count.message()}")
+    }
+
     if @reader.row.any(cell => not cell.is_blank()) { return true }
   }
 }
@@ -64,6 +67,18 @@ pub fn Sheet.mistake(self, message: Str) -> Mistake {
 }
 
 pub fn Sheet.has_column(self, column: Str) -> Bool { @positions.has(column) }
+
+// A heading that isn't read, though it begins with the name of a `column` that the file lacks.
+pub data NearMiss { file: Text, column: Text, heading: Text }
+
+// The first one for each of these columns that has any.
+pub fn Sheet.near_misses(self, columns: [Str]) -> List<NearMiss> {
+  columns.filter(column => not @has_column(column)).filter_map(column => {
+    key = heading_key(column)
+    heading = try @headings.first_where(each => heading_key(each).first_items(key.size) == key)
+    some(NearMiss { file: @file, column, heading })
+  })
+}
 
 // An optional column that the file lacks reads as empty.
 pub fn Sheet.cell(self, column: Str) -> Str {

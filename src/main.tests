@@ -1035,6 +1035,38 @@ test "a first heading that's on two lines is quoted on one, with no byte-order m
   })
 }
 
+// s0 is from before the orders. The tail of s2 ends at midnight, and that of s3 after it.
+test "a note counts apart the segments that --as-of leaves out" with scenarios {
+  segments = """
+    s0,coat,live,2025-02-28 21:00,2025-02-28 22:00
+    s1,pan,live,2025-03-01 21:00,2025-03-01 22:00
+    s2,coat,live,2025-03-02 22:30,2025-03-02 23:30
+    s3,pan,live,2025-03-02 23:30,2025-03-02 23:50
+    s4,coat,live,2025-03-08 21:00,2025-03-08 22:00
+    """
+  sales = """
+    a,pan,2025-03-01 21:05,6
+    b,coat,2025-03-02 22:40,12
+    c,pan,2025-03-02 23:40,3
+    d,coat,2025-03-08 21:10,5
+    e,pan,2025-03-09 12:00,1
+    """
+  uncovered = "1 segment isn't ranked, as orders.csv doesn't cover the whole airtime and tail"
+  left_out = "ranked, as --as-of leaves out some of the airtime or tail"
+  with_plain_margins(segments, sales, () => {
+    write_file("in/margins.csv", "product,margin,return_cost\ncoat,10000,3000\npan,10000,3000")
+    result = run_command("in --show segments --as-of 2025-03-02")
+    expect rows_in(result)[2..] == [
+      "1 s2 Sun 2025-03-02 22:30:00 live coat 60 12 0 0.00 120,000 2,000 1,000 1,000 whole channel",
+      "2 s1 Sat 2025-03-01 21:00:00 live pan 60 6 0 0.00 60,000 1,000 2,000 -1,000 whole channel",
+    ]
+
+    expect notes_in(result)[..2] == [uncovered, "2 segments aren't {left_out}"]
+    expect notes_in(run_command("in --as-of 2025-03-03"))[..2]
+      == [uncovered, "1 segment isn't {left_out}"]
+  })
+}
+
 test "a mistake in a file exits with 1, and prints no report" with scenarios {
   with_tool(() => {
     write_file("in/returns.csv", "order,returned,quantity\na,2025-01-11,21")

@@ -330,8 +330,19 @@ fn Model.days_off_air(self, shows: [Show]) -> List<Int> {
 // How each note has to begin.
 pub fn Model.notes(self, world: World) -> List<Text> {
   var notes = List<Text>()
-  unranked = world.shows.count(show => not @ranked.has(show))
-  if unranked > 0 { notes.push("{unranked} segment") }
+  unranked = world.shows.filter(show => not @ranked.has(show))
+  left_out = unranked.count(
+    show => world.last_day is some(last) and show.end + world.tail > (last + 1) * day
+  )
+
+  for (count, reason) in [
+    (unranked.size - left_out, "orders.csv doesn't cover the whole airtime and tail"),
+    (left_out, "--as-of leaves out some of the airtime or tail"),
+  ] {
+    if count == 1 { notes.push("1 segment isn't ranked, as {reason}") }
+    if count > 1 { notes.push("{count} segments aren't ranked, as {reason}") }
+  }
+
   in_gaps = @ranked.count(show => {
     (first, last) = (show.start / day, (show.end - 1) / day)
     not world.sales.any(sale => first <= sale.placed / day <= last)

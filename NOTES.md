@@ -46,6 +46,7 @@ None.
 - An order may come back in several rows. Two identical rows are two returns, as long as that many were sold, so exports that overlap can count a return twice.
 - A return whose order isn't in orders.csv is left out, with a note.
 - A segment is ranked, and counts toward slot averages, only if the orders cover it. It has to start on or after the first order's day, and end after that order. Its tail has to end by the last order or, with `--as-of`, by the end of that day or the last order's, whichever is earlier. That's the last order in the file, even if it's after `--as-of`. A tail that ends today or later has to end by both the last order and the present time, with or without `--as-of`. Other segments keep their orders in the sources and orders reports.
+- With `--as-of`, the segments whose tail ends after that day's closing midnight are counted in a note of their own, whether or not orders.csv covers them. It follows the note that counts any other unranked segments.
 - A product with no ranked segment is only in those two reports. If just one product is ranked, however many codes it has, it and its segments have no place and no slot average.
 - A segment that was on air at the first order is ranked, even if the export began partway through it, which can underrate it.
 - The orders are taken to be unbroken from the first to the last, so segments in a gap are ranked as if they had sold nothing. One mistyped year can make such a gap. The files aren't refused, and a note counts the ranked segments from days with no orders at all. A shorter gap, or one product's, isn't noticed.

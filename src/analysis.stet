@@ -229,6 +229,26 @@ pub proof fn same_as_is_ignored(a: Books, b: Books, settings: Settings) {
   }
 }
 
+fn Analysis.notes_on_unranked(self, as_of: Time?) -> List<Text> {
+  segments = @books.schedule.segments
+  left_out = segments.count(segment => as_of is some(end) and segment.end + @tail - 1 > end)
+  uncovered = segments.size - @ranking.segments.size - left_out
+  var notes = List<Text>()
+  if uncovered > 0 {
+    notes.push(not_ranked(uncovered, "{orders_file} doesn't cover the whole airtime and tail"))
+  }
+
+  if left_out > 0 {
+    notes.push(not_ranked(left_out, "--as-of leaves out some of the airtime or tail"))
+  }
+
+  notes
+}
+
+fn not_ranked(segments: Int, reason: Str) -> Text {
+  "{segments.with_noun("segment isn't", "segments aren't")} ranked, as {reason}"
+}
+
 // When each ranked segment began, of those that aired only on days with no orders at all.
 fn Analysis.starts_in_gaps(self) -> List<Time> {
   var selling_days = Set<Int>()
@@ -309,13 +329,7 @@ pub fn Analysis.notes(self, settings: Settings) -> List<Text> {
     result.any(note => note.ends_with("has a gap or stops early, the ranking is wrong"))
   }
 
-  var notes = List<Text>()
-  unranked = @books.schedule.segments.size - @ranking.segments.size
-  if unranked > 0 {
-    segments = unranked.with_noun("segment isn't", "segments aren't")
-    notes.push("{segments} ranked, as {orders_file} doesn't cover the whole airtime and tail")
-  }
-
+  var notes = @notes_on_unranked(settings.as_of)
   in_gaps = @starts_in_gaps()
   if in_gaps.min() is some(first) {
     segments = in_gaps.size.with_noun("ranked segment", "ranked segments")

@@ -56,7 +56,7 @@ None.
 - A weekday and hour counts only if the other products' ranked segments have at least 10 minutes in it, all told. Otherwise that hour on any weekday stands in, on the same terms, and failing that the whole channel, however little airtime it has. "Slot basis" shows the widest stand-in that any of the row's airtime needed.
 - A product's returns inform the forecast for rivals with little history, and so can move the slot average that it's judged by. If 60% of the coats came back and their one rival is new, the rival is expected back as often, the slot average falls by 60%, and the two tie.
 - A bulk order teaches the forecast as much as its units, so one huge returned order raises other products' expected returns.
-- From day 3 on, the forecast is just what it would be if the units that came back on days 0 to 2 had never been sold. A code's returns from day 3 on scale its forecast for days 1 and 2 as well, but those on day 0 or 1 don't.
+- From day 3 on, the forecast is just what it would be if the units that came back on days 0 to 2 had never been sold, though their orders still count toward the 30 below. A code's returns from day 3 on scale its forecast for days 1 and 2 as well, but those on day 0 or 1 don't.
 - Older orders are taken to come back at another rate than newer ones only if their returns on the same days, from day 3 on, differ by more than two standard deviations. A difference in timing alone passes for one in rate.
 - Returns on a given day after an order are forecast only once 30 orders are that old. Until then a note says that expected returns are too low.
 - A return that takes longer than `--return-days` is an actual return, but teaches the forecast nothing. A note counts them.

@@ -177,13 +177,13 @@ Only tested:
   margin, and noticing whether there's a `fee` column.
 - Matching each return to its order. One whose order isn't in orders.csv is left out, with a note.
 - Reading `same_as`, which gives each code its main code, and its three refusals.
-- That a folder without `from`, `fee` and `same_as` gets reports and notes with no trace of them,
-  apart from the note on a heading that begins with one, and when that note appears.
+- The note on a heading that begins with `from`, `fee` or `same_as`. Apart from that note, a folder
+  without those columns gets reports and notes with no trace of them.
 - How the forecast's chances are learned, and how good they are. On a made-up year, the forecast has
-  to come within 5% of the true returns for the whole channel. Launches of 8,000 units or more,
-  from their day 6, have to come within a fifth, if they have the channel's timing and nothing is left
-  to chance. A small one is drawn toward the channel's rate. The forecast hasn't been tried on a real
-  channel's data.
+  to come within 5% of the true returns for the whole channel. Generated launches of 8,000 to
+  960,000 units have to come within a fifth from their day 6, with the channel's timing and nothing
+  left to chance. A small launch is drawn toward the channel's rate, and so can be further out. The
+  forecast hasn't been tried on a real channel's data.
 - That returns on days 0 to 2 move no chance for a later day, on generated orders.
 - Printing each row once and beside its place, the order of ties, the sources report's total, the
   headings, the layout, the other notes and the exit codes.

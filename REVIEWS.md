@@ -1,4 +1,6 @@
 # Reviews
+Each review describes the commit that it names. The three bugs below have since been fixed, a slot now
+needs 10 minutes of rivals, and a heading such as `Fee (won)` gets a note. The rest stays as it was.
 
 ## 2027-01-07, of e30e010
 One bug was found, in the forecast.

@@ -182,8 +182,9 @@ Only tested:
 - How the forecast's chances are learned, and how good they are. On a made-up year, the forecast has
   to come within 5% of the true returns for the whole channel. Generated launches of 8,000 to
   960,000 units have to come within a fifth from their day 6, with the channel's timing and nothing
-  left to chance. A small launch is drawn toward the channel's rate, and so can be further out. The
-  forecast hasn't been tried on a real channel's data.
+  left to chance. They're allowed more with few returns to go by, since a small gap is put down to
+  chance and a small launch is drawn toward the channel's rate. With some 60 older returns on the same
+  days, one can be a quarter out. The forecast hasn't been tried on a real channel's data.
 - That returns on days 0 to 2 move no chance for a later day, on generated orders.
 - Printing each row once and beside its place, the order of ties, the sources report's total, the
   headings, the layout, the other notes and the exit codes.

@@ -197,21 +197,54 @@ fn Code.order(self, product: Size, age: Int, spread: Spread) -> Order {
   order(product, age, @volume.units, returns)
 }
 
-// The oldest orders are three weeks old, and nothing here is left to chance.
-test "any mix of launches is forecast within a fifth, if they share the channel's timing" (
-  oldest: Code,
-  launches: Launches,
-  spread: Spread,
-) {
+// The oldest orders are three weeks old, and nothing here is left to chance. The forecast can't
+// know that, so with few returns to go by it may be further out than a fifth: by what chance could
+// do to the oldest orders' returns on a launch's late days, and by the channel's pull on the
+// launch's own.
+fn expect_fair_forecast(oldest: Code, launches: [Launch], spread: Spread) {
   var orders = List.filled(min_orders, order(0, 21, 1)) + [oldest.order(0, 21, spread)]
   for at, launch in launches { orders.push(launch.code.order(at + 1, launch.age, spread)) }
   forecast = learn(orders, launches.size + 1, today, 30)
   for at, launch in launches {
-    var to_come = 0
+    var to_come = 0, older = 0.0, own = 0.0
     for day in launch.age + 1..=20 { to_come += launch.code.due_on(day, spread) * one_unit }
+    for day in 3..=launch.age {
+      older += F64(oldest.due_on(day, spread))
+      own += F64(launch.code.due_on(day, spread))
+    }
+
     expected = forecast.expected_returns(launch.code.order(at + 1, launch.age, spread))
-    expect 4 * to_come <= 5 * expected <= 6 * to_come
+    error = F64((expected - to_come).abs()) / F64(to_come)
+    expect error <= max(0.2, 2.5 / older.sqrt() + 5.0 / own)
   }
+}
+
+test "any mix of launches with the channel's timing is forecast within a fifth, or chance" (
+  oldest: Code,
+  launches: Launches,
+  spread: Spread,
+) {
+  expect_fair_forecast(oldest, launches, spread)
+}
+
+// The oldest orders have 64 returns where 81 are usual.
+test "a gap that chance could explain leaves a launch's forecast no further out than that" {
+  launches = [
+    Launch { code: Code { volume: :small, habit: :often }, age: 6 },
+    Launch { code: Code { volume: :large, habit: :rarely }, age: 6 },
+  ]
+
+  expect_fair_forecast(Code { volume: :small, habit: :rarely }, launches, :peaked)
+}
+
+// They have 256 where 224 are usual, and two launches have only 64 of their own.
+test "the channel's pull on a launch can add to such a gap" {
+  launches = [Habit.rarely, :rarely, :very].map(habit => Launch {
+    code: Code { volume: :small, habit },
+    age: 6,
+  })
+
+  expect_fair_forecast(Code { volume: :small, habit: :often }, launches, :peaked)
 }
 
 // Each day one of 12 codes sells 200 units, each of which may come back on one of days 1 to 20.

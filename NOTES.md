@@ -4,23 +4,17 @@
 None.
 
 ## Rules that must always hold
-1. Each order is credited exactly once: to one live segment, one rerun or background demand.
-2. An order is never credited to a segment that began after it was placed, or to one with another code, even of the same product.
-3. Actual and expected returns are always shown separately.
-4. Nothing is expected back that has already come back: actual and expected returns together never exceed what was sold.
-5. A product is never judged against a slot average that includes its own segments, under any of its codes. Nor is any one of its segments.
-6. A product that beats its slots by more is never ranked below one that beats them by less.
-7. A segment is never ranked while it can still earn orders.
-8. A day with background orders and nothing on air is never passed over without a note, in a report that's printed whole.
-9. A time with a one-digit hour is treated exactly as the same time with two digits.
-10. An order and its returns are valued by the row of margins.csv that was in force when it was placed, so adding a later row never changes what it earned.
-11. Each ranked segment's fee is counted exactly once, and a product's own fees, under any of its codes, never move the fee that it needs.
-12. A folder with no `from` column and no `fee` column gets the products, segments, sources and orders reports, and their notes, with no trace of either. The one exception is the note on a heading that begins with one of those names.
-13. Each ranked segment counts in exactly one row of the products report, which is its main code's.
-14. `same_as` never changes what an order earned or what it's credited to.
-15. A folder with no `same_as` column gets the reports and notes that it would if every code were a product of its own, apart from the note on a heading that begins with that name.
-16. A code's returns on days 0 to 2 never scale its forecast for later days. Day 0 is an order's own day.
-17. Under 10 minutes of rivals' airtime never sets a slot average, unless that's all the channel has.
+1. Each order is credited exactly once: to one live segment, one rerun or background demand. Its segment never began after it was placed, and never has another code, whatever `same_as` says.
+2. An order and its returns are valued by its own code's row of margins.csv that was in force when it was placed. Neither a later row nor `same_as` ever changes what it earned.
+3. Actual and expected returns are always shown separately, and together they never exceed what was sold.
+4. A code's returns on days 0 to 2 never scale its forecast for later days. Day 0 is an order's own day.
+5. A segment is never ranked while it can still earn orders.
+6. Each ranked segment, with its fee, counts in exactly one row of the products report, which is its main code's.
+7. Neither a product nor any one of its segments is ever judged against a slot average that includes that product's segments, under any of its codes. So its own fees never move the fee that it needs.
+8. Under 10 minutes of rivals' airtime never sets a slot average, unless that's all the channel has.
+9. A product that beats its slots by more is never ranked below one that beats them by less.
+10. A day with background orders and nothing on air is never passed over without a note, in a report that's printed whole.
+11. A time with a one-digit hour is treated exactly as the same time with two digits.
 
 ## Other rules
 - Case, spaces, hyphens and underscores don't count in a column's heading, so `Return cost` is `return_cost`. Nothing else is guessed, so `Return cost (won)` isn't.

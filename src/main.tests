@@ -62,17 +62,23 @@ test "ranks the products" with scenarios {
   })
 }
 
-// The rows of a report, with one space between cells.
-fn rows_in(result: CommandResult) -> List<Text> {
+// A report has its title, its date and a blank line, and then a table with two lines of headings.
+const lines_above_table = 3
+const lines_of_headings = 2
+
+// The table's headings and rows, with one space between cells.
+fn table_in(result: CommandResult) -> List<Text> {
   expect result.exit_code == 0
-  result.stdout.lines()[3..].map(line => line.words().list().join(" "))
+  result.stdout.lines()[lines_above_table..].map(line => line.words().list().join(" "))
 }
+
+fn rows_in(result: CommandResult) -> List<Text> { table_in(result)[lines_of_headings..] }
 
 fn rows_of(view: Str) -> List<Text> { rows_in(run_command("in --as-of 2025-03-03 --show {view}")) }
 
 test "ranks the segments" with scenarios {
   with_tool(() => {
-    expect rows_of("segments")[2..] == [
+    expect rows_of("segments") == [
       "1 s2 Mon 2025-01-13 21:00:00 rerun coat 30 4 2 0.00 48,000 1,600 1,000 600 weekday and hour",
       "1 s3 Mon 2025-03-03 21:00:00 live coat 60 8 0 4.00 96,000 1,600 1,000 600 weekday and hour",
       "3 s1 Mon 2025-01-06 21:00:00 live pan 60 20 10 0.00 60,000 1,000 1,600 -600 weekday and hour",
@@ -82,7 +88,7 @@ test "ranks the segments" with scenarios {
 
 test "adds up each product's orders by their source" with scenarios {
   with_tool(() => {
-    expect rows_of("sources") == [
+    expect table_in(run_command("in --as-of 2025-03-03 --show sources")) == [
       "Units Actual Expected Gross Actual Expected Expected",
       "Product Name Source Orders sold returns returns margin loss loss profit",
       "pan 프라이팬 live 1 20 10 0.00 120,000 60,000 0 60,000",
@@ -97,7 +103,7 @@ test "adds up each product's orders by their source" with scenarios {
 
 test "lists each order's credit" with scenarios {
   with_tool(() => {
-    rows = rows_of("orders")[2..]
+    rows = rows_of("orders")
     expect rows.size == 34
     expect rows[..4] == [
       "a 2025-01-06 21:00:00 pan live s1 20 10 0.00 120,000 60,000 0 60,000",
@@ -106,7 +112,7 @@ test "lists each order's credit" with scenarios {
       "d 2025-03-03 21:10:00 coat live s3 8 0 4.00 240,000 0 144,000 96,000",
     ]
 
-    expect rows_of("orders --tail-minutes 29")[3].contains(" coat background 4 ")
+    expect rows_of("orders --tail-minutes 29")[1].contains(" coat background 4 ")
   })
 }
 
@@ -285,7 +291,7 @@ test "a note counts the days that have orders but no segment, up to --as-of" wit
   with_two_shows(() => {
     write_file("in/orders.csv", "{two_orders}\n{later_orders}")
     result = run_command("in{option}")
-    expect rows_in(result)[2..] == [
+    expect rows_in(result) == [
       "1 coat 60 10 0 0.00 120,000 2,000 700 1,300 weekday and hour",
       "2 pan 60 10 2 0.00 42,000 700 2,000 -1,300 weekday and hour",
     ]
@@ -317,7 +323,7 @@ test "a day is on air if any segment runs in it, but not by a tail" with scenari
     write_file("in/schedule.csv", late_shows)
     write_file("in/orders.csv", late_orders)
     result = run_command("in --show orders")
-    expect rows_in(result)[2..] == [
+    expect rows_in(result) == [
       "a 2025-03-03 23:05:00 pan live s1 10 2 0.00 60,000 18,000 0 42,000",
       "b 2025-03-04 00:10:00 pan live s1 1 0 0.00 6,000 0 0 6,000",
       "c 2025-03-10 23:05:00 coat live s2 10 0 0.00 120,000 0 0 120,000",
@@ -344,7 +350,7 @@ test "a note says if the return cost is under a heading that isn't read" with sc
   with_two_shows(() => {
     write_file("in/margins.csv", "product,margin,Return cost (won)\npan,6000,3000\ncoat,12000,6000")
     result = run_command("in --as-of 2025-03-10")
-    expect rows_in(result)[2..] == [
+    expect rows_in(result) == [
       "1 coat 60 10 0 0.00 120,000 2,000 800 1,200 weekday and hour",
       "2 pan 60 10 2 0.00 48,000 800 2,000 -1,200 weekday and hour",
     ]
@@ -373,7 +379,7 @@ test "every file may have one-digit hours, as a spreadsheet saves them" with sce
     write_file("in/schedule.csv", early_shows)
     write_file("in/orders.csv", early_orders)
     write_file("in/returns.csv", "order,returned,quantity\na,2025-03-04 7:00,2")
-    expect rows_in(run_command("in --show orders"))[2..] == [
+    expect rows_in(run_command("in --show orders")) == [
       "a 2025-03-04 00:00:00 pan live s1 10 2 0.00 60,000 18,000 0 42,000",
       "b 2025-03-04 01:29:59 pan live s1 1 0 0.00 6,000 0 0 6,000",
       "c 2025-03-04 01:30:00 pan background 1 0 0.00 6,000 0 0 6,000",
@@ -441,7 +447,7 @@ test "today ends at midnight in Korea" with scenarios {
 test "a note says that only one product is ranked, though two have aired" with scenarios {
   with_two_shows(() => {
     result = run_command("in")
-    expect rows_in(result)[2..] == ["pan 60 10 2 0.00 42,000 700 no other product"]
+    expect rows_in(result) == ["pan 60 10 2 0.00 42,000 700 no other product"]
     expect notes_in(result)
       .has("only one product is ranked, so there's no slot average to rank it against")
   })
@@ -472,7 +478,7 @@ test "an order and its returns take the margin in force when it was placed" with
     write_file("in/schedule.csv", one_show)
     write_file("in/orders.csv", edge_orders)
     write_file("in/returns.csv", late_returns)
-    expect rows_in(run_command("in --show orders"))[2..] == [
+    expect rows_in(run_command("in --show orders")) == [
       "a1 2025-03-03 22:09:59 pan live s1 2 1 0.00 12,000 9,000 0 3,000",
       "a2 2025-03-03 22:10:00 pan live s1 2 1 0.00 8,000 4,000 0 4,000",
       "a3 2025-03-04 23:59:59 pan background 1 0 0.00 4,000 0 0 4,000",
@@ -508,7 +514,7 @@ test "a product with two margins has one name and one history of returns" with s
     write_file("in/schedule.csv", coat_shows)
     write_file("in/orders.csv", sold)
     write_file("in/returns.csv", returned)
-    expect rows_in(run_command("in --show sources --as-of 2025-03-10")) == [
+    expect table_in(run_command("in --show sources --as-of 2025-03-10")) == [
       "Units Actual Expected Gross Actual Expected Expected",
       "Product Name Source Orders sold returns returns margin loss loss profit",
       "coat Coat live 30 30 6 0.00 360,000 108,000 0 252,000",
@@ -789,12 +795,12 @@ test "neither a product nor its segments are judged against its other codes" wit
   with_two_codes(() => {
     write_file("in/schedule.csv", same_slot)
     write_file("in/orders.csv", pan_orders.replace("b2,pot", "b2,pan2"))
-    expect rows_in(run_command("in"))[2..] == [
+    expect rows_in(run_command("in")) == [
       "1 pan2 Pan set with lid 150 15 1 0.00 189,000 1,260 1,000 260 whole channel",
       "2 pot Stock pot 60 6 0 0.00 60,000 1,000 2,500 -1,500 weekday and hour",
     ]
 
-    expect rows_in(run_command("in --show segments"))[3..5] == [
+    expect rows_in(run_command("in --show segments"))[1..3] == [
       "2 s1 Tue 2025-03-04 10:00:00 live pan1 60 7 1 0.00 69,000 1,150 1,000 150 whole channel",
       "3 s3 Tue 2025-03-11 10:00:00 live pan2 60 3 0 0.00 45,000 750 1,000 -250 whole channel",
     ]
@@ -805,11 +811,10 @@ test "one product with several codes has nothing to be ranked against" with scen
   with_two_codes(() => {
     write_file("in/margins.csv", pan_margins.replace("2000,\n", "2000,pan2\n"))
     result = run_command("in")
-    expect rows_in(result)[2..]
-      == ["pan2 Pan set with lid 210 21 1 0.00 234,000 1,114 no other product"]
+    expect rows_in(result) == ["pan2 Pan set with lid 210 21 1 0.00 234,000 1,114 no other product"]
     expect notes_in(result)
       .has("only one product is ranked, so there's no slot average to rank it against")
-    expect rows_in(run_command("in --show segments"))[2..]
+    expect rows_in(run_command("in --show segments"))
         .count(row => row.ends_with("no other product"))
       == 4
   })
@@ -868,7 +873,7 @@ fn with_launch(units: Int, returned: Int, more_orders: Str, more_returns: Str, s
 test "a new product that's canceled on its first night isn't all expected back" with scenarios {
   coats = numbered("b", 10, _ => "coat,2025-04-05 22:50,100")
   with_launch(500, 100, coats, numbered("b", 10, _ => "2025-04-05,4"), () => {
-    expect rows_in(run_command("in --as-of 2025-04-05"))[2..] == [
+    expect rows_in(run_command("in --as-of 2025-04-05")) == [
       "1 pan 60 20,000 4,000 0.00 148,000,000 2,466,667 116,400 2,350,267 whole channel",
       "2 coat 60 1,000 40 192.00 6,984,000 116,400 2,466,667 -2,350,267 whole channel",
     ]
@@ -878,7 +883,7 @@ test "a new product that's canceled on its first night isn't all expected back" 
 test "nor is one that's canceled over its first three days" with scenarios {
   coats = numbered("b", 10, _ => "coat,2025-04-05 22:50,100")
   with_launch(500, 100, coats, numbered("b", 10, number => "2025-04-0{5 + number % 3},4"), () => {
-    expect rows_in(run_command("in --show sources --as-of 2025-04-07"))[2..] == [
+    expect rows_in(run_command("in --show sources --as-of 2025-04-07")) == [
       "coat live 10 1,000 40 192.00 10,000,000 520,000 2,496,000 6,984,000",
       "pan live 40 20,000 4,000 0.00 200,000,000 52,000,000 0 148,000,000",
       "total 50 21,000 4,040 192.00 210,000,000 52,520,000 2,496,000 154,984,000",
@@ -889,7 +894,7 @@ test "nor is one that's canceled over its first three days" with scenarios {
 test "a new product that airs too late to be canceled is still expected back" with scenarios {
   coats = numbered("b", 7, _ => "coat,2025-04-05 22:50,500")
   with_launch(100, 19, coats, numbered("a", 40, _ => "2025-03-01,5"), () => {
-    expect rows_in(run_command("in --as-of 2025-04-05"))[2..] == [
+    expect rows_in(run_command("in --as-of 2025-04-05")) == [
       "1 pan 60 4,000 960 0.00 27,520,000 458,667 431,667 27,000 whole channel",
       "2 coat 60 3,500 0 700.00 25,900,000 431,667 458,667 -27,000 whole channel",
     ]
@@ -944,7 +949,7 @@ test "a rival that overruns by a second doesn't set the next hour's average" wit
     c,pan,2025-03-08 21:10,3000
     """
   with_plain_margins(segments, sales, () => {
-    expect rows_in(run_command("in --as-of 2025-03-08"))[2..] == [
+    expect rows_in(run_command("in --as-of 2025-03-08")) == [
       "1 coat 60 6,000 0 0.00 6,000,000 100,000 49,989 50,011 hour only",
       "2 pan 60 3,000 0 0.00 3,000,000 50,000 99,975 -49,975 hour only",
       "3 kimchi 60.02 600 0 0.00 600,000 9,997 74,993 -64,996 whole channel",
@@ -968,7 +973,7 @@ test "a slot counts once its rivals have 10 minutes in it, all told" with scenar
     e,pan,2025-03-09 09:10,240
     """
   with_plain_margins(segments, sales, () => {
-    expect rows_in(run_command("in --show segments --as-of 2025-03-09"))[2..] == [
+    expect rows_in(run_command("in --show segments --as-of 2025-03-09")) == [
       "1 s4 Sat 2025-03-08 21:00:00 live coat 60 300 0 0.00 300,000 5,000 1,600 3,400 weekday and hour",
       "2 s5 Sun 2025-03-09 09:00:00 live pan 60 240 0 0.00 240,000 4,000 4,076 -76 whole channel",
       "3 s2 Sat 2025-03-01 21:04:00 live hat 6 12 0 0.00 12,000 2,000 4,750 -2,750 weekday and hour",
@@ -1001,7 +1006,7 @@ fn with_headings(in_schedule: Str, in_margins: Str, scene: fn()) {
 test "every report has a note on a column that may be meant as fee" with scenarios {
   note = `schedule.csv has a column "Fee (won)" that's ignored. If it's meant as fee, rename it`
   with_headings("Fee (won)", "Main code", () => {
-    expect rows_in(run_command("in --as-of 2025-03-08"))[2..] == [
+    expect rows_in(run_command("in --as-of 2025-03-08")) == [
       "1 coat 60 12 0 0.00 120,000 2,000 1,000 1,000 weekday and hour",
       "2 pan 60 6 0 0.00 60,000 1,000 2,000 -1,000 weekday and hour",
     ]
@@ -1014,7 +1019,7 @@ test "every report has a note on a column that may be meant as fee" with scenari
 test "a column that may be meant as same_as gets that note too" with scenarios {
   with_headings("Host", "Same as code", () => {
     result = run_command("in --show orders --as-of 2025-03-08")
-    expect rows_in(result)[2..] == [
+    expect rows_in(result) == [
       "a 2025-03-01 21:05:00 pan live s1 6 0 0.00 60,000 0 0 60,000",
       "b 2025-03-08 21:10:00 coat live s2 12 0 0.00 120,000 0 0 120,000",
     ]
@@ -1056,7 +1061,7 @@ test "a note counts apart the segments that --as-of leaves out" with scenarios {
   with_plain_margins(segments, sales, () => {
     write_file("in/margins.csv", "product,margin,return_cost\ncoat,10000,3000\npan,10000,3000")
     result = run_command("in --show segments --as-of 2025-03-02")
-    expect rows_in(result)[2..] == [
+    expect rows_in(result) == [
       "1 s2 Sun 2025-03-02 22:30:00 live coat 60 12 0 0.00 120,000 2,000 1,000 1,000 whole channel",
       "2 s1 Sat 2025-03-01 21:00:00 live pan 60 6 0 0.00 60,000 1,000 2,000 -1,000 whole channel",
     ]

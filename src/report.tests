@@ -63,8 +63,10 @@ fn slot_averages_of_coats(world: World, view: View) -> List<Text> {
     .sorted()
 }
 
-test "selling more of a product never moves the slot average that it's judged by" (recipe: Recipe) {
-  // With a forecast, its returns could move the others' expected returns, as NOTES.md says.
+// With a forecast, its orders could move the others' expected returns, as NOTES.md says.
+test "with the forecast off, selling more of a product doesn't move its slot average" (
+  recipe: Recipe,
+) {
   world = World { ..World(recipe), return_days: 0 }
   if Model(world) is none { return }
   var boom = copy world

@@ -1,5 +1,40 @@
-// These tests run the real main on a simulated machine, whose date is 2027-03-01.
+// How tests run the real main on a simulated machine, whose date is 2027-03-01, and how it exits.
+// The tests in command/ run it in this way too, with a file for each subject.
 import server/scenarios { CommandResult, run_command, start_command, wait, write_file }
+
+// Starts a new machine, whose folder `in` has just these files.
+pub fn with_folder(files: Files, scene: fn()) {
+  scenarios.run(main, autostart: false, () => {
+    write_file("in/margins.csv", files.margins)
+    write_file("in/schedule.csv", files.schedule)
+    write_file("in/orders.csv", files.orders)
+    write_file("in/returns.csv", files.returns)
+    scene()
+  })
+}
+
+pub fn run_on(files: Files, options: Str = "") -> CommandResult {
+  var result = CommandResult {}
+  with_folder(files, () => { result = run_command("in {options}") })
+  result
+}
+
+// A report has its title, its date and a blank line, and then a table with two lines of headings.
+const lines_above_table = 3
+const lines_of_headings = 2
+
+// The table's headings and rows, with one space between cells.
+pub fn table_in(result: CommandResult) -> List<Text> {
+  expect result.exit_code == 0
+  result.stdout.lines()[lines_above_table..].map(line => line.words().list().join(" "))
+}
+
+pub fn rows_in(result: CommandResult) -> List<Text> { table_in(result)[lines_of_headings..] }
+
+pub fn notes_in(result: CommandResult) -> List<Text> {
+  expect result.exit_code == 0
+  result.stderr.lines().map(line => "{line.trim_prefix("airtime: note: ")}")
+}
 
 const margins = """
   product,name,margin,return_cost
@@ -46,75 +81,7 @@ fn with_tool(scene: fn()) {
   })
 }
 
-test "ranks the products" with scenarios {
-  expected = """
-    Products by expected profit per minute, against their slots
-    As of 2025-03-03. Money is in won, and returns are in units.
-
-                                      Units   Actual  Expected  Expected   Profit     Slot  Above  Slot
-    Rank  Product  Name      Minutes   sold  returns   returns    profit  /minute  /minute   slot  basis
-       1  coat     =Coat          90     12        2      4.00   144,000    1,600    1,000    600  weekday and hour
-       2  pan      프라이팬       60     20       10      0.00    60,000    1,000    1,600   -600  weekday and hour
-
-    """
-  with_tool(() => {
-    expect run_command("in --as-of 2025-03-03") == CommandResult { stdout: expected }
-  })
-}
-
-// A report has its title, its date and a blank line, and then a table with two lines of headings.
-const lines_above_table = 3
-const lines_of_headings = 2
-
-// The table's headings and rows, with one space between cells.
-fn table_in(result: CommandResult) -> List<Text> {
-  expect result.exit_code == 0
-  result.stdout.lines()[lines_above_table..].map(line => line.words().list().join(" "))
-}
-
-fn rows_in(result: CommandResult) -> List<Text> { table_in(result)[lines_of_headings..] }
-
 fn rows_of(view: Str) -> List<Text> { rows_in(run_command("in --as-of 2025-03-03 --show {view}")) }
-
-test "ranks the segments" with scenarios {
-  with_tool(() => {
-    expect rows_of("segments") == [
-      "1 s2 Mon 2025-01-13 21:00:00 rerun coat 30 4 2 0.00 48,000 1,600 1,000 600 weekday and hour",
-      "1 s3 Mon 2025-03-03 21:00:00 live coat 60 8 0 4.00 96,000 1,600 1,000 600 weekday and hour",
-      "3 s1 Mon 2025-01-06 21:00:00 live pan 60 20 10 0.00 60,000 1,000 1,600 -600 weekday and hour",
-    ]
-  })
-}
-
-test "adds up each product's orders by their source" with scenarios {
-  with_tool(() => {
-    expect table_in(run_command("in --as-of 2025-03-03 --show sources")) == [
-      "Units Actual Expected Gross Actual Expected Expected",
-      "Product Name Source Orders sold returns returns margin loss loss profit",
-      "pan 프라이팬 live 1 20 10 0.00 120,000 60,000 0 60,000",
-      "coat =Coat live 1 8 0 4.00 240,000 0 144,000 96,000",
-      "coat =Coat rerun 1 4 2 0.00 120,000 72,000 0 48,000",
-      "coat =Coat background 1 2 0 1.00 60,000 0 36,000 24,000",
-      "tea Tea background 30 60 30 0.00 60,000 30,000 0 30,000",
-      "total 34 94 42 5.00 600,000 162,000 180,000 258,000",
-    ]
-  })
-}
-
-test "lists each order's credit" with scenarios {
-  with_tool(() => {
-    rows = rows_of("orders")
-    expect rows.size == 34
-    expect rows[..4] == [
-      "a 2025-01-06 21:00:00 pan live s1 20 10 0.00 120,000 60,000 0 60,000",
-      "b 2025-01-13 21:59:00 coat rerun s2 4 2 0.00 120,000 72,000 0 48,000",
-      "c 2025-03-03 20:59:59 coat background 2 0 1.00 60,000 0 36,000 24,000",
-      "d 2025-03-03 21:10:00 coat live s3 8 0 4.00 240,000 0 144,000 96,000",
-    ]
-
-    expect rows_of("orders --tail-minutes 29")[1].contains(" coat background 4 ")
-  })
-}
 
 test "nothing is expected back after --return-days" with scenarios {
   with_tool(() => {
@@ -154,26 +121,6 @@ test "a segment from today isn't ranked before its orders can be in" with scenar
     write_file("in/schedule.csv", "{shows}\nbreakfast,pan,live,2027-03-01 07:00,2027-03-01 08:00")
     write_file("in/orders.csv", "{orders()}\ne,tea,2027-03-01 06:59,1")
     expect not run_command("in --show segments --as-of 2027-03-01").stdout.contains("breakfast")
-  })
-}
-
-test "CSV keeps a spreadsheet from reading an id as a number" with scenarios {
-  with_tool(() => {
-    write_file("in/orders.csv", "{orders()}\n007,pan,2025-03-01 10:00,1")
-    expect run_command("in --csv --show orders").stdout.contains(`"'007","2025-03-01 10:00:00",`)
-  })
-}
-
-// The writer quotes a whole row if any of its cells begins with a sign.
-test "CSV has plain numbers, and no name runs as a formula" with scenarios {
-  expected = "\u{feff}rank,product,product_name,minutes,units,actual_returns,expected_returns,"
-    + "expected_profit,profit_per_minute,slot_per_minute,above_slot,slot_basis\r\n"
-    + `"1","coat","'=Coat","90","12","2","4.00","144000","1600","1000","600","weekday and hour"`
-    + "\r\n"
-    + `"2","pan","프라이팬","60","20","10","0.00","60000","1000","1600","-600","weekday and hour"`
-    + "\r\n"
-  with_tool(() => {
-    expect run_command("in --as-of 2025-03-03 --csv") == CommandResult { stdout: expected }
   })
 }
 
@@ -273,11 +220,6 @@ fn with_two_shows(scene: fn()) {
     write_file("in/returns.csv", "order,returned,quantity\na,2025-03-05,2")
     scene()
   })
-}
-
-fn notes_in(result: CommandResult) -> List<Text> {
-  expect result.exit_code == 0
-  result.stderr.lines().map(line => "{line.trim_prefix("airtime: note: ")}")
 }
 
 test "a note counts the days that have orders but no segment, up to --as-of" with scenarios {

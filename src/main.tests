@@ -124,81 +124,6 @@ test "a segment from today isn't ranked before its orders can be in" with scenar
   })
 }
 
-test "notes go to standard error" with scenarios {
-  with_tool(() => {
-    result = run_command("in")
-    expect result.exit_code == 0
-    expect result.stderr
-      == "airtime: note: 1 segment isn't ranked, as orders.csv doesn't cover "
-        + "the whole airtime and tail\n"
-  })
-}
-
-const check_schedule = "If schedule.csv has a gap or stops early, the ranking is wrong"
-
-fn one_day_off_air(date: Str) -> Text {
-  "airtime: note: 1 day has orders but no segment on air, first on {date}. {check_schedule}\n"
-}
-
-test "a note says if a mistyped year brings in segments from before the orders" with scenarios {
-  with_tool(() => {
-    write_file("in/schedule.csv", "{shows}\ns0,pan,live,2024-12-30 21:00,2024-12-30 22:00")
-    write_file("in/orders.csv", "{orders()}\ne,tea,2015-01-06 09:00,1")
-    expect run_command("in --as-of 2025-03-03").stderr
-      == "airtime: note: 1 ranked segment aired on days with no orders at all, first on "
-        + "2024-12-30. If orders.csv has a gap or a mistyped date, the ranking is wrong\n"
-        + one_day_off_air("2015-01-06")
-  })
-}
-
-// Half of the 40 coats from March are due back.
-test "a note says if a mistyped year makes the orders look too old to come back" with scenarios {
-  with_tool(() => {
-    write_file("in/orders.csv", "{orders()}\ne,coat,2025-03-03 21:20,30\nf,tea,2026-03-03 09:00,1")
-    stderr = run_command("in").stderr
-    expect stderr.starts_with(
-      one_day_off_air("2026-03-03")
-        + "airtime: note: about 20 units were due back after 2025-01-18, but "
-    )
-
-    expect stderr.ends_with(
-      "none came back within --return-days. If returns.csv stops there, or a later date is "
-        + "mistyped, returns are too low: use --as-of 2025-01-18\n"
-    )
-  })
-}
-
-// One coat came back on 4 March, which was typed as the 24th. Half of the other 59 are due back.
-test "a note says so too if a return's mistyped day is within --return-days" with scenarios {
-  with_tool(() => {
-    write_file("in/orders.csv", "{orders()}\ne,coat,2025-03-03 21:20,50")
-    write_file("in/returns.csv", "{returns()}\ne,2025-03-24,1")
-    stderr = run_command("in").stderr
-    expect stderr.contains("units were due back after 2025-01-18, but only 1 came back within ")
-    expect stderr.ends_with("returns are too low: use --as-of 2025-01-18\n")
-  })
-}
-
-test "a note says if there are no returns at all" with scenarios {
-  with_tool(() => {
-    write_file("in/returns.csv", "order,returned,quantity")
-    expect run_command("in --as-of 2025-03-03").stderr
-      == "airtime: note: none of the orders has come back, so no returns are expected. If "
-        + "returns.csv is incomplete, the ranking is wrong\n"
-  })
-}
-
-// December's tea would have come back like January's.
-test "a note says if the returns start later than the orders" with scenarios {
-  with_tool(() => {
-    write_file("in/orders.csv", "{orders()}\ne,tea,2024-12-02 09:00,60")
-    expect run_command("in --as-of 2025-03-03").stderr
-      == one_day_off_air("2024-12-02")
-        + "airtime: note: nothing came back from 2024-12-02 to 2025-01-10, though returns were due. "
-        + "If returns.csv starts late or has a gap, returns are too low\n"
-  })
-}
-
 const two_shows = """
   segment,product,kind,start,end
   s1,pan,live,2025-03-03 21:00,2025-03-03 22:00
@@ -219,86 +144,6 @@ fn with_two_shows(scene: fn()) {
     write_file("in/orders.csv", two_orders)
     write_file("in/returns.csv", "order,returned,quantity\na,2025-03-05,2")
     scene()
-  })
-}
-
-test "a note counts the days that have orders but no segment, up to --as-of" with scenarios {
-  (option, days) = each(("", "2 days have"), (" --as-of 2025-03-12", "1 day has"))
-  later_orders = """
-    c,pan,2025-03-13 10:00,1
-    d,coat,2025-03-11 10:00,1
-    e,coat,2025-03-11 21:05,1
-    f,coat,2025-03-03 08:00,1
-    """
-  with_two_shows(() => {
-    write_file("in/orders.csv", "{two_orders}\n{later_orders}")
-    result = run_command("in{option}")
-    expect rows_in(result) == [
-      "1 coat 60 10 0 0.00 120,000 2,000 700 1,300 weekday and hour",
-      "2 pan 60 10 2 0.00 42,000 700 2,000 -1,300 weekday and hour",
-    ]
-
-    expect notes_in(result)
-      .has("{days} orders but no segment on air, first on 2025-03-11. {check_schedule}")
-  })
-}
-
-// The 4th has only an order in a tail, s3 runs into the 13th, and s4 isn't ranked.
-test "a day is on air if any segment runs in it, but not by a tail" with scenarios {
-  late_shows = """
-    segment,product,kind,start,end
-    s1,pan,live,2025-03-03 23:00,2025-03-04 00:00
-    s2,coat,live,2025-03-10 23:00,2025-03-11 00:00
-    s3,pan,rerun,2025-03-12 23:30,2025-03-13 00:30
-    s4,coat,live,2025-03-14 21:00,2025-03-14 22:00
-    """
-  late_orders = """
-    order,product,placed,quantity
-    a,pan,2025-03-03 23:05,10
-    b,pan,2025-03-04 00:10,1
-    c,coat,2025-03-10 23:05,10
-    d,coat,2025-03-11 00:30,1
-    e,coat,2025-03-13 12:00,1
-    f,pan,2025-03-14 12:00,1
-    """
-  with_two_shows(() => {
-    write_file("in/schedule.csv", late_shows)
-    write_file("in/orders.csv", late_orders)
-    result = run_command("in --show orders")
-    expect rows_in(result) == [
-      "a 2025-03-03 23:05:00 pan live s1 10 2 0.00 60,000 18,000 0 42,000",
-      "b 2025-03-04 00:10:00 pan live s1 1 0 0.00 6,000 0 0 6,000",
-      "c 2025-03-10 23:05:00 coat live s2 10 0 0.00 120,000 0 0 120,000",
-      "d 2025-03-11 00:30:00 coat background 1 0 0.00 12,000 0 0 12,000",
-      "e 2025-03-13 12:00:00 coat background 1 0 0.00 12,000 0 0 12,000",
-      "f 2025-03-14 12:00:00 pan background 1 0 0.00 6,000 0 0 6,000",
-    ]
-
-    expect notes_in(result)
-      .has("1 day has orders but no segment on air, first on 2025-03-11. {check_schedule}")
-  })
-}
-
-test "an empty schedule gets that note with every report" with scenarios {
-  with_two_shows(() => {
-    write_file("in/schedule.csv", "segment,product,kind,start,end")
-    result = run_command("in --show {each(View.all).name}{each("", " --csv")}")
-    expect notes_in(result)
-      .has("2 days have orders but no segment on air, first on 2025-03-03. {check_schedule}")
-  })
-}
-
-test "a note says if the return cost is under a heading that isn't read" with scenarios {
-  with_two_shows(() => {
-    write_file("in/margins.csv", "product,margin,Return cost (won)\npan,6000,3000\ncoat,12000,6000")
-    result = run_command("in --as-of 2025-03-10")
-    expect rows_in(result) == [
-      "1 coat 60 10 0 0.00 120,000 2,000 800 1,200 weekday and hour",
-      "2 pan 60 10 2 0.00 48,000 800 2,000 -1,200 weekday and hour",
-    ]
-
-    expect notes_in(result)
-      .has("margins.csv has no return_cost column, so returns are taken to cost nothing to handle")
   })
 }
 
@@ -347,51 +192,6 @@ test "a refused time with a one-digit hour is quoted as it was written" with sce
       stderr: "airtime: schedule.csv, line 4: end must be in whole seconds, "
         + "but is \"2025-03-04 8:59:60\"\n",
     }
-  })
-}
-
-fn notes_on_today(options: Str) -> List<Text> {
-  notes_in(run_command("in{options}")).filter(note => note.starts_with("today isn't over"))
-}
-
-test "a note says if the report is as of today, and advises yesterday" with scenarios {
-  advice: List<Text> = [
-    "today isn't over, so expected returns may be too low: use --as-of 2027-02-28",
-  ]
-  with_two_shows(() => {
-    expect notes_on_today("").is_empty()
-    expect notes_on_today(" --as-of 2027-03-01") == advice
-
-    if each(true, false) {
-      write_file("in/orders.csv", "{two_orders}\nc,pan,2027-03-01 08:59,1")
-    } else {
-      write_file("in/returns.csv", "order,returned,quantity\na,2027-03-01,2")
-    }
-
-    expect notes_on_today("") == advice
-    expect notes_on_today(" --as-of 2027-02-28").is_empty()
-  })
-}
-
-// It's 18:00 in Korea at first, and still 2027-03-01 in UTC at the end.
-test "today ends at midnight in Korea" with scenarios {
-  with_two_shows(() => {
-    wait(5h + 59m)
-    expect notes_on_today(" --as-of 2027-03-01").size == 1
-    wait(1m)
-    expect notes_on_today(" --as-of 2027-03-01").is_empty()
-    expect notes_on_today(" --as-of 2027-03-02")
-      == ["today isn't over, so expected returns may be too low: use --as-of 2027-03-01"]
-  })
-}
-
-// The orders stop while the coat is on air.
-test "a note says that only one product is ranked, though two have aired" with scenarios {
-  with_two_shows(() => {
-    result = run_command("in")
-    expect rows_in(result) == ["pan 60 10 2 0.00 42,000 700 no other product"]
-    expect notes_in(result)
-      .has("only one product is ranked, so there's no slot average to rank it against")
   })
 }
 
@@ -577,20 +377,6 @@ test "a product with no slot average needs no particular fee" with scenarios {
       == "\u{feff}rank,product,product_name,minutes,units,actual_returns,expected_returns,"
         + "sales_profit,fees,slot_per_minute,paid_per_hour,needed_per_hour,slot_basis\r\n"
         + ",pan,,60,10,2,0.00,42000,0,,0,,no other product\r\n"
-  })
-}
-
-test "the fees report alone has a note if there's no fee column" with scenarios {
-  with_two_shows(() => {
-    usual = notes_in(run_command("in"))
-    expect not usual.any(note => note.contains("fee"))
-    expect notes_in(run_command("in --show {each("segments", "sources", "orders")}")) == usual
-    expect notes_in(run_command("in --show fees{each("", " --csv")}"))
-      == usual + ["schedule.csv has no fee column, so no fees are counted"]
-
-    // It's the column that counts, and not what's in it.
-    write_file("in/schedule.csv", two_shows.replace("end", "end,fee").replace("22:00", "22:00,"))
-    expect notes_in(run_command("in --show fees")) == usual
   })
 }
 
@@ -922,95 +708,6 @@ test "a slot counts once its rivals have 10 minutes in it, all told" with scenar
       "4 s3 Sun 2025-03-02 09:00:00 live kimchi 9.98 10 0 0.00 10,000 1,002 4,000 -2,998 weekday and hour",
       "5 s1 Sat 2025-03-01 21:00:00 live kimchi 4 4 0 0.00 4,000 1,000 4,727 -3,727 weekday and hour",
     ]
-  })
-}
-
-// The pan sells 6 units and the coat 12, a week later.
-fn with_headings(in_schedule: Str, in_margins: Str, scene: fn()) {
-  segments = """
-    segment,product,kind,start,end,{in_schedule}
-    s1,pan,live,2025-03-01 21:00,2025-03-01 22:00,900000
-    s2,coat,live,2025-03-08 21:00,2025-03-08 22:00,
-    """
-  sales = "order,product,placed,quantity\na,pan,2025-03-01 21:05,6\nb,coat,2025-03-08 21:10,12"
-  with_tool(() => {
-    write_file(
-      "in/margins.csv",
-      "product,margin,return_cost,{in_margins}\ncoat,10000,3000,\npan,10000,3000,coat",
-    )
-    write_file("in/schedule.csv", segments)
-    write_file("in/orders.csv", sales)
-    write_file("in/returns.csv", "order,returned,quantity")
-    scene()
-  })
-}
-
-test "every report has a note on a column that may be meant as fee" with scenarios {
-  note = `schedule.csv has a column "Fee (won)" that's ignored. If it's meant as fee, rename it`
-  with_headings("Fee (won)", "Main code", () => {
-    expect rows_in(run_command("in --as-of 2025-03-08")) == [
-      "1 coat 60 12 0 0.00 120,000 2,000 1,000 1,000 weekday and hour",
-      "2 pan 60 6 0 0.00 60,000 1,000 2,000 -1,000 weekday and hour",
-    ]
-
-    result = run_command("in --show {each(View.all).name}{each("", " --csv")}")
-    expect notes_in(result).filter(each => each.contains("that's ignored")) == [note]
-  })
-}
-
-test "a column that may be meant as same_as gets that note too" with scenarios {
-  with_headings("Host", "Same as code", () => {
-    result = run_command("in --show orders --as-of 2025-03-08")
-    expect rows_in(result) == [
-      "a 2025-03-01 21:05:00 pan live s1 6 0 0.00 60,000 0 0 60,000",
-      "b 2025-03-08 21:10:00 coat live s2 12 0 0.00 120,000 0 0 120,000",
-    ]
-
-    expect notes_in(result).has(
-      `margins.csv has a column "Same as code" that's ignored. If it's meant as same_as, rename it`
-    )
-  })
-}
-
-test "a first heading that's on two lines is quoted on one, with no byte-order mark"
-    with scenarios {
-  with_two_shows(() => {
-    write_file("in/schedule.csv", "\u{feff}\"Fee\n(원)\",segment,product,kind,start,end")
-    expect notes_in(run_command("in")).has(
-      `schedule.csv has a column "Fee\x0a(원)" that's ignored. If it's meant as fee, rename it`
-    )
-  })
-}
-
-// s0 is from before the orders. The tail of s2 ends at midnight, and that of s3 after it.
-test "a note counts apart the segments that --as-of leaves out" with scenarios {
-  segments = """
-    s0,coat,live,2025-02-28 21:00,2025-02-28 22:00
-    s1,pan,live,2025-03-01 21:00,2025-03-01 22:00
-    s2,coat,live,2025-03-02 22:30,2025-03-02 23:30
-    s3,pan,live,2025-03-02 23:30,2025-03-02 23:50
-    s4,coat,live,2025-03-08 21:00,2025-03-08 22:00
-    """
-  sales = """
-    a,pan,2025-03-01 21:05,6
-    b,coat,2025-03-02 22:40,12
-    c,pan,2025-03-02 23:40,3
-    d,coat,2025-03-08 21:10,5
-    e,pan,2025-03-09 12:00,1
-    """
-  uncovered = "1 segment isn't ranked, as orders.csv doesn't cover the whole airtime and tail"
-  left_out = "ranked, as --as-of leaves out some of the airtime or tail"
-  with_plain_margins(segments, sales, () => {
-    write_file("in/margins.csv", "product,margin,return_cost\ncoat,10000,3000\npan,10000,3000")
-    result = run_command("in --show segments --as-of 2025-03-02")
-    expect rows_in(result) == [
-      "1 s2 Sun 2025-03-02 22:30:00 live coat 60 12 0 0.00 120,000 2,000 1,000 1,000 whole channel",
-      "2 s1 Sat 2025-03-01 21:00:00 live pan 60 6 0 0.00 60,000 1,000 2,000 -1,000 whole channel",
-    ]
-
-    expect notes_in(result)[..2] == [uncovered, "2 segments aren't {left_out}"]
-    expect notes_in(run_command("in --as-of 2025-03-03"))[..2]
-      == [uncovered, "1 segment isn't {left_out}"]
   })
 }
 

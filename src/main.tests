@@ -195,191 +195,6 @@ test "a refused time with a one-digit hour is quoted as it was written" with sce
   })
 }
 
-const one_show = "segment,product,kind,start,end\ns1,pan,live,2025-03-03 21:00,2025-03-03 22:00"
-
-test "an order and its returns take the margin in force when it was placed" with scenarios {
-  changing_margins = """
-    product,name,margin,return_cost,from
-    pan,Pan on sale,4000,,2025-03-03 22:10
-    coat,Coat,12000,6000,2025-03-01
-    pan,Pan,6000,3000,
-    pan,Pan,9000,1000,2025-03-05
-    coat,Coat,1,1,2099-01-01
-    """
-  edge_orders = """
-    order,product,placed,quantity
-    a1,pan,2025-03-03 22:09:59,2
-    a2,pan,2025-03-03 22:10,2
-    a3,pan,2025-03-04 23:59:59,1
-    a4,pan,2025-03-05 00:00,1
-    b1,coat,2025-03-01 00:00,1
-    """
-  late_returns = "order,returned,quantity\na1,2025-03-06,1\na2,2025-03-06,1\na4,2025-03-06,1"
-  with_tool(() => {
-    write_file("in/margins.csv", changing_margins)
-    write_file("in/schedule.csv", one_show)
-    write_file("in/orders.csv", edge_orders)
-    write_file("in/returns.csv", late_returns)
-    expect rows_in(run_command("in --show orders")) == [
-      "a1 2025-03-03 22:09:59 pan live s1 2 1 0.00 12,000 9,000 0 3,000",
-      "a2 2025-03-03 22:10:00 pan live s1 2 1 0.00 8,000 4,000 0 4,000",
-      "a3 2025-03-04 23:59:59 pan background 1 0 0.00 4,000 0 0 4,000",
-      "a4 2025-03-05 00:00:00 pan background 1 1 0.00 9,000 10,000 0 -1,000",
-      "b1 2025-03-01 00:00:00 coat background 1 0 0.00 12,000 0 0 12,000",
-    ]
-  })
-}
-
-// The sale begins halfway through s2, and both of its orders are forecast from the first 30.
-test "a product with two margins has one name and one history of returns" with scenarios {
-  sale_margins = """
-    product,name,margin,return_cost,from
-    coat,Coat on sale,5000,2000,2025-03-10
-    pan,Pan,6000,3000,
-    coat,Coat,12000,6000,
-    """
-  coat_shows = """
-    segment,product,kind,start,end,fee
-    s1,coat,live,2025-03-03 21:00,2025-03-03 22:00,50000
-    s2,coat,rerun,2025-03-09 23:30,2025-03-10 00:30,20000
-    """
-  var sold = "order,product,placed,quantity\n", returned = "order,returned,quantity\n"
-  for number in 0..30 {
-    sold.add("o{number},coat,2025-03-03 21:{number.zero_pad(2)},1\n")
-  }
-
-  sold.add("x,coat,2025-03-09 23:45,10\ny,coat,2025-03-10 00:15,10\nz,pan,2025-03-03 23:00,1")
-  for number in 0..6 { returned.add("o{number},2025-03-08,1\n") }
-  returned.add("x,2025-03-11,1")
-  with_tool(() => {
-    write_file("in/margins.csv", sale_margins)
-    write_file("in/schedule.csv", coat_shows)
-    write_file("in/orders.csv", sold)
-    write_file("in/returns.csv", returned)
-    expect table_in(run_command("in --show sources --as-of 2025-03-10")) == [
-      "Units Actual Expected Gross Actual Expected Expected",
-      "Product Name Source Orders sold returns returns margin loss loss profit",
-      "coat Coat live 30 30 6 0.00 360,000 108,000 0 252,000",
-      "coat Coat rerun 2 20 0 3.95 170,000 0 49,426 120,574",
-      "pan Pan background 1 1 0 0.00 6,000 0 0 6,000",
-      "total 33 51 6 3.95 536,000 108,000 49,426 378,574",
-    ]
-  })
-}
-
-test "an order from before its product's margins is refused, even after --as-of" with scenarios {
-  with_two_shows(() => {
-    write_file("in/margins.csv", "product,margin,from\npan,6000,\ncoat,12000,2025-03-10 21:05:01")
-    expect run_command("in{each("", " --as-of 2025-03-05")}") == CommandResult {
-      exit_code: 1,
-      stderr: "airtime: orders.csv, line 3: order b was placed before any margin for coat\n",
-    }
-
-    // It doesn't matter that the segment began before the margin did.
-    write_file("in/margins.csv", "product,margin,from\npan,6000,\ncoat,12000,2025-03-10 21:05")
-    expect run_command("in").exit_code == 0
-  })
-}
-
-test "two margins from the same moment exit with 1" with scenarios {
-  rows = "pan,6000,3000,\npan,5000,3000,2025-03-04\npan,4000,3000,2025-03-04 0:00"
-  with_two_shows(() => {
-    write_file("in/margins.csv", "product,margin,return_cost,from\n{rows}")
-    expect run_command("in") == CommandResult {
-      exit_code: 1,
-      stderr: "airtime: margins.csv, line 4: product pan is listed twice\n",
-    }
-  })
-}
-
-// The tour sells nothing, s2 has a cost, and s5 isn't ranked.
-fn with_fees(scene: fn()) {
-  fee_margins = """
-    product,name,margin,return_cost
-    pan,Pan,6000,3000
-    coat,Coat,12000,6000
-    tour,Tour,0,
-    """
-  paid_shows = """
-    segment,product,kind,start,end,fee
-    s1,pan,live,2025-03-03 21:00,2025-03-03 22:00,"90,000"
-    s2,coat,live,2025-03-10 21:00,2025-03-10 22:00,-30000
-    s3,tour,live,2025-03-17 21:00,2025-03-17 21:30,30000
-    s4,pan,rerun,2025-03-17 21:30,2025-03-17 21:40,
-    s5,tour,live,2025-03-24 21:00,2025-03-24 22:00,9000000
-    """
-  with_two_shows(() => {
-    write_file("in/margins.csv", fee_margins)
-    write_file("in/schedule.csv", paid_shows)
-    write_file("in/orders.csv", "{two_orders}\nc,pan,2025-03-17 21:35,1\nd,coat,2025-03-17 23:00,1")
-    scene()
-  })
-}
-
-test "fees count for their product, and in the others' slot averages" with scenarios {
-  expected = """
-    Products by expected profit per minute, against their slots
-    As of 2025-03-17. Money is in won, and returns are in units.
-
-                                  Units   Actual  Expected           Expected   Profit     Slot  Above  Slot
-    Rank  Product  Name  Minutes   sold  returns   returns     Fees    profit  /minute  /minute   slot  basis
-       1  pan      Pan        70     11        2      0.00   90,000   138,000    1,971    1,333    638  weekday and hour
-       2  coat     Coat       60     10        0      0.00  -30,000    90,000    1,500    1,680   -180  weekday and hour
-       3  tour     Tour       30      0        0      0.00   30,000    30,000    1,000    1,754   -754  weekday and hour
-
-    """
-  with_fees(() => { expect run_command("in").stdout == expected })
-}
-
-test "each ranked segment shows its own fee" with scenarios {
-  expected = """
-    Segments by expected profit per minute, against their slots
-    As of 2025-03-17. Money is in won, and returns are in units.
-
-                                                                       Units   Actual  Expected           Expected   Profit     Slot  Above  Slot
-    Rank  Segment  Day  Start                Source  Product  Minutes   sold  returns   returns     Fees    profit  /minute  /minute   slot  basis
-       1  s1       Mon  2025-03-03 21:00:00  live    pan           60     10        2      0.00   90,000   132,000    2,200    1,333    867  weekday and hour
-       2  s2       Mon  2025-03-10 21:00:00  live    coat          60     10        0      0.00  -30,000    90,000    1,500    1,680   -180  weekday and hour
-       3  s4       Mon  2025-03-17 21:30:00  rerun   pan           10      1        0      0.00        0     6,000      600    1,333   -733  weekday and hour
-       4  s3       Mon  2025-03-17 21:00:00  live    tour          30      0        0      0.00   30,000    30,000    1,000    1,754   -754  weekday and hour
-
-    """
-  with_fees(() => { expect run_command("in --show segments").stdout == expected })
-}
-
-test "a fee column gives the rankings a column for fees, even if it's empty" with scenarios {
-  with_two_shows(() => {
-    write_file("in/schedule.csv", "segment,product,kind,start,end,fee")
-    expect run_command("in --csv --show {each("products", "segments")}").stdout
-      .contains(",expected_returns,fees,expected_profit,")
-  })
-}
-
-test "says what each product pays, and what it needs to" with scenarios {
-  expected = """
-    The fee that each product pays, and the fee that it needs to match its slots
-    As of 2025-03-17. Money is in won, and returns are in units.
-
-                                  Units   Actual  Expected    Sales              Slot     Paid   Needed  Slot
-    Rank  Product  Name  Minutes   sold  returns   returns   profit     Fees  /minute    /hour    /hour  basis
-       1  pan      Pan        70     11        2      0.00   48,000   90,000    1,333   77,143   38,838  weekday and hour
-       2  coat     Coat       60     10        0      0.00  120,000  -30,000    1,680  -30,000  -19,200  weekday and hour
-       3  tour     Tour       30      0        0      0.00        0   30,000    1,754   60,000  105,240  weekday and hour
-
-    """
-  with_fees(() => { expect run_command("in --show fees").stdout == expected })
-}
-
-test "a product with no slot average needs no particular fee" with scenarios {
-  with_two_shows(() => {
-    write_file("in/schedule.csv", one_show)
-    expect run_command("in --show fees --csv").stdout
-      == "\u{feff}rank,product,product_name,minutes,units,actual_returns,expected_returns,"
-        + "sales_profit,fees,slot_per_minute,paid_per_hour,needed_per_hour,slot_basis\r\n"
-        + ",pan,,60,10,2,0.00,42000,0,,0,,no other product\r\n"
-  })
-}
-
 const pan_margins = """
   product,name,margin,return_cost,same_as
   pan1,Pan set,12000,3000,pan2

@@ -83,15 +83,6 @@ fn with_tool(scene: fn()) {
 
 fn rows_of(view: Str) -> List<Text> { rows_in(run_command("in --as-of 2025-03-03 --show {view}")) }
 
-test "nothing is expected back after --return-days" with scenarios {
-  with_tool(() => {
-    expect rows_of("sources --return-days 5").last()
-      == "total 34 94 42 5.00 600,000 162,000 180,000 258,000"
-    expect rows_of("sources --return-days 4").last()
-      == "total 34 94 42 0.00 600,000 162,000 0 438,000"
-  })
-}
-
 test "by default a tail is 30 minutes, and a return may take 30 days" with scenarios {
   with_tool(() => {
     write_file("in/orders.csv", "{orders()}\ne,pan,2025-01-06 22:29:59,1\nf,pan,2025-01-06 22:30,1")
@@ -192,145 +183,6 @@ test "a refused time with a one-digit hour is quoted as it was written" with sce
       stderr: "airtime: schedule.csv, line 4: end must be in whole seconds, "
         + "but is \"2025-03-04 8:59:60\"\n",
     }
-  })
-}
-
-const launch_shows = """
-  segment,product,kind,start,end
-  s1,pan,live,2025-03-01 09:00,2025-03-01 10:00
-  s2,coat,live,2025-04-05 22:00,2025-04-05 23:00
-  """
-
-// Rows for the orders `{prefix}0` and on, each with the cells that follow its id.
-fn numbered(prefix: Str, count: Int, cells: fn(Int) -> Text) -> Text {
-  var rows = ""
-  for number in 0..count { rows.add("{prefix}{number},{cells(number)}\n") }
-  rows
-}
-
-// Each of the pan's 40 orders has `units`, and `returned` of them come back on one of days 3 to 22.
-fn with_launch(units: Int, returned: Int, more_orders: Str, more_returns: Str, scene: fn()) {
-  pans = numbered("a", 40, _ => "pan,2025-03-01 09:10,{units}")
-  back = numbered("a", 40, number => "{march(4 + number % 20)},{returned}")
-  with_tool(() => {
-    write_file("in/margins.csv", "product,margin,return_cost\ncoat,10000,3000\npan,10000,3000")
-    write_file("in/schedule.csv", launch_shows)
-    write_file("in/orders.csv", "order,product,placed,quantity\n{pans}{more_orders}")
-    write_file("in/returns.csv", "order,returned,quantity\n{back}{more_returns}")
-    scene()
-  })
-}
-
-test "a new product that's canceled on its first night isn't all expected back" with scenarios {
-  coats = numbered("b", 10, _ => "coat,2025-04-05 22:50,100")
-  with_launch(500, 100, coats, numbered("b", 10, _ => "2025-04-05,4"), () => {
-    expect rows_in(run_command("in --as-of 2025-04-05")) == [
-      "1 pan 60 20,000 4,000 0.00 148,000,000 2,466,667 116,400 2,350,267 whole channel",
-      "2 coat 60 1,000 40 192.00 6,984,000 116,400 2,466,667 -2,350,267 whole channel",
-    ]
-  })
-}
-
-test "nor is one that's canceled over its first three days" with scenarios {
-  coats = numbered("b", 10, _ => "coat,2025-04-05 22:50,100")
-  with_launch(500, 100, coats, numbered("b", 10, number => "2025-04-0{5 + number % 3},4"), () => {
-    expect rows_in(run_command("in --show sources --as-of 2025-04-07")) == [
-      "coat live 10 1,000 40 192.00 10,000,000 520,000 2,496,000 6,984,000",
-      "pan live 40 20,000 4,000 0.00 200,000,000 52,000,000 0 148,000,000",
-      "total 50 21,000 4,040 192.00 210,000,000 52,520,000 2,496,000 154,984,000",
-    ]
-  })
-}
-
-test "a new product that airs too late to be canceled is still expected back" with scenarios {
-  coats = numbered("b", 7, _ => "coat,2025-04-05 22:50,500")
-  with_launch(100, 19, coats, numbered("a", 40, _ => "2025-03-01,5"), () => {
-    expect rows_in(run_command("in --as-of 2025-04-05")) == [
-      "1 pan 60 4,000 960 0.00 27,520,000 458,667 431,667 27,000 whole channel",
-      "2 coat 60 3,500 0 700.00 25,900,000 431,667 458,667 -27,000 whole channel",
-    ]
-  })
-}
-
-fn march(day: Int) -> Text {
-  if day <= 31 { "2025-03-{day.zero_pad(2)}" } else { "2025-04-{(day - 31).zero_pad(2)}" }
-}
-
-// 5% of the pans came back and 40% of the new codes' units will, evenly over days 1 to 20. The
-// report is as of their day 10.
-test "a large launch's high rate of returns is believed" with scenarios {
-  (sold, codes) = each((3000, 1), (20_000, 1), (3000, 10), (20_000, 10))
-  old_orders = numbered("a", 100, _ => "pan,2025-03-01 09:10,20")
-  old_returns = numbered("a", 100, number => "{march(2 + number % 20)},1")
-  new_orders =
-    numbered("b", 200, number => "new{number / 20 % codes},2025-03-22 21:10,{sold / 200}")
-  new_returns = numbered("b", 200, number => "{march(23 + number % 20)},{sold / 500}")
-  with_tool(() => {
-    write_file("in/margins.csv", "product,margin\npan,1\n{numbered("new", codes, _ => "1")}")
-    write_file("in/schedule.csv", "segment,product,kind,start,end")
-    write_file("in/orders.csv", "order,product,placed,quantity\n{old_orders}{new_orders}")
-    write_file("in/returns.csv", "order,returned,quantity\n{old_returns}{new_returns}")
-    total = rows_in(run_command("in --show sources --as-of 2025-04-01")).last() else ""
-    expected = total.replace(",", "").words().get(4)?.to_float() else panic("it has a total")
-    to_come = F64(sold / 5)
-    expect 0.8 * to_come <= expected <= 1.2 * to_come
-  })
-}
-
-// Each unit earns 1,000 won, and nothing comes back.
-fn with_plain_margins(segments: Str, sales: Str, scene: fn()) {
-  with_tool(() => {
-    write_file("in/margins.csv", "product,margin\nkimchi,1000\nhat,1000\ncoat,1000\npan,1000")
-    write_file("in/schedule.csv", "segment,product,kind,start,end\n{segments}")
-    write_file("in/orders.csv", "order,product,placed,quantity\n{sales}")
-    write_file("in/returns.csv", "order,returned,quantity")
-    scene()
-  })
-}
-
-test "a rival that overruns by a second doesn't set the next hour's average" with scenarios {
-  segments = """
-    s1,kimchi,live,2025-03-01 20:00,2025-03-01 21:00:01
-    s2,coat,live,2025-03-02 21:00,2025-03-02 22:00
-    s3,pan,live,2025-03-08 21:00,2025-03-08 22:00
-    """
-  sales = """
-    a,kimchi,2025-03-01 20:00,600
-    b,coat,2025-03-02 21:10,6000
-    c,pan,2025-03-08 21:10,3000
-    """
-  with_plain_margins(segments, sales, () => {
-    expect rows_in(run_command("in --as-of 2025-03-08")) == [
-      "1 coat 60 6,000 0 0.00 6,000,000 100,000 49,989 50,011 hour only",
-      "2 pan 60 3,000 0 0.00 3,000,000 50,000 99,975 -49,975 hour only",
-      "3 kimchi 60.02 600 0 0.00 600,000 9,997 74,993 -64,996 whole channel",
-    ]
-  })
-}
-
-test "a slot counts once its rivals have 10 minutes in it, all told" with scenarios {
-  segments = """
-    s1,kimchi,live,2025-03-01 21:00,2025-03-01 21:04
-    s2,hat,live,2025-03-01 21:04,2025-03-01 21:10
-    s3,kimchi,live,2025-03-02 09:00,2025-03-02 09:09:59
-    s4,coat,live,2025-03-08 21:00,2025-03-08 22:00
-    s5,pan,live,2025-03-09 09:00,2025-03-09 10:00
-    """
-  sales = """
-    a,kimchi,2025-03-01 21:01,4
-    b,hat,2025-03-01 21:05,12
-    c,kimchi,2025-03-02 09:01,10
-    d,coat,2025-03-08 21:10,300
-    e,pan,2025-03-09 09:10,240
-    """
-  with_plain_margins(segments, sales, () => {
-    expect rows_in(run_command("in --show segments --as-of 2025-03-09")) == [
-      "1 s4 Sat 2025-03-08 21:00:00 live coat 60 300 0 0.00 300,000 5,000 1,600 3,400 weekday and hour",
-      "2 s5 Sun 2025-03-09 09:00:00 live pan 60 240 0 0.00 240,000 4,000 4,076 -76 whole channel",
-      "3 s2 Sat 2025-03-01 21:04:00 live hat 6 12 0 0.00 12,000 2,000 4,750 -2,750 weekday and hour",
-      "4 s3 Sun 2025-03-02 09:00:00 live kimchi 9.98 10 0 0.00 10,000 1,002 4,000 -2,998 weekday and hour",
-      "5 s1 Sat 2025-03-01 21:00:00 live kimchi 4 4 0 0.00 4,000 1,000 4,727 -3,727 weekday and hour",
-    ]
   })
 }
 

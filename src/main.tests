@@ -1,7 +1,7 @@
 // How tests run the real main on a simulated machine, whose date is 2027-03-01, and how it exits.
 // The tests in command/ run it in this way too, with a file for each subject.
-import server/scenarios { CommandResult, run_command, start_command, write_file }
-import ./command/folders { three_shows }
+import server/scenarios { CommandResult, remove_file, run_command, start_command, write_file }
+import ./command/folders { three_shows, two_saturdays }
 
 // Starts a new machine, whose folder `in` has just these files.
 pub fn with_folder(files: Files, scene: fn()) {
@@ -48,6 +48,37 @@ test "a mistake in a file exits with 1, and prints no report" with scenarios {
     expect run_command("in") == CommandResult {
       exit_code: 1,
       stderr: "airtime: margins.csv: it isn't UTF-8. In Excel, save it as \"CSV UTF-8\"\n",
+    }
+  })
+}
+
+test "two segments that overlap by a second exit with 1" with scenarios {
+  schedule = """
+    segment,product,kind,start,end
+    s1,pan,live,2025-03-01 21:00,2025-03-01 22:00:01
+    s2,coat,live,2025-03-01 22:00,2025-03-01 23:00
+    """
+  orders = "order,product,placed,quantity\na,pan,2025-03-01 21:05,10"
+  expect run_on(Files { ..two_saturdays, schedule, orders }) == CommandResult {
+    exit_code: 1,
+    stderr: "airtime: schedule.csv: segments s1 and s2 are on air at the same time\n",
+  }
+}
+
+test "returns that add up to more than was sold exit with 1" with scenarios {
+  returns = "order,returned,quantity\na,2025-03-04,2\na,2025-03-05,2"
+  expect run_on(Files { ..two_saturdays, returns }) == CommandResult {
+    exit_code: 1,
+    stderr: "airtime: returns.csv, line 3: order a has more units returned than the 3 sold\n",
+  }
+}
+
+test "a folder with no returns.csv exits with 2" with scenarios {
+  with_folder(two_saturdays, () => {
+    remove_file("in/returns.csv")
+    expect run_command("in") == CommandResult {
+      exit_code: 2,
+      stderr: "airtime: \"in/returns.csv\": no such file or folder\n",
     }
   })
 }

@@ -25,6 +25,18 @@ pub const two_shows = Files {
   returns: "order,returned,quantity\na,2025-03-05,2",
 }
 
+// The same two products on Saturdays, with one order and no returns.
+pub const two_saturdays = Files {
+  margins: two_shows.margins,
+  schedule: """
+    segment,product,kind,start,end
+    s1,pan,live,2025-03-01 21:00,2025-03-01 22:00
+    s2,coat,live,2025-03-08 21:00,2025-03-08 22:00
+    """,
+  orders: "order,product,placed,quantity\na,pan,2025-03-01 21:05,3",
+  returns: no_returns,
+}
+
 // A channel with a forecast, whose shows are all on Mondays. The 30 orders for tea are background
 // demand. Half of all the old units came back on day 5, and that's also so of each product, so half
 // of s3's 8 remaining coats are expected back.

@@ -1,9 +1,9 @@
-// The returns that a report expects.
+// The returns that a report counts, and those that it expects.
 import time
 import server/scenarios
 import ../input { Files }
-import ../main { rows_in, run_on }
-import ./folders { no_segments, numbered, three_shows }
+import ../main { notes_in, rows_in, run_on }
+import ./folders { no_segments, numbered, three_shows, two_saturdays }
 
 test "nothing is expected back after --return-days" with scenarios {
   options = "--as-of 2025-03-03 --show sources"
@@ -11,6 +11,65 @@ test "nothing is expected back after --return-days" with scenarios {
     == "total 34 94 42 5.00 600,000 162,000 180,000 258,000"
   expect rows_in(run_on(three_shows, "{options} --return-days 4")).last()
     == "total 34 94 42 0.00 600,000 162,000 0 438,000"
+}
+
+test "two identical rows are two returns, and one with no order is left out" with scenarios {
+  orders = "order,product,placed,quantity\na,pan,2025-03-01 21:05,10\nb,coat,2025-03-08 21:05,10"
+  returns = """
+    order,returned,quantity
+    a,2025-03-04,1
+    a,2025-03-04,1
+    a,2025-03-06,2
+    z,2025-03-05,3
+    """
+  result = run_on(Files { ..two_saturdays, orders, returns }, "--show sources --csv")
+  expect result.stdout
+    == "\u{feff}product,product_name,source,orders,units,actual_returns,expected_returns,"
+      + "gross_margin,actual_loss,expected_loss,expected_profit\r\n"
+      + "pan,,live,1,10,4,0.00,60000,36000,0,24000\r\n"
+      + "coat,,live,1,10,0,0.00,120000,0,0,120000\r\n"
+      + ",,total,2,20,4,0.00,180000,36000,0,144000\r\n"
+  expect notes_in(result).has("left out 1 row of returns.csv, with no matching order in orders.csv")
+}
+
+// Of each 10 pans, 2 came back on day 5 and 1 on day 6. No coat has come back.
+const slow_returns = Files {
+  ..two_saturdays,
+  orders: """
+    order,product,placed,quantity
+    {numbered("a", 30, _ => "pan,2025-03-01 21:10,10")}
+    b,coat,2025-03-08 21:10,100
+    """,
+  returns: """
+    order,returned,quantity
+    {numbered("a", 30, _ => "2025-03-06,2")}
+    {numbered("a", 30, _ => "2025-03-07,1")}
+    """,
+}
+
+test "a return that took longer than --return-days counts, but teaches nothing" with scenarios {
+  result = run_on(slow_returns, "--show sources --as-of 2025-03-08 --return-days 5")
+  expect rows_in(result) == [
+    "pan live 30 300 90 0.00 1,800,000 810,000 0 990,000",
+    "coat live 1 100 0 20.00 1,200,000 0 360,000 840,000",
+    "total 31 400 90 20.00 3,000,000 810,000 360,000 1,830,000",
+  ]
+
+  expect notes_in(result)
+    .any(note => note.starts_with("30 returns took longer than --return-days 5."))
+}
+
+test "returns that are overdue count as kept, with a note" with scenarios {
+  returns = "order,returned,quantity\n{numbered("a", 30, _ => "2025-03-06,2")}"
+  result = run_on(Files { ..slow_returns, returns }, "--as-of 2025-03-20")
+  expect rows_in(result) == [
+    "1 pan 60 300 60 0.00 1,260,000 21,000 20,000 1,000 weekday and hour",
+    "2 coat 60 100 0 0.00 1,200,000 20,000 21,000 -1,000 weekday and hour",
+  ]
+
+  expect notes_in(result).any(
+    note => note.starts_with("about 20 units were due back after 2025-03-06, but none came back")
+  )
 }
 
 fn days_after(date: Str, days: Int) -> time.Date {

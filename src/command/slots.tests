@@ -2,9 +2,35 @@
 import server/scenarios
 import ../input { Files }
 import ../main { rows_in, run_on }
-import ./folders { no_returns }
+import ./folders { no_returns, two_shows }
 
 const equal_margins = "product,margin\nkimchi,1000\nhat,1000\ncoat,1000\npan,1000"
+
+test "a segment that crosses an hour is judged by its minutes in each, reruns included"
+    with scenarios {
+  folder = Files {
+    margins: two_shows.margins,
+    schedule: """
+      segment,product,kind,start,end
+      s1,pan,live,2025-03-03 21:30,2025-03-03 23:00
+      s2,coat,live,2025-03-10 21:00,2025-03-10 22:00
+      s3,coat,rerun,2025-03-10 22:00,2025-03-10 23:00
+      """,
+    orders: """
+      order,product,placed,quantity
+      a,pan,2025-03-03 21:35,30
+      b,coat,2025-03-10 21:05,20
+      c,coat,2025-03-10 22:05,5
+      """,
+    returns: no_returns,
+  }
+
+  expect rows_in(run_on(folder, "--show segments --as-of 2025-03-10")) == [
+    "1 s2 Mon 2025-03-10 21:00:00 live coat 60 20 0 0.00 240,000 4,000 2,000 2,000 weekday and hour",
+    "2 s1 Mon 2025-03-03 21:30:00 live pan 90 30 0 0.00 180,000 2,000 2,000 0 weekday and hour",
+    "3 s3 Mon 2025-03-10 22:00:00 rerun coat 60 5 0 0.00 60,000 1,000 2,000 -1,000 weekday and hour",
+  ]
+}
 
 test "a rival that overruns by a second doesn't set the next hour's average" with scenarios {
   folder = Files {

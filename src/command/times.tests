@@ -2,7 +2,7 @@
 import server/scenarios { CommandResult }
 import ../input { Files }
 import ../main { rows_in, run_on }
-import ./folders { three_shows, two_shows }
+import ./folders { no_returns, three_shows, two_shows }
 
 test "by default a tail is 30 minutes, and a return may take 30 days" with scenarios {
   folder = Files {
@@ -15,6 +15,37 @@ test "by default a tail is 30 minutes, and a return may take 30 days" with scena
   expect rows.last_items(2).map(row => row.words().get(4) else "") == ["live", "background"]
   expect run_on(folder, "--as-of 2025-03-03").stderr
     .starts_with("airtime: note: 1 return took longer than --return-days 30.")
+}
+
+test "a tail runs on under another product's show, and gives way to its own rerun" with scenarios {
+  folder = Files {
+    margins: two_shows.margins,
+    schedule: """
+      segment,product,kind,start,end
+      s1,pan,live,2025-03-03 21:00,2025-03-03 22:00
+      s2,coat,live,2025-03-03 22:00,2025-03-03 22:05
+      s3,pan,rerun,2025-03-03 22:05,2025-03-03 22:30
+      """,
+    orders: """
+      order,product,placed,quantity
+      a,pan,2025-03-03 22:04:59,1
+      b,pan,2025-03-03 22:05,2
+      c,coat,2025-03-03 22:14:59,3
+      d,coat,2025-03-03 22:15,4
+      e,pan,2025-03-03 22:39:59,5
+      f,pan,2025-03-03 22:40,6
+      """,
+    returns: no_returns,
+  }
+
+  expect rows_in(run_on(folder, "--show orders --tail-minutes 10")) == [
+    "a 2025-03-03 22:04:59 pan live s1 1 0 0.00 6,000 0 0 6,000",
+    "b 2025-03-03 22:05:00 pan rerun s3 2 0 0.00 12,000 0 0 12,000",
+    "c 2025-03-03 22:14:59 coat live s2 3 0 0.00 36,000 0 0 36,000",
+    "d 2025-03-03 22:15:00 coat background 4 0 0.00 48,000 0 0 48,000",
+    "e 2025-03-03 22:39:59 pan rerun s3 5 0 0.00 30,000 0 0 30,000",
+    "f 2025-03-03 22:40:00 pan background 6 0 0.00 36,000 0 0 36,000",
+  ]
 }
 
 test "--as-of takes in the last second of its day, and no more" with scenarios {

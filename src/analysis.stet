@@ -5,7 +5,7 @@ import ./korean_time { Time, day_of }
 import ./ledger { Figure, Journal, Ledger, Tally }
 import ./missing_returns
 import ./ranking { Aired, Ranking }
-import ./sales { Order, Product, main_code }
+import ./sales { Code, Order, main_code }
 import ./schedule { Segment, Tail }
 import ./sheet { Mistake }
 
@@ -29,21 +29,13 @@ pub type Analysis {
       and @ledger.by_segment.get(each.position) == each.tally
   }
   // Its row and its rivals go by its main code.
-  claim every each in @aired {
-    each.product == main_code(@books.products, each.segment.product)
-  }
+  claim every each in @aired { each.product == main_code(@books.codes, each.segment.code) }
   claim ranking.are_product_standings(@ranking.products, @aired)
   claim ranking.are_segment_standings(@ranking.segments, @aired)
   claim ranking.is_best_first(@ranking.products) and ranking.is_best_first(@ranking.segments)
 
 pub spec fn journal_of(books: Books, tail: Int, forecast: Forecast) -> Journal {
-  Journal {
-    orders: books.orders,
-    products: books.products,
-    schedule: books.schedule,
-    tail,
-    forecast,
-  }
+  Journal { orders: books.orders, codes: books.codes, schedule: books.schedule, tail, forecast }
 }
 
 // NOTES.md's rule for which segments are ranked.
@@ -121,7 +113,7 @@ fn drop_after(edit orders: List<Order>, as_of: Time) {
 fn Coverage.select(
   self,
   segments: [Segment],
-  products: [Product],
+  codes: [Code],
   tallies: [Tally],
   tail: Tail,
 ) -> List<Aired> {
@@ -131,12 +123,12 @@ fn Coverage.select(
     segments.get(each.position) == each.segment and tallies.get(each.position) == each.tally
   }
 
-  claim every each in result { each.product == main_code(products, each.segment.product) }
+  claim every each in result { each.product == main_code(codes, each.segment.code) }
 
   var aired = List<Aired>()
   for position, segment in segments {
     if @has(segment, tail) {
-      product = products[segment.product].same_as else segment.product
+      product = codes[segment.code].same_as else segment.code
       aired.push(Aired { position, segment, product, tally: tallies[position] })
     }
   }
@@ -150,7 +142,7 @@ pub fn analyze(take books: Books, settings: Settings) -> Analysis {
   // It only refuses books that have no orders by then.
   claim succeeds == given.orders.any(order => order.placed <= (settings.as_of else order.placed))
   claim if succeeds {
-    result.books.products == given.products
+    result.books.codes == given.codes
       and result.books.schedule == given.schedule
       and result.tail == settings.tail
   }
@@ -168,9 +160,8 @@ pub fn analyze(take books: Books, settings: Settings) -> Analysis {
 
   // The forecast learns only from what's kept.
   claim if succeeds {
-    result.forecast == forecast.learn(
-      result.books.orders, given.products.size, result.as_of, settings.return_days,
-    )
+    result.forecast
+      == forecast.learn(result.books.orders, given.codes.size, result.as_of, settings.return_days)
   }
 
   // Just the segments that the orders cover are ranked, and each of them once.
@@ -198,9 +189,9 @@ pub fn analyze(take books: Books, settings: Settings) -> Analysis {
 
   as_of = settings.as_of else last_active(books.orders)
   drop_after(edit books.orders, as_of)
-  learned = forecast.learn(books.orders, books.products.size, as_of, settings.return_days)
-  posted = ledger.post(books.orders, books.products, books.schedule, settings.tail, learned)
-  aired = coverage.select(books.schedule.segments, books.products, posted.by_segment, settings.tail)
+  learned = forecast.learn(books.orders, books.codes.size, as_of, settings.return_days)
+  posted = ledger.post(books.orders, books.codes, books.schedule, settings.tail, learned)
+  aired = coverage.select(books.schedule.segments, books.codes, posted.by_segment, settings.tail)
   Analysis {
     books,
     as_of,
@@ -214,8 +205,8 @@ pub fn analyze(take books: Books, settings: Settings) -> Analysis {
 
 // Whatever `same_as` says, each order has the same credit and earns the same.
 pub proof fn same_as_is_ignored(a: Books, b: Books, settings: Settings) {
-  require a.orders == b.orders, a.schedule == b.schedule, a.products.size == b.products.size
-  require every at in 0..a.products.size { a.products[at].terms == b.products[at].terms }
+  require a.orders == b.orders, a.schedule == b.schedule, a.codes.size == b.codes.size
+  require every at in 0..a.codes.size { a.codes[at].terms == b.codes[at].terms }
 
   claim if analyze(a, settings) returns first and analyze(b, settings) returns second {
     first.books.orders == second.books.orders
@@ -296,7 +287,7 @@ fn Analysis.notes_on_missing_returns(self, return_days: Size) -> List<Text> {
 
 // True if the order is background demand, on a day when nothing is on air at any moment.
 spec fn Analysis.is_off_air(self, order: Order) -> Bool {
-  @books.schedule.earner(order.product, order.placed, @tail) is none
+  @books.schedule.earner(order.code, order.placed, @tail) is none
     and not @books.schedule.segments.any(
       segment => day_of(segment.start) <= day_of(order.placed) <= day_of(segment.end - 1)
     )

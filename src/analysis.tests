@@ -145,7 +145,7 @@ test "a return cost is either read or noted as missing, whatever its heading" (d
   }
 
   expect refusal_under(heading) is none
-  expect found.has_note_on_return_cost() == (found.books.products[0].terms[0].return_cost != 3)
+  expect found.has_note_on_return_cost() == (found.books.codes[0].terms[0].return_cost != 3)
 }
 
 test "it's the column that counts for that note, and not what's in it" {

@@ -14,7 +14,7 @@ type Chance = Int where 0 <= it <= one_unit
 // would set the rate for all the others.
 pub const min_orders = 30
 
-// How much evidence a product needs before its own record counts as much as the channel's.
+// How much evidence a code needs before its own record counts as much as the channel's.
 const returns_to_trust_level = 5.0
 const units_to_trust_day = 100.0
 
@@ -35,7 +35,7 @@ pub type Forecast {
   pub readonly as_of: Time,
   // Returns are forecast up to this many days after an order.
   pub readonly days: Size,
-  // By product and then by an order's age, the chance that a unit that's still held will come back.
+  // By code and then by an order's age, the chance that a unit that's still held will come back.
   chances: List<List<Chance>>,
 }
 
@@ -67,15 +67,15 @@ fn days_of_history(orders: [Order], as_of: Time) -> Size {
   ages[ages.size - min_orders]
 }
 
-// Returns each product's record for the days from 0 to `last_day`.
-fn histories(orders: [Order], products: Size, as_of: Time, last_day: Size) -> List<List<Day>> {
-  var by_product = List.filled(products, List.filled(last_day + 1, Day {}))
+// Returns each code's record for the days from 0 to `last_day`.
+fn histories(orders: [Order], codes: Size, as_of: Time, last_day: Size) -> List<List<Day>> {
+  var by_code = List.filled(codes, List.filled(last_day + 1, Day {}))
 
   // Each unit is first counted on the last day that it belongs to, and then on all the days before.
   for order in orders {
     oldest = min(order.age(as_of), last_day)
     if oldest < 0 { continue }
-    edit days = by_product[order.product]
+    edit days = by_code[order.code]
     var settled: Int = order.quantity, held: Int = order.quantity
     for back in order.returns {
       if back.days_after > oldest { continue }
@@ -90,14 +90,14 @@ fn histories(orders: [Order], products: Size, as_of: Time, last_day: Size) -> Li
     latest.held += held
   }
 
-  for edit days in by_product {
+  for edit days in by_code {
     for day in reverse 0..last_day {
       days[day].settled += days[day + 1].settled
       days[day].held += days[day + 1].held
     }
   }
 
-  by_product
+  by_code
 }
 
 // How many times the `usual` returns some units have had. A gap within two standard deviations is
@@ -139,19 +139,19 @@ fn usual_returns(late: [Day], shares: [F64]) -> F64 {
 // How the whole channel's units come back.
 data Timing { early_rates: List<F64>, late_shares: List<F64> }
 
-fn Timing.new(by_product: [List<Day>], last_day: Size) -> Timing {
+fn Timing.new(by_code: [List<Day>], last_day: Size) -> Timing {
   days = List.filled_by(last_day + 1, at => Day {
-    settled: by_product.sum(own => own[at].settled),
-    held: by_product.sum(own => own[at].held),
-    returned: by_product.sum(own => own[at].returned),
+    settled: by_code.sum(own => own[at].settled),
+    held: by_code.sum(own => own[at].held),
+    returned: by_code.sum(own => own[at].returned),
   })
 
   early_rates = days.first_items(early_days).map(day => day.rate())
   Timing { early_rates, late_shares: late_shares(days[early_rates.size..]) }
 }
 
-// Guesses a product's rate for each day from the channel's timing, scaled by how much more or less
-// often it has come back on late days so far. So a new product's first week tells on its later
+// Guesses a code's rate for each day from the channel's timing, scaled by how much more or less
+// often it has come back on late days so far. So a new code's first week tells on its later
 // ones.
 fn guessed_rates(days: [Day], channel: Timing) -> List<F64> {
   late = days[channel.early_rates.size..]
@@ -170,7 +170,7 @@ fn guessed_rates(days: [Day], channel: Timing) -> List<F64> {
   rates
 }
 
-// Each day's rate is the guess at first, and the product's own as its history grows.
+// Each day's rate is the guess at first, and the code's own as its history grows.
 fn chances_by_age(days: [Day], channel: Timing) -> List<Chance> {
   guesses = guessed_rates(days, channel)
   var chances = List<Chance>(), kept = 1.0
@@ -187,7 +187,7 @@ fn chances_by_age(days: [Day], channel: Timing) -> List<Chance> {
 }
 
 // An order or a return from after `as_of` teaches it nothing.
-pub fn learn(orders: [Order], products: Size, as_of: Time, return_days: Size) -> Forecast {
+pub fn learn(orders: [Order], codes: Size, as_of: Time, return_days: Size) -> Forecast {
   claim result.as_of == as_of and result.days <= return_days
 
   // It reaches as many days as 30 orders have lived through, and no further.
@@ -195,15 +195,15 @@ pub fn learn(orders: [Order], products: Size, as_of: Time, return_days: Size) ->
   claim result.days == return_days or at_least_as_old(orders, as_of, result.days + 1) < 30
 
   days = min(return_days, days_of_history(orders, as_of))
-  by_product = histories(orders, products, as_of, days)
-  channel = Timing(by_product, days)
-  Forecast { as_of, days, chances: by_product.map(own => chances_by_age(own, channel)) }
+  by_code = histories(orders, codes, as_of, days)
+  channel = Timing(by_code, days)
+  Forecast { as_of, days, chances: by_code.map(own => chances_by_age(own, channel)) }
 }
 
 // The chance that a unit of this order will come back, if its customer still has it.
 pub spec fn Forecast.chance(self, order: Order) -> Int {
   age = order.age(@as_of)
-  by_age = @chances.get(order.product) else return 0
+  by_age = @chances.get(order.code) else return 0
   if age >= @days { 0 } else { by_age.get(age) else 0 }
 }
 
@@ -217,13 +217,13 @@ pub fn Forecast.expected_returns(self, order: Order) -> Int {
 
   age = order.age(@as_of)
   if age >= @days { return 0 }
-  (order.quantity - order.returned()) * @chances[order.product][age]
+  (order.quantity - order.returned()) * @chances[order.code][age]
 }
 
 // How far an order's expected returns fall on the days from `first` to `last`, in millionths of a
 // unit.
 pub fn Forecast.due_on(self, order: Order, first: Time, last: Time) -> Int {
-  by_age = @chances[order.product]
+  by_age = @chances[order.code]
   fall = by_age[(order.age(first) - 1).clamp(0, @days)] - by_age[order.age(last).clamp(0, @days)]
   (order.quantity - order.returned()) * fall
 }

@@ -4,8 +4,8 @@ import ./sales { Quantity, Return }
 const today: Time = 100 * korean_time.day
 
 // `returns` has pairs of the days after the order and a quantity.
-fn order(product: Size, age: Int, quantity: Quantity, returns: [(Int, Int)] = []) -> Order {
-  var made = Order("", product, today - age * korean_time.day, quantity)
+fn order(code: Size, age: Int, quantity: Quantity, returns: [(Int, Int)] = []) -> Order {
+  var made = Order("", code, today - age * korean_time.day, quantity)
   for (days_after, back) in returns {
     expect made.add_return(Return { days_after, quantity: back })
   }
@@ -76,21 +76,18 @@ test "a few old orders are too little to learn from" {
 }
 
 type Few = Int where 0 <= it <= 6
-data Sale { is_first_product: Bool, age: Few, kept: Few, returned: Few, wait: Few }
+data Sale { is_first_code: Bool, age: Few, kept: Few, returned: Few, wait: Few }
 
 test "the histories match a count of each day" (sales: List<Sale>, last_day: Few) {
   orders = sales.map(
-    sale => order(
-      if sale.is_first_product { 0 } else { 1 },
-      sale.age,
-      sale.kept + sale.returned + 1,
-      [(min(sale.wait, sale.age), sale.returned + 1)],
-    )
+    sale => order(if sale.is_first_code { 0 } else { 1 }, sale.age, sale.kept + sale.returned + 1, [
+      (min(sale.wait, sale.age), sale.returned + 1),
+    ])
   )
 
-  for product, days in histories(orders, 2, today, last_day) {
+  for code, days in histories(orders, 2, today, last_day) {
     for at, day in days {
-      seen = orders.filter(each => each.product == product and each.age(today) >= at)
+      seen = orders.filter(each => each.code == code and each.age(today) >= at)
       backs = seen.flat_map(each => each.returns)
       gone = backs.sum(back => if back.days_after < at { Int(back.quantity) } else { 0 })
       early = backs.sum(back => if back.days_after <= 2 { Int(back.quantity) } else { 0 })
@@ -117,7 +114,7 @@ type EarlyDay = Int where 0 <= it <= 2
 // An order with `kept` units, of which a quarter come back on `late_day` if it's that old.
 // It has `canceled` units more, which come back on `early_day`.
 data Purchase {
-  product: EarlyDay,
+  code: EarlyDay,
   age: Few,
   kept: Few,
   late_day: Few,
@@ -129,7 +126,7 @@ fn Purchase.order(self, with_canceled: Bool) -> Order {
   canceled = if with_canceled { Int(@canceled) } else { 0 }
   returns: List<(Int, Int)> = [(min(@early_day, @age), canceled), (3 + @late_day, 10 * @kept)]
   arrived = returns.filter(((day, units)) => day <= @age and units > 0)
-  order(@product, @age, 40 * @kept + 1 + canceled, arrived)
+  order(@code, @age, 40 * @kept + 1 + canceled, arrived)
 }
 
 // So any two channels that differ only in such returns have one forecast from day 3 on.
@@ -138,9 +135,9 @@ test "units that came back on days 0 to 2 might never have been sold, for all la
 ) {
   with_canceled = learn(history() + purchases.map(each => each.order(true)), 3, today, 30)
   without = learn(history() + purchases.map(each => each.order(false)), 3, today, 30)
-  for product in 0..3 {
+  for code in 0..3 {
     for age in 2..=10 {
-      unit = order(product, age, 1)
+      unit = order(code, age, 1)
       expect with_canceled.expected_returns(unit) == without.expected_returns(unit)
     }
   }
@@ -150,8 +147,8 @@ test "any history gives chances that fall as an order ages" (sales: List<Sale>) 
   var orders = List.filled(min_orders, order(0, 6, 1, [(sales.size % 7, 1)]))
   for sale in sales {
     back = 100 * sale.returned + 1
-    product = if sale.is_first_product { 0 } else { 1 }
-    orders.push(order(product, sale.age, sale.kept + back, [(min(sale.wait, sale.age), back)]))
+    code = if sale.is_first_code { 0 } else { 1 }
+    orders.push(order(code, sale.age, sale.kept + back, [(min(sale.wait, sale.age), back)]))
   }
 
   for chances in learn(orders, 2, today, 30).chances {
@@ -183,44 +180,44 @@ table Habit | percent: Int {
 }
 
 type LaunchAge = Int where 6 <= it <= 19
-data Code { volume: Volume, habit: Habit }
-data Launch { code: Code, age: LaunchAge }
+data Seller { volume: Volume, habit: Habit }
+data Launch { seller: Seller, age: LaunchAge }
 type Launches = List<Launch> where it.size <= 10
 
-fn Code.due_on(self, day: Int, spread: Spread) -> Int {
+fn Seller.due_on(self, day: Int, spread: Spread) -> Int {
   @volume.units * @habit.percent * spread.weight(day) / 40_000
 }
 
-fn Code.order(self, product: Size, age: Int, spread: Spread) -> Order {
+fn Seller.order(self, code: Size, age: Int, spread: Spread) -> Order {
   var returns = List<(Int, Int)>()
   for day in 1..=min(age, 20) { returns.push((day, @due_on(day, spread))) }
-  order(product, age, @volume.units, returns)
+  order(code, age, @volume.units, returns)
 }
 
 // The oldest orders are three weeks old, and nothing here is left to chance. The forecast can't
 // know that, so with few returns to go by it may be further out than a fifth: by what chance could
 // do to the oldest orders' returns on a launch's late days, and by the channel's pull on the
 // launch's own.
-fn expect_fair_forecast(oldest: Code, launches: [Launch], spread: Spread) {
+fn expect_fair_forecast(oldest: Seller, launches: [Launch], spread: Spread) {
   var orders = List.filled(min_orders, order(0, 21, 1)) + [oldest.order(0, 21, spread)]
-  for at, launch in launches { orders.push(launch.code.order(at + 1, launch.age, spread)) }
+  for at, launch in launches { orders.push(launch.seller.order(at + 1, launch.age, spread)) }
   forecast = learn(orders, launches.size + 1, today, 30)
   for at, launch in launches {
     var to_come = 0, older = 0.0, own = 0.0
-    for day in launch.age + 1..=20 { to_come += launch.code.due_on(day, spread) * one_unit }
+    for day in launch.age + 1..=20 { to_come += launch.seller.due_on(day, spread) * one_unit }
     for day in 3..=launch.age {
       older += F64(oldest.due_on(day, spread))
-      own += F64(launch.code.due_on(day, spread))
+      own += F64(launch.seller.due_on(day, spread))
     }
 
-    expected = forecast.expected_returns(launch.code.order(at + 1, launch.age, spread))
+    expected = forecast.expected_returns(launch.seller.order(at + 1, launch.age, spread))
     error = F64((expected - to_come).abs()) / F64(to_come)
     expect error <= max(0.2, 2.5 / older.sqrt() + 5.0 / own)
   }
 }
 
 test "any mix of launches with the channel's timing is forecast within a fifth, or chance" (
-  oldest: Code,
+  oldest: Seller,
   launches: Launches,
   spread: Spread,
 ) {
@@ -230,21 +227,21 @@ test "any mix of launches with the channel's timing is forecast within a fifth, 
 // The oldest orders have 64 returns where 81 are usual.
 test "a gap that chance could explain leaves a launch's forecast no further out than that" {
   launches = [
-    Launch { code: Code { volume: :small, habit: :often }, age: 6 },
-    Launch { code: Code { volume: :large, habit: :rarely }, age: 6 },
+    Launch { seller: Seller { volume: :small, habit: :often }, age: 6 },
+    Launch { seller: Seller { volume: :large, habit: :rarely }, age: 6 },
   ]
 
-  expect_fair_forecast(Code { volume: :small, habit: :rarely }, launches, :peaked)
+  expect_fair_forecast(Seller { volume: :small, habit: :rarely }, launches, :peaked)
 }
 
 // They have 256 where 224 are usual, and two launches have only 64 of their own.
 test "the channel's pull on a launch can add to such a gap" {
   launches = [Habit.rarely, :rarely, :very].map(habit => Launch {
-    code: Code { volume: :small, habit },
+    seller: Seller { volume: :small, habit },
     age: 6,
   })
 
-  expect_fair_forecast(Code { volume: :small, habit: :often }, launches, :peaked)
+  expect_fair_forecast(Seller { volume: :small, habit: :often }, launches, :peaked)
 }
 
 // Each day one of 12 codes sells 200 units, each of which may come back on one of days 1 to 20.
@@ -256,21 +253,21 @@ fn error_on_short_channels(days: Int, lowest_percent: Int, highest_percent: Int)
       List.filled_by(12, _ => lowest_percent + rng.below(highest_percent - lowest_percent + 1))
     var orders = List<Order>(), likely = List.filled(12, 0)
     for age in 0..days {
-      product = rng.below(12)
+      code = rng.below(12)
       var returns = List<(Int, Int)>()
       for _ in 0..200 {
         day = 1 + rng.below(20)
-        if rng.below(100) < percents[product] and day <= age { returns.push((day, 1)) }
+        if rng.below(100) < percents[code] and day <= age { returns.push((day, 1)) }
       }
 
-      orders.push(order(product, age, 200, returns))
-      likely[product] += 200 * percents[product] * max(20 - age, 0) * one_unit / 2000
+      orders.push(order(code, age, 200, returns))
+      likely[code] += 200 * percents[code] * max(20 - age, 0) * one_unit / 2000
     }
 
     orders += List.filled(min_orders, order(0, days - 1, 1))
     forecast = learn(orders, 12, today, 30)
-    for product, truth in likely {
-      own = orders.filter(each => each.product == product)
+    for code, truth in likely {
+      own = orders.filter(each => each.code == code)
       error += (own.sum(each => forecast.expected_returns(each)) - truth).abs()
       to_come += truth
     }

@@ -1,7 +1,7 @@
 // Turns the input files into checked values.
 import ./korean_time { Time }
-import ./sales { Order, Product, Return, Terms, beginning, max_quantity, max_won }
-import ./schedule { Kind, ProductId, Schedule, Segment }
+import ./sales { Code, Order, Return, Terms, beginning, max_quantity, max_won }
+import ./schedule { CodeId, Kind, Schedule, Segment }
 import ./sheet { Mistake, NearMiss, Sheet }
 
 pub const margins_file = "margins.csv"
@@ -13,7 +13,7 @@ pub const returns_file = "returns.csv"
 pub data Files { margins: Text, schedule: Text, orders: Text, returns: Text }
 
 pub data Books {
-  products: List<Product>,
+  codes: List<Code>,
   has_return_cost_column: Bool,
   schedule: Schedule,
   has_fee_column: Bool,
@@ -25,13 +25,13 @@ pub data Books {
 }
 
 type Catalog {
-  products: List<Product> = [],
-  ids: Map<Text, ProductId> = Map(),
+  codes: List<Code> = [],
+  ids: Map<Text, CodeId> = Map(),
   has_return_cost_column: Bool,
   near_misses: List<NearMiss>,
 }
 
-fn Catalog.product_in(self, row: Sheet) -> ProductId {
+fn Catalog.code_in(self, row: Sheet) -> CodeId {
   code = row.id("product")
   @ids.get(code) else fail row.mistake("product {code} isn't in {margins_file}")
 }
@@ -54,9 +54,9 @@ fn margin_start(row: Sheet) -> Int {
 
 data MarginRow { name: Text, terms: Terms }
 
-fn product_of(code: Str, take rows: List<MarginRow>) -> Product {
+fn code_of(text: Str, take rows: List<MarginRow>) -> Code {
   rows.sort_by_int(row => row.terms.from)
-  Product { code, name: rows[0].name, terms: rows.map(row => row.terms) }
+  Code { text, name: rows[0].name, terms: rows.map(row => row.terms) }
 }
 
 // The main code that a code is the same as, and the first line that says so.
@@ -87,7 +87,7 @@ fn Catalog.join_codes(edit self, links: Map<Text, Link>) {
       fail link.mistake(code, "is itself the same as {onward.main}")
     }
 
-    @products[@ids[code]].same_as = main
+    @codes[@ids[code]].same_as = main
   }
 }
 
@@ -117,8 +117,8 @@ fn read_margins(text: Str) -> Catalog {
   }
 
   for code, rows in rows_by_code {
-    catalog.ids[code] = catalog.products.size
-    catalog.products.push(product_of(code, rows))
+    catalog.ids[code] = catalog.codes.size
+    catalog.codes.push(code_of(code, rows))
   }
 
   catalog.join_codes(links)
@@ -140,7 +140,7 @@ fn read_schedule(text: Str, catalog: Catalog) -> Lineup {
     end = whole_time(row, "end")
     if end <= start { fail row.mistake("segment {id} must end after it starts") }
     fee = if row.cell("fee").is_empty() { 0 } else { row.number("fee", -max_won, max_won) }
-    segments.push(Segment { id, product: catalog.product_in(row), kind, start, end, fee })
+    segments.push(Segment { id, code: catalog.code_in(row), kind, start, end, fee })
   }
 
   schedule = Schedule(segments) catch overlap {
@@ -170,12 +170,12 @@ fn read_orders(text: Str, catalog: Catalog, now: Time) -> OrderBook {
     refuse_future(row, "placed", placed, now)
     book.positions[id] = book.orders.size
     quantity = row.number("quantity", 1, max_quantity)
-    product = catalog.product_in(row)
-    if catalog.products[product].terms_at(placed) is none {
+    code = catalog.code_in(row)
+    if catalog.codes[code].terms_at(placed) is none {
       fail row.mistake("order {id} was placed before any margin for {row.cell("product")}")
     }
 
-    book.orders.push(Order(id, product, placed, quantity))
+    book.orders.push(Order(id, code, placed, quantity))
   }
 
   book
@@ -212,7 +212,7 @@ pub fn read(files: Files, now: Time) -> Books {
   var book = read_orders(files.orders, catalog, now)
   unmatched_returns = book.read_returns(files.returns, now)
   Books {
-    products: catalog.products,
+    codes: catalog.codes,
     has_return_cost_column: catalog.has_return_cost_column,
     schedule: lineup.schedule,
     has_fee_column: lineup.has_fee_column,

@@ -16,22 +16,22 @@ fn schedule_mistake(rows: Str) -> Text {
 test "margins are read as a spreadsheet saves them" {
   text = "\u{feff}Name, Product ,MARGIN,return_cost,buyer\r\n"
     + "프라이팬, pan ,\"12,000\",3000,Kim\r\n,,,,\r\n,gift,-500,,Lee\r\n"
-  expect read_margins(text).products == [
-    Product { code: "pan", name: "프라이팬", terms: [Terms { margin: 12_000, return_cost: 3000 }] },
-    Product { code: "gift", name: "", terms: [Terms { margin: -500, return_cost: 0 }] },
+  expect read_margins(text).codes == [
+    Code { text: "pan", name: "프라이팬", terms: [Terms { margin: 12_000, return_cost: 3000 }] },
+    Code { text: "gift", name: "", terms: [Terms { margin: -500, return_cost: 0 }] },
   ]
 }
 
 test "a heading may have a space for its underscore" {
-  expect read_margins("Product,Margin,Return cost\npan,5,3").products[0].terms[0].return_cost == 3
+  expect read_margins("Product,Margin,Return cost\npan,5,3").codes[0].terms[0].return_cost == 3
 }
 
 test "no column is lost by how its heading's words are joined or capitalized" {
   headings =
     "product,name,margin,return_cost".replace("_", each("_", " ", "-", "", "\u{3000}", " _"))
   written = each(headings, headings.upper_ascii(), headings.replace(",", " , "))
-  expect read_margins("{written}\npan,Pan,5,3").products
-    == [Product { code: "pan", name: "Pan", terms: [Terms { margin: 5, return_cost: 3 }] }]
+  expect read_margins("{written}\npan,Pan,5,3").codes
+    == [Code { text: "pan", name: "Pan", terms: [Terms { margin: 5, return_cost: 3 }] }]
 }
 
 test "two columns that aren't read may have the same heading" {
@@ -40,11 +40,11 @@ test "two columns that aren't read may have the same heading" {
 
 test "a margin may be as large as a trillion won, either way" {
   margin = each(max_won, -max_won)
-  expect read_margins("product,margin\npan,{margin}").products[0].terms[0].margin == margin
+  expect read_margins("product,margin\npan,{margin}").codes[0].terms[0].margin == margin
 }
 
 test "the wide spaces that a Korean keyboard types are trimmed too" {
-  expect read_margins("product,margin\n\u{3000}pan\u{a0},5").products[0].code == "pan"
+  expect read_margins("product,margin\n\u{3000}pan\u{a0},5").codes[0].text == "pan"
 }
 
 test "a mistake in the margins is refused, with its place" {
@@ -73,15 +73,15 @@ test "a product's rows may be in any order, and the earliest gives its name" {
     coat,,7,1,1970-01-01
     pan,Old,4,1,1969-12-31T15:01Z
     """
-  products = read_margins(text).products
-  expect products.map(product => "{product.code} {product.name}") == ["pan Pan", "coat "]
-  expect products[0].terms == [
+  codes = read_margins(text).codes
+  expect codes.map(code => "{code.text} {code.name}") == ["pan Pan", "coat "]
+  expect codes[0].terms == [
     Terms { from: beginning, margin: 5, return_cost: 2 },
     Terms { from: 60, margin: 4, return_cost: 1 },
     Terms { from: 86_400, margin: 3, return_cost: 0 },
   ]
 
-  expect products[1].terms.map(terms => terms.from) == [0, 1]
+  expect codes[1].terms.map(terms => terms.from) == [0, 1]
 }
 
 test "two rows for a product can't have the same moment, however it's written" {
@@ -121,8 +121,7 @@ test "one filled same_as is enough, and an empty one or the row's own code says 
     older,1,2025-03-04,new
     pot,1,,
     """
-  expect read_margins(text).products.map(product => product.same_as)
-    == [some(1), none, some(1), none]
+  expect read_margins(text).codes.map(code => code.same_as) == [some(1), none, some(1), none]
 }
 
 test "a main code has to be in the margins, as it's written" {
@@ -153,8 +152,8 @@ test "the schedule may be in any order" {
     a,pan,live,1970-01-01 00:00,1970-01-01 01:00
     """
   expect read_schedule(text, read_margins(margins)).schedule.segments == [
-    Segment { id: "a", product: 0, kind: :live, start: 0, end: 3600 },
-    Segment { id: "b", product: 1, kind: :rerun, start: 3600, end: 7200 },
+    Segment { id: "a", code: 0, kind: :live, start: 0, end: 3600 },
+    Segment { id: "b", code: 1, kind: :rerun, start: 3600, end: 7200 },
   ]
 }
 

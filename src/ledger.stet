@@ -1,7 +1,7 @@
-// Credits every order, and adds up what each segment and each product's background demand earned.
+// Credits every order, and adds up what each segment and each code's background demand earned.
 import ./forecast { Forecast, one_unit }
 import ./rounding { divide, nearest }
-import ./sales { Order, Product }
+import ./sales { Order, Code }
 import ./schedule { Schedule, Tail }
 
 // Actual and expected returns have their own fields, and only meet in `profit`.
@@ -56,8 +56,8 @@ pub fn Tally.plus(self, other: Tally) -> Tally {
 pub fn Tally.profit(self) -> i128 { @margin - @actual_loss - @expected_loss }
 
 // What one order adds to a figure. The forecast has no part in the actual ones.
-pub spec fn share(figure: Figure, order: Order, product: Product, forecast: Forecast) -> Int {
-  terms = product.in_force(order.placed) else return 0
+pub spec fn share(figure: Figure, order: Order, code: Code, forecast: Forecast) -> Int {
+  terms = code.in_force(order.placed) else return 0
   returned = order.returns.sum(back => Int(back.quantity))
   expected = (order.quantity - returned) * forecast.chance(order)
   match figure {
@@ -72,9 +72,9 @@ pub spec fn share(figure: Figure, order: Order, product: Product, forecast: Fore
 }
 
 // The expected loss is rounded to a won here, for each order, so that all reports add up alike.
-pub fn tally_of(order: Order, product: Product, forecast: Forecast) -> Tally {
+pub fn tally_of(order: Order, code: Code, forecast: Forecast) -> Tally {
   claim every figure: Figure {
-    result.figure(figure) == share(figure, order, product, forecast)
+    result.figure(figure) == share(figure, order, code, forecast)
   }
 
   claim result.orders == 1 and result.units == order.quantity
@@ -82,7 +82,7 @@ pub fn tally_of(order: Order, product: Product, forecast: Forecast) -> Tally {
   claim result.expected_returns >= 0
   claim result.actual_returns * one_unit + result.expected_returns <= order.quantity * one_unit
 
-  terms = product.terms_at(order.placed) else panic("an order with no margin is refused")
+  terms = code.terms_at(order.placed) else panic("an order with no margin is refused")
   loss_per_unit = i128(terms.margin) + terms.return_cost
   actual_returns = order.returned()
   expected_returns = forecast.expected_returns(order)
@@ -98,7 +98,7 @@ pub fn tally_of(order: Order, product: Product, forecast: Forecast) -> Tally {
 }
 
 // Adding, changing or removing terms from after an order never changes what it earned.
-pub proof fn later_terms_are_ignored(order: Order, a: Product, b: Product, forecast: Forecast) {
+pub proof fn later_terms_are_ignored(order: Order, a: Code, b: Code, forecast: Forecast) {
   require a.is_same_until(b, order.placed)
   claim every figure: Figure {
     share(figure, order, a, forecast) == share(figure, order, b, forecast)
@@ -108,34 +108,34 @@ pub proof fn later_terms_are_ignored(order: Order, a: Product, b: Product, forec
 pub data Ledger {
   credits: List<Size?>,  // For each order, its segment's position, or none for background demand.
   by_segment: List<Tally>,
-  background: List<Tally>,  // by product
+  background: List<Tally>,  // by code
 }
 
 // What a ledger is posted from.
 pub spec data Journal {
   orders: List<Order>,
-  products: List<Product>,
+  codes: List<Code>,
   schedule: Schedule,
   tail: Int,
   forecast: Forecast,
 }
 
 pub spec fn Journal.earner(self, order: Order) -> Int? {
-  @schedule.earner(order.product, order.placed, @tail)
+  @schedule.earner(order.code, order.placed, @tail)
 }
 
 pub spec fn Journal.share(self, figure: Figure, order: Order) -> Int {
-  product = @products.get(order.product) else return 0
-  share(figure, order, product, @forecast)
+  code = @codes.get(order.code) else return 0
+  share(figure, order, code, @forecast)
 }
 
 pub spec fn Journal.of_segment(self, figure: Figure, position: Int) -> Int {
   @orders.sum(order => if @earner(order) == position { @share(figure, order) } else { 0 })
 }
 
-pub spec fn Journal.of_background(self, figure: Figure, product: Int) -> Int {
+pub spec fn Journal.of_background(self, figure: Figure, code: Int) -> Int {
   @orders.sum(order => {
-    if @earner(order) is none and order.product == product { @share(figure, order) } else { 0 }
+    if @earner(order) is none and order.code == code { @share(figure, order) } else { 0 }
   })
 }
 
@@ -143,7 +143,7 @@ pub spec fn Journal.of_background(self, figure: Figure, product: Int) -> Int {
 pub spec fn Ledger.agrees_with(self, journal: Journal) -> Bool {
   @credits.size == journal.orders.size
     and @by_segment.size == journal.schedule.segments.size
-    and @background.size == journal.products.size
+    and @background.size == journal.codes.size
     and (every at, order in journal.orders { @credits[at] == journal.earner(order) })
     and every figure: Figure {
       (every at, tally in @by_segment { tally.figure(figure) == journal.of_segment(figure, at) })
@@ -159,12 +159,12 @@ pub spec fn Ledger.total(self, figure: Figure) -> Int {
 
 pub fn post(
   orders: [Order],
-  products: [Product],
+  codes: [Code],
   schedule: Schedule,
   tail: Tail,
   forecast: Forecast,
 ) -> Ledger {
-  spec journal = Journal { orders, products, schedule, tail, forecast }
+  spec journal = Journal { orders, codes, schedule, tail, forecast }
   claim result.agrees_with(journal)
 
   // No won and no expected return is lost or counted twice.
@@ -175,7 +175,7 @@ pub fn post(
   // Each order has one credit, which is the one that the schedule gives it.
   claim result.credits.size == orders.size
   claim every at, order in orders {
-    result.credits[at] == schedule.credit(order.product, order.placed, tail)
+    result.credits[at] == schedule.credit(order.code, order.placed, tail)
   }
 
   // A segment counts just the orders that are credited to it.
@@ -195,7 +195,7 @@ pub fn post(
 
   var credits = List<Size?>()
   var by_segment = List.filled(schedule.segments.size, Tally {})
-  var background = List.filled(products.size, Tally {})
+  var background = List.filled(codes.size, Tally {})
   for done, order in orders {
     spec so_far = Journal { ..journal, orders: orders[..done] }
 
@@ -219,11 +219,11 @@ pub fn post(
         + background.sum(each => each.actual_returns)
       == orders[..done].sum(order => order.returns.sum(back => Int(back.quantity)))
 
-    credit = schedule.credit(order.product, order.placed, tail)
-    tally = tally_of(order, products[order.product], forecast)
+    credit = schedule.credit(order.code, order.placed, tail)
+    tally = tally_of(order, codes[order.code], forecast)
     match credit {
       some(segment) => by_segment[segment] = by_segment[segment].plus(tally)
-      none => background[order.product] = background[order.product].plus(tally)
+      none => background[order.code] = background[order.code].plus(tally)
     }
 
     credits.push(credit)

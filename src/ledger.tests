@@ -2,7 +2,7 @@ import ./korean_time { day }
 import ./sales { Return, Terms, max_quantity, max_won }
 import ./schedule { Segment }
 
-const pan = Product { code: "pan", name: "", terms: [Terms { margin: 1000, return_cost: 300 }] }
+const pan = Code { text: "pan", name: "", terms: [Terms { margin: 1000, return_cost: 300 }] }
 
 fn with_returns(take order: Order, days_after: Size, quantity: Int) -> Order {
   expect order.add_return(Return { days_after, quantity })
@@ -30,15 +30,15 @@ test "a return loses its margin and costs its handling, whether actual or expect
 }
 
 test "the largest order of the dearest product fits" {
-  gold = Product { ..pan, terms: [Terms { margin: max_won, return_cost: max_won }] }
+  gold = Code { ..pan, terms: [Terms { margin: max_won, return_cost: max_won }] }
   tally = tally_of(Order("", 0, 40 * day, max_quantity), gold, quarter_come_back())
   expect tally.profit() == i128(max_won) * max_quantity / 2
 }
 
 test "each order lands in one tally" {
   shows = Schedule([
-    Segment { id: "a", product: 0, kind: :live, start: 100, end: 200 },
-    Segment { id: "b", product: 0, kind: :rerun, start: 200, end: 300 },
+    Segment { id: "a", code: 0, kind: :live, start: 100, end: 200 },
+    Segment { id: "b", code: 0, kind: :rerun, start: 200, end: 300 },
   ])
 
   orders = [Order("", 0, 200, 1), Order("", 0, 99, 2), Order("", 0, 199, 4), Order("", 0, 309, 8)]

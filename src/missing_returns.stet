@@ -42,7 +42,7 @@ fn Stop.evidence(self) -> i128 { @due - min_overdue_units * (@arrived + 1) }
 // unit.
 fn units_due_after(day: Time, books: Books, as_of: Time, return_days: Size) -> i128 {
   if day == as_of { return 0 }
-  earlier = forecast.learn(books.orders, books.products.size, day, return_days)
+  earlier = forecast.learn(books.orders, books.codes.size, day, return_days)
   units_due(books, earlier, day + korean_time.day, as_of)
 }
 

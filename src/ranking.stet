@@ -4,10 +4,11 @@ part ranking_rules
 import ./korean_time { minute }
 import ./ledger { Figure, Tally }
 import ./rounding { divide, nearest }
-import ./schedule { ProductId, Segment }
+import ./sales { ProductId }
+import ./schedule { Segment }
 import ./slots { Airing, Averages, Basis, Usual, hours_of, seconds_in, seconds_in_slot }
 
-// A segment, or all of one product's segments. `id` is the segment's position or the main code's.
+// A segment, or all of one product's segments. `id` is the segment's position or a ProductId.
 pub data Standing {
   id: Size,
   tally: Tally,
@@ -44,7 +45,7 @@ pub fn Standing.needed_per_hour(self) -> i128? {
 
 pub data Ranking { products: List<Standing>, segments: List<Standing> }
 
-// `product` is the main code, which rows and slot averages go by. The segment has its own code.
+// A segment that's ranked, with the product that its code belongs to, and what its orders earned.
 pub data Aired { position: Size, segment: Segment, product: ProductId, tally: Tally }
 
 fn per_minute(won: i128, seconds: Int) -> i128 { divide(won * minute, seconds) }

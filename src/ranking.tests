@@ -5,7 +5,7 @@ fn rank_rows(rows: [(Int, Int, Int, Int)]) -> Ranking {
   var aired = List<Aired>()
   for position, (product, hour, minutes, margin) in rows {
     start = hour * korean_time.hour
-    segment = Segment { id: "", product, kind: :live, start, end: start + minutes * minute }
+    segment = Segment { id: "", code: product, kind: :live, start, end: start + minutes * minute }
     aired.push(Aired { position, segment, product, tally: Tally { margin } })
   }
 

@@ -133,8 +133,11 @@ pub proof fn all_are_judged(standings: [Standing], aired: [Aired]) {
   prove every each in aired { has_rival(each, aired) == has_two_products }
 }
 
-spec fn Aired.without_fee(self) -> (Segment, ProductId) {
-  (Segment { ..@segment, fee: 0 }, @product)
+// Which product is on air and when, leaving out all that it earns or is paid.
+spec data Booking { product: ProductId, unpaid: Segment }
+
+spec fn Aired.booking(self) -> Booking {
+  Booking { product: @product, unpaid: Segment { ..@segment, fee: 0 } }
 }
 
 // Whatever a product's own segments earn or are paid, the slot average that it's judged by stays
@@ -142,7 +145,7 @@ spec fn Aired.without_fee(self) -> (Segment, ProductId) {
 pub proof fn own_earnings_are_ignored(a: [Aired], b: [Aired], product: Size) {
   require a.size == b.size
   require every at in 0..a.size {
-    a[at].without_fee() == b[at].without_fee() and (a[at].product == product or a[at] == b[at])
+    a[at].booking() == b[at].booking() and (a[at].product == product or a[at] == b[at])
   }
 
   claim if rank(a) returns with_a and rank(b) returns with_b {
@@ -167,7 +170,7 @@ pub proof fn own_earnings_are_ignored(a: [Aired], b: [Aired], product: Size) {
 pub proof fn own_fees_are_ignored(a: [Aired], b: [Aired], product: Size) {
   require a.size == b.size
   require every at in 0..a.size {
-    a[at].without_fee() == b[at].without_fee()
+    a[at].booking() == b[at].booking()
       and a[at].tally == b[at].tally
       and (a[at].product == product or a[at] == b[at])
   }
@@ -211,12 +214,12 @@ pub proof fn own_fees_are_ignored(a: [Aired], b: [Aired], product: Size) {
 proof fn same_but_for_earnings(a: [Aired], b: [Aired], product: Int, size: Int) {
   require 0 <= size <= a.size == b.size
   require every at in 0..a.size {
-    a[at].without_fee() == b[at].without_fee() and (a[at].product == product or a[at] == b[at])
+    a[at].booking() == b[at].booking() and (a[at].product == product or a[at] == b[at])
   }
 
   claim rivals_of(a[..size], product) == rivals_of(b[..size], product)
-  claim segments_of(a[..size], product).map(each => each.without_fee())
-    == segments_of(b[..size], product).map(each => each.without_fee())
+  claim segments_of(a[..size], product).map(each => each.booking())
+    == segments_of(b[..size], product).map(each => each.booking())
 
   if size > 0 { same_but_for_earnings(a, b, product, size - 1) }
 }

@@ -156,18 +156,18 @@ fn place_cell(place: Int?) -> Text {
 
 fn product_row(standing: Standing, place: Int?, books: Books) -> List<Text> {
   claim shows_standing(View.products.columns(books.has_fee_column), result, standing)
-  claim result[0] == place_cell(place) and result[1] == books.products[standing.id].code
+  claim result[0] == place_cell(place) and result[1] == books.codes[standing.id].text
 
-  product = books.products[standing.id]
-  [place_cell(place), product.code, product.name] + standing_cells(standing, books.has_fee_column)
+  main = books.codes[standing.id]
+  [place_cell(place), main.text, main.name] + standing_cells(standing, books.has_fee_column)
 }
 
 fn fee_row(standing: Standing, place: Int?, books: Books) -> List<Text> {
   claim shows_standing(View.fees.columns(books.has_fee_column), result, standing)
-  claim result[0] == place_cell(place) and result[1] == books.products[standing.id].code
+  claim result[0] == place_cell(place) and result[1] == books.codes[standing.id].text
 
-  product = books.products[standing.id]
-  [place_cell(place), product.code, product.name] + fee_cells(standing)
+  main = books.codes[standing.id]
+  [place_cell(place), main.text, main.name] + fee_cells(standing)
 }
 
 fn segment_row(standing: Standing, place: Int?, books: Books) -> List<Text> {
@@ -181,7 +181,7 @@ fn segment_row(standing: Standing, place: Int?, books: Books) -> List<Text> {
     korean_time.weekday_text(segment.start),
     korean_time.text(segment.start),
     segment.kind.name,
-    books.products[segment.product].code,
+    books.codes[segment.code].text,
   ]
 
   cells + standing_cells(standing, books.has_fee_column)
@@ -215,12 +215,12 @@ spec fn is_from(journal: Journal, order: Order, source: Source, segments: Int) -
 spec fn of_source(
   journal: Journal,
   figure: Figure,
-  product: Int,
+  code: Int,
   source: Source,
   segments: Int,
 ) -> Int {
   journal.orders.sum(order => {
-    if order.product == product and is_from(journal, order, source, segments) {
+    if order.code == code and is_from(journal, order, source, segments) {
       journal.share(figure, order)
     } else {
       0
@@ -228,58 +228,58 @@ spec fn of_source(
   })
 }
 
-proof fn one_more_segment(journal: Journal, figure: Figure, product: Int, source: Source, at: Int) {
+proof fn one_more_segment(journal: Journal, figure: Figure, code: Int, source: Source, at: Int) {
   require 0 <= at < journal.schedule.segments.size
 
   spec segment = journal.schedule.segments[at]
-  spec is_own = segment.product == product and source_of(segment.kind) == source
-  claim of_source(journal, figure, product, source, at + 1)
-    == of_source(journal, figure, product, source, at)
+  spec is_own = segment.code == code and source_of(segment.kind) == source
+  claim of_source(journal, figure, code, source, at + 1)
+    == of_source(journal, figure, code, source, at)
       + (if is_own { journal.of_segment(figure, at) } else { 0 })
 }
 
-// Returns each product's tallies, in the order of `Source.all`.
+// Returns each code's tallies, in the order of `Source.all`.
 fn by_source(analysis: Analysis) -> List<[Tally; 3]> {
   spec journal = journal_of(analysis.books, analysis.tail, analysis.forecast)
   spec all = journal.schedule.segments.size
-  claim result.size == journal.products.size
-  claim every product, own in result {
+  claim result.size == journal.codes.size
+  claim every code, own in result {
     every source: Source, figure: Figure {
-      own[Int(source)].figure(figure) == of_source(journal, figure, product, source, all)
+      own[Int(source)].figure(figure) == of_source(journal, figure, code, source, all)
     }
   }
 
   var tallies = analysis.ledger.background.map(background => [Tally {}, Tally {}, background])
   for at, segment in analysis.books.schedule.segments {
-    invariant every product, own in tallies {
+    invariant every code, own in tallies {
       every source: Source, figure: Figure {
-        own[Int(source)].figure(figure) == of_source(journal, figure, product, source, at)
+        own[Int(source)].figure(figure) == of_source(journal, figure, code, source, at)
       }
     }
 
-    edit tally = tallies[segment.product][Int(source_of(segment.kind))]
+    edit tally = tallies[segment.code][Int(source_of(segment.kind))]
     tally = tally.plus(analysis.ledger.by_segment[at])
-    prove every product, own in tallies {
+    prove every code, own in tallies {
       every source: Source, figure: Figure {
-        own[Int(source)].figure(figure) == of_source(journal, figure, product, source, at + 1)
+        own[Int(source)].figure(figure) == of_source(journal, figure, code, source, at + 1)
       }
     } by {
-      one_more_segment(journal, figure, product, source, at)
+      one_more_segment(journal, figure, code, source, at)
     }
   }
 
   tallies
 }
 
-// This has every order, even those of segments that aren't ranked. The totals have no product.
+// This has every order, even those of segments that aren't ranked. The totals have no code.
 fn source_rows<E>(analysis: Analysis, add: fn(List<Text>) fails E) {
   tallies = by_source(analysis)
   var total = Tally {}
-  for at, product in analysis.books.products {
+  for at, code in analysis.books.codes {
     for source in Source.all {
       tally = tallies[at][Int(source)]
       if tally.orders == 0 { continue }
-      add(source_row(product.code, product.name, source.name, tally))
+      add(source_row(code.text, code.name, source.name, tally))
       total = total.plus(tally)
     }
   }
@@ -292,20 +292,20 @@ fn order_row(analysis: Analysis, at: Size) -> List<Text> {
   claim shows_tally(
     View.orders.columns(analysis.books.has_fee_column),
     result,
-    ledger.tally_of(own, analysis.books.products[own.product], analysis.forecast),
+    ledger.tally_of(own, analysis.books.codes[own.code], analysis.forecast),
   )
 
   // It names the order, and the segment that earned it.
   claim result[0] == own.id
-  claim if analysis.books.schedule.earner(own.product, own.placed, analysis.tail) is some(earner) {
+  claim if analysis.books.schedule.earner(own.code, own.placed, analysis.tail) is some(earner) {
     result[4] == analysis.books.schedule.segments[earner].id
   } else {
     result[4] == ""
   }
 
   order = analysis.books.orders[at]
-  product = analysis.books.products[order.product]
-  var cells: List<Text> = [order.id, korean_time.text(order.placed), product.code]
+  code = analysis.books.codes[order.code]
+  var cells: List<Text> = [order.id, korean_time.text(order.placed), code.text]
   if analysis.ledger.credits[at] is some(position) {
     segment = analysis.books.schedule.segments[position]
     cells.append([source_of(segment.kind).name, segment.id])
@@ -313,7 +313,7 @@ fn order_row(analysis: Analysis, at: Size) -> List<Text> {
     cells.append([Source.background.name, ""])
   }
 
-  cells + account_cells(ledger.tally_of(order, product, analysis.forecast))
+  cells + account_cells(ledger.tally_of(order, code, analysis.forecast))
 }
 
 fn View.columns(self, has_fees: Bool) -> List<Column> {

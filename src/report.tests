@@ -133,8 +133,7 @@ test "a product that pays the fee it needs matches its slots, and needs the same
   }
 
   found = world.analyze()
-  coat =
-    found.ranking.products.first_where(row => is_coat(world, found.books.products[row.id].code))
+  coat = found.ranking.products.first_where(row => is_coat(world, found.books.codes[row.id].text))
   expect coat?.lift() is some(lift) and lift >= 0
   expect coat_in_fees(world)?.get("needed_per_hour") == "{needed}"
   expect [View.sources, :orders].map(view => rows_of(found, view)) == orders_before

@@ -1,6 +1,6 @@
 // What was sold, and what has come back.
 import ./korean_time { Time, day_of }
-import ./schedule { ProductId }
+import ./schedule { CodeId }
 
 // These two limits are far above any real sale. They let every total fit in an i128.
 pub const max_won = 1_000_000_000_000
@@ -16,23 +16,24 @@ pub const beginning = Int.min_value()
 // Both amounts are in won for each unit. A returned unit loses its margin and costs `return_cost`.
 pub data Terms { from: Int = beginning, margin: Margin, return_cost: Cost }
 
-// One code of a product. `same_as` is the product's main code, if that's another one. Each of the
-// terms is in force from its own `from` until the next one's.
-pub data Product { code: Text, name: Text, terms: List<Terms>, same_as: ProductId? = none }
+// What a file's `product` column names. A product may have several codes, and `same_as` is its main
+// code, if that's another one. Each of the terms is in force from its `from` until the next one's.
+pub data Code { text: Text, name: Text, terms: List<Terms>, same_as: CodeId? = none }
   where every at in 1..terms.size { terms[at - 1].from < terms[at].from }
 
-// A product's codes are those that have the same main code.
-pub spec fn main_code(products: [Product], code: Int) -> Int {
-  products.get(code)?.same_as else code
-}
+// A product is all the codes that have one main code, and goes by that code's position. Orders,
+// margins and forecasts belong to codes, while rankings and slot averages are about products.
+pub type ProductId = CodeId
+
+pub spec fn main_code(codes: [Code], code: Int) -> Int { codes.get(code)?.same_as else code }
 
 // The latest terms that had begun by then.
-pub spec fn Product.in_force(self, placed: Int) -> Terms? {
+pub spec fn Code.in_force(self, placed: Int) -> Terms? {
   @terms.last_where(terms => terms.from <= placed)
 }
 
 // Returns none for a time before the earliest terms.
-pub fn Product.terms_at(self, placed: Time) -> Terms? {
+pub fn Code.terms_at(self, placed: Time) -> Terms? {
   claim result == @in_force(placed)
   claim if result is some(found) { @terms.has(found) and found.from <= placed }
   claim every other in @terms {
@@ -44,7 +45,7 @@ pub fn Product.terms_at(self, placed: Time) -> Terms? {
 }
 
 // True if the two have the same terms up to that time, whatever either has afterward.
-pub spec fn Product.is_same_until(self, other: Product, until: Int) -> Bool {
+pub spec fn Code.is_same_until(self, other: Code, until: Int) -> Bool {
   (every terms in @terms { terms.from > until or other.terms.has(terms) })
     and every terms in other.terms { terms.from > until or @terms.has(terms) }
 }
@@ -54,7 +55,7 @@ pub data Return { days_after: Size, quantity: Quantity }
 
 pub type Order {
   pub readonly id: Text,
-  pub readonly product: ProductId,
+  pub readonly code: CodeId,
   pub readonly placed: Time,
   pub readonly quantity: Quantity,
   pub readonly returns: List<Return>,
@@ -62,15 +63,15 @@ pub type Order {
   // No more comes back than was sold.
   claim @returns.sum(each => Int(each.quantity)) <= @quantity
 
-pub fn Order.new(id: Str, product: ProductId, placed: Time, quantity: Quantity) -> Order {
-  Order { id, product, placed, quantity, returns: [] }
+pub fn Order.new(id: Str, code: CodeId, placed: Time, quantity: Quantity) -> Order {
+  Order { id, code, placed, quantity, returns: [] }
 }
 
 pub fn Order.returned(self) -> Int { @returns.sum(each => Int(each.quantity)) }
 
 pub spec fn Order.is_same_sale(self, other: Order) -> Bool {
   @id == other.id
-    and @product == other.product
+    and @code == other.code
     and @placed == other.placed
     and @quantity == other.quantity
 }

@@ -1,14 +1,14 @@
 // The broadcast schedule, and the rule that credits an order to one of its segments.
 import ./korean_time { Time, day_of }
 
-// A product's position in the list of products.
-pub type ProductId = Size
+// A product code's position in the list of codes.
+pub type CodeId = Size
 
 pub type Kind = live | rerun
 
 // A segment is on air from `start` until just before `end`. The supplier pays `fee` won for it, and
 // a negative fee is a cost.
-pub data Segment { id: Text, product: ProductId, kind: Kind, start: Time, end: Time, fee: Int = 0 }
+pub data Segment { id: Text, code: CodeId, kind: Kind, start: Time, end: Time, fee: Int = 0 }
   where start < end
 
 // How long a segment goes on earning orders after it ends, in seconds.
@@ -47,33 +47,33 @@ pub fn Schedule.new(take segments: List<Segment>) -> Schedule {
   Schedule { segments }
 }
 
-pub spec fn could_earn(segment: Segment, product: Int, placed: Int, tail: Int) -> Bool {
-  segment.product == product and segment.start <= placed < segment.end + tail
+pub spec fn could_earn(segment: Segment, code: Int, placed: Int, tail: Int) -> Bool {
+  segment.code == code and segment.start <= placed < segment.end + tail
 }
 
 // The latest segment that could earn an order.
-pub spec fn Schedule.earner(self, product: Int, placed: Int, tail: Int) -> Int? {
-  @segments.find_last_where(segment => could_earn(segment, product, placed, tail))
+pub spec fn Schedule.earner(self, code: Int, placed: Int, tail: Int) -> Int? {
+  @segments.find_last_where(segment => could_earn(segment, code, placed, tail))
 }
 
 // Returns the position of the segment that earns an order, or none for background demand.
-pub fn Schedule.credit(self, product: ProductId, placed: Time, tail: Tail) -> Size? {
-  // The segment sold this product, had already begun, and was on air or had only just ended.
+pub fn Schedule.credit(self, code: CodeId, placed: Time, tail: Tail) -> Size? {
+  // The segment sold this code, had already begun, and was on air or had only just ended.
   claim if result is some(at) {
-    at < @segments.size and could_earn(@segments[at], product, placed, tail)
+    at < @segments.size and could_earn(@segments[at], code, placed, tail)
   }
 
   // The latest such segment wins, so an order is background demand only if there's none.
   claim every other in 0..@segments.size {
-    if could_earn(@segments[other], product, placed, tail) { result is some(at) and other <= at }
+    if could_earn(@segments[other], code, placed, tail) { result is some(at) and other <= at }
   }
 
-  claim result == @earner(product, placed, tail)
+  claim result == @earner(code, placed, tail)
 
   begun = @segments.partition_point(segment => segment.start <= placed)
   for at in reverse 0..begun {
     if @segments[at].end + tail <= placed { return none }
-    if @segments[at].product == product { return at }
+    if @segments[at].code == code { return at }
   }
 
   none

@@ -1,5 +1,5 @@
-fn live(id: Str, product: ProductId, start: Time, end: Time) -> Segment {
-  Segment { id, product, kind: :live, start, end }
+fn live(id: Str, code: CodeId, start: Time, end: Time) -> Segment {
+  Segment { id, code, kind: :live, start, end }
 }
 
 test "a segment earns orders from its first second until its tail runs out" {

@@ -1,10 +1,11 @@
 // What an hour and weekday usually earn, leaving out the product that's being judged.
 import ./korean_time
 import ./rounding { divide, nearest }
-import ./schedule { ProductId, Segment }
+import ./sales { ProductId }
+import ./schedule { Segment }
 
 // The part of a segment that falls in one hour of the clock. `hour` counts from the start of 1970,
-// `product` is the main code, and `rate` is the whole segment's profit in won per minute.
+// and `rate` is the whole segment's profit in won per minute.
 pub data Airing { product: ProductId, hour: Int, seconds: Seconds, rate: i128 }
 type Seconds = Int where 1 <= it <= korean_time.hour
 

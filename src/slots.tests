@@ -10,7 +10,7 @@ fn usual_earnings(airings: [Airing]) -> List<Usual?> {
 }
 
 test "a segment is split at each hour of the clock" {
-  segment = Segment { id: "", product: 3, kind: :live, start: -600, end: 3600 + 1200 }
+  segment = Segment { id: "", code: 3, kind: :live, start: -600, end: 3600 + 1200 }
   expect airings_of(segment, 7, 5)
     == [airing(7, -1, 10, 5), airing(7, 0, 60, 5), airing(7, 1, 20, 5)]
 }

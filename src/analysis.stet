@@ -1,6 +1,6 @@
 // Takes the books from the files to a ranking, and says what it couldn't allow for.
 import ./forecast { Forecast }
-import ./input { Books, margins_file, orders_file, returns_file, schedule_file }
+import ./input { Books, OptionalColumn, margins_file, orders_file, returns_file, schedule_file }
 import ./korean_time { Time, day_of }
 import ./ledger { Figure, Journal, Ledger, Tally }
 import ./missing_returns
@@ -346,16 +346,17 @@ pub fn Analysis.notes(self, settings: Settings) -> List<Text> {
     notes.push("only one product is ranked, so there's no slot average to rank it against")
   }
 
-  if not @books.has_return_cost_column {
+  if not @books.headings.has(:return_cost) {
     notes.push(
       "{margins_file} has no return_cost column, so returns are taken to cost nothing to handle"
     )
   }
 
-  for miss in @books.near_misses {
+  for column in OptionalColumn.all {
+    heading = @books.headings.near_misses.get(column) else continue
     notes.push(
-      "{miss.file} has a column \"{miss.heading}\" that's ignored. "
-        + "If it's meant as {miss.column}, rename it"
+      "{column.file} has a column \"{heading}\" that's ignored. "
+        + "If it's meant as {column.name}, rename it"
     )
   }
 

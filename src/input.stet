@@ -2,7 +2,7 @@
 import ./korean_time { Time }
 import ./sales { Code, Order, Return, Terms, beginning, max_quantity, max_won }
 import ./schedule { CodeId, Kind, Schedule, Segment }
-import ./sheet { Mistake, NearMiss, Sheet }
+import ./sheet { Mistake, Sheet }
 
 pub const margins_file = "margins.csv"
 pub const schedule_file = "schedule.csv"
@@ -12,24 +12,51 @@ pub const returns_file = "returns.csv"
 // The text of each file.
 pub data Files { margins: Text, schedule: Text, orders: Text, returns: Text }
 
+// The columns that a file needn't have. A near miss is a heading that isn't read, though it begins
+// with the name of a column that its file lacks.
+pub table OptionalColumn | file: Str     | notices_near_miss: Bool {
+  fee                    | schedule_file | true
+  name                   | margins_file  | false
+  return_cost            | margins_file  | false
+  from                   | margins_file  | true
+  same_as                | margins_file  | true
+}
+
+// What the files' headings say about their optional columns.
+pub type Headings {
+  present: List<OptionalColumn> = [],
+  pub readonly near_misses: Map<OptionalColumn, Text> = Map(),
+}
+
+pub fn Headings.has(self, column: OptionalColumn) -> Bool { @present.has(column) }
+
+// Opens a file with its optional columns, and records what its headings say about them.
+fn Headings.open(edit self, file: Str, text: Str, required: [Str]) -> Sheet {
+  optional = OptionalColumn.all.filter(column => column.file == file)
+  sheet = Sheet(file, text, required, optional.map(column => column.name))
+  for column in optional {
+    if sheet.has_column(column.name) {
+      @present.push(column)
+    } else if column.notices_near_miss
+        and sheet.heading_that_begins_with(column.name) is some(near) {
+      @near_misses[column] = near
+    }
+  }
+
+  sheet
+}
+
 pub data Books {
+  headings: Headings,
   codes: List<Code>,
-  has_return_cost_column: Bool,
   schedule: Schedule,
-  has_fee_column: Bool,
-  near_misses: List<NearMiss>,
   orders: List<Order>,
   // Rows of returns for orders that aren't in the file. An export by date always has some, for
   // orders from before it begins.
   unmatched_returns: Int,
 }
 
-type Catalog {
-  codes: List<Code> = [],
-  ids: Map<Text, CodeId> = Map(),
-  has_return_cost_column: Bool,
-  near_misses: List<NearMiss>,
-}
+type Catalog { codes: List<Code> = [], ids: Map<Text, CodeId> = Map() }
 
 fn Catalog.code_in(self, row: Sheet) -> CodeId {
   code = row.id("product")
@@ -91,9 +118,8 @@ fn Catalog.join_codes(edit self, links: Map<Text, Link>) {
   }
 }
 
-fn read_margins(text: Str) -> Catalog {
-  optional = ["name", "return_cost", "from", "same_as"]
-  var row = Sheet(margins_file, text, ["product", "margin"], optional)
+fn read_margins(text: Str, edit headings: Headings) -> Catalog {
+  var row = headings.open(margins_file, text, ["product", "margin"])
   var rows_by_code = Map<Text, List<MarginRow>>(), starts = Set<(Text, Int)>()
   var links = Map<Text, Link>()
   while row.next() {
@@ -111,11 +137,7 @@ fn read_margins(text: Str) -> Catalog {
     read_link(row, code, edit links)
   }
 
-  var catalog = Catalog {
-    has_return_cost_column: row.has_column("return_cost"),
-    near_misses: row.near_misses(["from", "same_as"]),
-  }
-
+  var catalog = Catalog {}
   for code, rows in rows_by_code {
     catalog.ids[code] = catalog.codes.size
     catalog.codes.push(code_of(code, rows))
@@ -125,11 +147,8 @@ fn read_margins(text: Str) -> Catalog {
   catalog
 }
 
-data Lineup { schedule: Schedule, has_fee_column: Bool, near_misses: List<NearMiss> }
-
-fn read_schedule(text: Str, catalog: Catalog) -> Lineup {
-  var row =
-    Sheet(schedule_file, text, ["segment", "product", "kind", "start", "end"], optional: ["fee"])
+fn read_schedule(text: Str, catalog: Catalog, edit headings: Headings) -> Schedule {
+  var row = headings.open(schedule_file, text, ["segment", "product", "kind", "start", "end"])
   var segments = List<Segment>(), ids = Set<Text>()
   while row.next() {
     id = row.id("segment")
@@ -143,14 +162,12 @@ fn read_schedule(text: Str, catalog: Catalog) -> Lineup {
     segments.push(Segment { id, code: catalog.code_in(row), kind, start, end, fee })
   }
 
-  schedule = Schedule(segments) catch overlap {
+  Schedule(segments) catch overlap {
     fail Mistake {
       file: schedule_file,
       message: "segments {overlap.first} and {overlap.second} are on air at the same time",
     }
   }
-
-  Lineup { schedule, has_fee_column: row.has_column("fee"), near_misses: row.near_misses(["fee"]) }
 }
 
 // One mistyped year would make every order look too old to come back.
@@ -207,17 +224,10 @@ fn OrderBook.read_returns(edit self, text: Str, now: Time) -> Int {
 }
 
 pub fn read(files: Files, now: Time) -> Books {
-  catalog = read_margins(files.margins)
-  lineup = read_schedule(files.schedule, catalog)
+  var headings = Headings {}
+  catalog = read_margins(files.margins, edit headings)
+  schedule = read_schedule(files.schedule, catalog, edit headings)
   var book = read_orders(files.orders, catalog, now)
   unmatched_returns = book.read_returns(files.returns, now)
-  Books {
-    codes: catalog.codes,
-    has_return_cost_column: catalog.has_return_cost_column,
-    schedule: lineup.schedule,
-    has_fee_column: lineup.has_fee_column,
-    near_misses: lineup.near_misses + catalog.near_misses,
-    orders: book.orders,
-    unmatched_returns,
-  }
+  Books { headings, codes: catalog.codes, schedule, orders: book.orders, unmatched_returns }
 }

@@ -1,12 +1,23 @@
 const margins = "product,margin\npan,100\ncoat,200\n"
 
+fn catalog_in(text: Str) -> Catalog {
+  var headings = Headings {}
+  read_margins(text, edit headings)
+}
+
+// Books with this schedule and no sales.
+fn books_with(schedule: Str) -> Books {
+  orders = "order,product,placed,quantity"
+  read(Files { margins, schedule, orders, returns: "order,returned,quantity" }, 0)
+}
+
 fn margins_mistake(text: Str) -> Text {
-  _ = read_margins(text) catch mistake { return mistake.describe() }
+  _ = catalog_in(text) catch mistake { return mistake.describe() }
   "no mistake"
 }
 
 fn schedule_mistake(rows: Str) -> Text {
-  _ = read_schedule("segment,product,kind,start,end\n{rows}", read_margins(margins)) catch mistake {
+  _ = books_with("segment,product,kind,start,end\n{rows}") catch mistake {
     return mistake.describe()
   }
 
@@ -16,21 +27,21 @@ fn schedule_mistake(rows: Str) -> Text {
 test "margins are read as a spreadsheet saves them" {
   text = "\u{feff}Name, Product ,MARGIN,return_cost,buyer\r\n"
     + "프라이팬, pan ,\"12,000\",3000,Kim\r\n,,,,\r\n,gift,-500,,Lee\r\n"
-  expect read_margins(text).codes == [
+  expect catalog_in(text).codes == [
     Code { text: "pan", name: "프라이팬", terms: [Terms { margin: 12_000, return_cost: 3000 }] },
     Code { text: "gift", name: "", terms: [Terms { margin: -500, return_cost: 0 }] },
   ]
 }
 
 test "a heading may have a space for its underscore" {
-  expect read_margins("Product,Margin,Return cost\npan,5,3").codes[0].terms[0].return_cost == 3
+  expect catalog_in("Product,Margin,Return cost\npan,5,3").codes[0].terms[0].return_cost == 3
 }
 
 test "no column is lost by how its heading's words are joined or capitalized" {
   headings =
     "product,name,margin,return_cost".replace("_", each("_", " ", "-", "", "\u{3000}", " _"))
   written = each(headings, headings.upper_ascii(), headings.replace(",", " , "))
-  expect read_margins("{written}\npan,Pan,5,3").codes
+  expect catalog_in("{written}\npan,Pan,5,3").codes
     == [Code { text: "pan", name: "Pan", terms: [Terms { margin: 5, return_cost: 3 }] }]
 }
 
@@ -40,11 +51,11 @@ test "two columns that aren't read may have the same heading" {
 
 test "a margin may be as large as a trillion won, either way" {
   margin = each(max_won, -max_won)
-  expect read_margins("product,margin\npan,{margin}").codes[0].terms[0].margin == margin
+  expect catalog_in("product,margin\npan,{margin}").codes[0].terms[0].margin == margin
 }
 
 test "the wide spaces that a Korean keyboard types are trimmed too" {
-  expect read_margins("product,margin\n\u{3000}pan\u{a0},5").codes[0].text == "pan"
+  expect catalog_in("product,margin\n\u{3000}pan\u{a0},5").codes[0].text == "pan"
 }
 
 test "a mistake in the margins is refused, with its place" {
@@ -73,7 +84,7 @@ test "a product's rows may be in any order, and the earliest gives its name" {
     coat,,7,1,1970-01-01
     pan,Old,4,1,1969-12-31T15:01Z
     """
-  codes = read_margins(text).codes
+  codes = catalog_in(text).codes
   expect codes.map(code => "{code.text} {code.name}") == ["pan Pan", "coat "]
   expect codes[0].terms == [
     Terms { from: beginning, margin: 5, return_cost: 2 },
@@ -121,7 +132,7 @@ test "one filled same_as is enough, and an empty one or the row's own code says 
     older,1,2025-03-04,new
     pot,1,,
     """
-  expect read_margins(text).codes.map(code => code.same_as) == [some(1), none, some(1), none]
+  expect catalog_in(text).codes.map(code => code.same_as) == [some(1), none, some(1), none]
 }
 
 test "a main code has to be in the margins, as it's written" {
@@ -151,7 +162,7 @@ test "the schedule may be in any order" {
     b,coat,Rerun,1970-01-01 01:00,1970-01-01 02:00
     a,pan,live,1970-01-01 00:00,1970-01-01 01:00
     """
-  expect read_schedule(text, read_margins(margins)).schedule.segments == [
+  expect books_with(text).schedule.segments == [
     Segment { id: "a", code: 0, kind: :live, start: 0, end: 3600 },
     Segment { id: "b", code: 1, kind: :rerun, start: 3600, end: 7200 },
   ]
@@ -177,21 +188,21 @@ test "a mistake in the schedule is refused, with its place" {
     == `schedule.csv, line 2: end must be in whole seconds, but is "2025-03-04 10:59:60"`
 }
 
-fn lineup_with_fee(cell: Str) -> Lineup {
+fn books_with_fee(cell: Str) -> Books {
   text =
     "Fee,segment,product,kind,start,end\n\"{cell}\",a,pan,rerun,2025-03-04 9:00,2025-03-04 10:00"
-  read_schedule(text, read_margins(margins))
+  books_with(text)
 }
 
 test "a fee is an amount like a margin, and an empty one is 0" {
   (cell, fee) = each(("90,000", 90_000), (" ", 0), ("{max_won}", max_won), ("-{max_won}", -max_won))
-  lineup = lineup_with_fee(cell)
-  expect lineup.has_fee_column and lineup.schedule.segments[0].fee == fee
+  books = books_with_fee(cell)
+  expect books.headings.has(:fee) and books.schedule.segments[0].fee == fee
 }
 
 test "a mistake in a fee is refused, with its place" {
   cell = each("1.5", "12,00", "free", "1000000000001", "-1000000000001")
-  expect lineup_with_fee(cell) fails Mistake { file: "schedule.csv", line: some(2), .. }
+  expect books_with_fee(cell) fails Mistake { file: "schedule.csv", line: some(2), .. }
 }
 
 // Small files, of which one has columns added on its left and its right.

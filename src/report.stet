@@ -155,15 +155,15 @@ fn place_cell(place: Int?) -> Text {
 }
 
 fn product_row(standing: Standing, place: Int?, books: Books) -> List<Text> {
-  claim shows_standing(View.products.columns(books.has_fee_column), result, standing)
+  claim shows_standing(View.products.columns(books.headings.has(:fee)), result, standing)
   claim result[0] == place_cell(place) and result[1] == books.codes[standing.id].text
 
   main = books.codes[standing.id]
-  [place_cell(place), main.text, main.name] + standing_cells(standing, books.has_fee_column)
+  [place_cell(place), main.text, main.name] + standing_cells(standing, books.headings.has(:fee))
 }
 
 fn fee_row(standing: Standing, place: Int?, books: Books) -> List<Text> {
-  claim shows_standing(View.fees.columns(books.has_fee_column), result, standing)
+  claim shows_standing(View.fees.columns(books.headings.has(:fee)), result, standing)
   claim result[0] == place_cell(place) and result[1] == books.codes[standing.id].text
 
   main = books.codes[standing.id]
@@ -171,7 +171,7 @@ fn fee_row(standing: Standing, place: Int?, books: Books) -> List<Text> {
 }
 
 fn segment_row(standing: Standing, place: Int?, books: Books) -> List<Text> {
-  claim shows_standing(View.segments.columns(books.has_fee_column), result, standing)
+  claim shows_standing(View.segments.columns(books.headings.has(:fee)), result, standing)
   claim result[0] == place_cell(place) and result[1] == books.schedule.segments[standing.id].id
 
   segment = books.schedule.segments[standing.id]
@@ -184,7 +184,7 @@ fn segment_row(standing: Standing, place: Int?, books: Books) -> List<Text> {
     books.codes[segment.code].text,
   ]
 
-  cells + standing_cells(standing, books.has_fee_column)
+  cells + standing_cells(standing, books.headings.has(:fee))
 }
 
 fn ranked_rows<E>(
@@ -290,7 +290,7 @@ fn source_rows<E>(analysis: Analysis, add: fn(List<Text>) fails E) {
 fn order_row(analysis: Analysis, at: Size) -> List<Text> {
   spec own = analysis.books.orders[at]
   claim shows_tally(
-    View.orders.columns(analysis.books.has_fee_column),
+    View.orders.columns(analysis.books.headings.has(:fee)),
     result,
     ledger.tally_of(own, analysis.books.codes[own.code], analysis.forecast),
   )
@@ -344,13 +344,13 @@ pub fn for_terminal(analysis: Analysis, view: View) -> Text {
   var rows = List<List<Text>>()
   view.each_row(analysis, row => rows.push(row))
   date = korean_time.date_text(analysis.as_of)
-  body = columns.layout(view.columns(analysis.books.has_fee_column), rows)
+  body = columns.layout(view.columns(analysis.books.headings.has(:fee)), rows)
   "{view.heading}\nAs of {date}. Money is in won, and returns are in units.\n\n{body}"
 }
 
 // Writes a row at a time. Without the byte-order mark, Excel would garble Korean names.
 pub fn for_spreadsheet<E>(analysis: Analysis, view: View, write: fn([u8]) fails E) {
-  shown = view.columns(analysis.books.has_fee_column)
+  shown = view.columns(analysis.books.headings.has(:fee))
   var sheet = csv.Writer.for_people(',', shown.map(column => column.csv_format()))
   sheet.write_row(shown.map(column => column.name))
   write("\u{feff}{sheet.take_text()}")
@@ -365,7 +365,7 @@ pub fn notes(analysis: Analysis, view: View, settings: Settings) -> List<Text> {
   claim every note in analysis.notes(settings) { result.has(note) }
 
   var all = analysis.notes(settings)
-  if view is :fees and not analysis.books.has_fee_column {
+  if view is :fees and not analysis.books.headings.has(:fee) {
     all.push("{schedule_file} has no fee column, so no fees are counted")
   }
 

@@ -68,16 +68,10 @@ pub fn Sheet.mistake(self, message: Str) -> Mistake {
 
 pub fn Sheet.has_column(self, column: Str) -> Bool { @positions.has(column) }
 
-// A heading that isn't read, though it begins with the name of a `column` that the file lacks.
-pub data NearMiss { file: Text, column: Text, heading: Text }
-
-// The first one for each of these columns that has any.
-pub fn Sheet.near_misses(self, columns: [Str]) -> List<NearMiss> {
-  columns.filter(column => not @has_column(column)).filter_map(column => {
-    key = heading_key(column)
-    heading = try @headings.first_where(each => heading_key(each).first_items(key.size) == key)
-    some(NearMiss { file: @file, column, heading })
-  })
+// The first heading that begins with this name, as "Fee (won)" does with fee.
+pub fn Sheet.heading_that_begins_with(self, column: Str) -> Text? {
+  key = heading_key(column)
+  @headings.first_where(heading => heading_key(heading).first_items(key.size) == key)
 }
 
 // An optional column that the file lacks reads as empty.

@@ -81,6 +81,21 @@ fn margin_start(row: Sheet) -> Int {
 
 data MarginRow { name: Text, terms: Terms }
 
+// Each code's rows so far. `starts` has each row's code and `from`, to find one that's repeated.
+type MarginRows { by_code: Map<Text, List<MarginRow>> = Map(), starts: Set<(Text, Int)> = Set() }
+
+fn MarginRows.add(edit self, code: Str, row: Sheet) {
+  from = margin_start(row)
+  if not @starts.add((code, from)) { fail row.mistake("product {code} is listed twice") }
+  terms = Terms {
+    from,
+    margin: row.number("margin", -max_won, max_won),
+    return_cost: row.number_or_zero("return_cost", 0, max_won),
+  }
+
+  @by_code.get_or_insert(code, []).push(MarginRow { name: row.cell("name"), terms })
+}
+
 fn code_of(text: Str, take rows: List<MarginRow>) -> Code {
   rows.sort_by_int(row => row.terms.from)
   Code { text, name: rows[0].name, terms: rows.map(row => row.terms) }
@@ -89,10 +104,12 @@ fn code_of(text: Str, take rows: List<MarginRow>) -> Code {
 // The main code that a code is the same as, and the first line that says so.
 data Link { main: Text, line: Int }
 
-fn read_link(row: Sheet, code: Str, edit links: Map<Text, Link>) {
+type Links { by_code: Map<Text, Link> = Map() }
+
+fn Links.add(edit self, code: Str, row: Sheet) {
   main = row.cell("same_as")
   if main.is_empty() or main == code { return }
-  first = links.get_or_insert(code, Link { main, line: row.line() })
+  first = @by_code.get_or_insert(code, Link { main, line: row.line() })
   if first.main != main {
     fail row.mistake("same_as for {code} is {main}, but an earlier row has {first.main}")
   }
@@ -107,10 +124,10 @@ fn Link.mistake(self, code: Str, fault: Str) -> Mistake {
 }
 
 // This comes after all the rows, since a main code may be further down the file.
-fn Catalog.join_codes(edit self, links: Map<Text, Link>) {
-  for code, link in links {
+fn Catalog.join_codes(edit self, links: Links) {
+  for code, link in links.by_code {
     main = @ids.get(link.main) else fail link.mistake(code, "isn't in {margins_file}")
-    if links.get(link.main) is some(onward) {
+    if links.by_code.get(link.main) is some(onward) {
       fail link.mistake(code, "is itself the same as {onward.main}")
     }
 
@@ -118,33 +135,27 @@ fn Catalog.join_codes(edit self, links: Map<Text, Link>) {
   }
 }
 
-fn read_margins(text: Str, edit headings: Headings) -> Catalog {
-  var row = headings.open(margins_file, text, ["product", "margin"])
-  var rows_by_code = Map<Text, List<MarginRow>>(), starts = Set<(Text, Int)>()
-  var links = Map<Text, Link>()
-  while row.next() {
-    code = row.id("product")
-    from = margin_start(row)
-    if not starts.add((code, from)) { fail row.mistake("product {code} is listed twice") }
-    has_return_cost = not row.cell("return_cost").is_empty()
-    terms = Terms {
-      from,
-      margin: row.number("margin", -max_won, max_won),
-      return_cost: if has_return_cost { row.number("return_cost", 0, max_won) } else { 0 },
-    }
-
-    rows_by_code.get_or_insert(code, []).push(MarginRow { name: row.cell("name"), terms })
-    read_link(row, code, edit links)
-  }
-
+fn Catalog.new(rows: MarginRows, links: Links) -> Catalog {
   var catalog = Catalog {}
-  for code, rows in rows_by_code {
+  for code, own in rows.by_code {
     catalog.ids[code] = catalog.codes.size
-    catalog.codes.push(code_of(code, rows))
+    catalog.codes.push(code_of(code, own))
   }
 
   catalog.join_codes(links)
   catalog
+}
+
+fn read_margins(text: Str, edit headings: Headings) -> Catalog {
+  var row = headings.open(margins_file, text, ["product", "margin"])
+  var rows = MarginRows {}, links = Links {}
+  while row.next() {
+    code = row.id("product")
+    rows.add(code, row)
+    links.add(code, row)
+  }
+
+  Catalog(rows, links)
 }
 
 fn read_schedule(text: Str, catalog: Catalog, edit headings: Headings) -> Schedule {
@@ -158,7 +169,7 @@ fn read_schedule(text: Str, catalog: Catalog, edit headings: Headings) -> Schedu
     start = whole_time(row, "start")
     end = whole_time(row, "end")
     if end <= start { fail row.mistake("segment {id} must end after it starts") }
-    fee = if row.cell("fee").is_empty() { 0 } else { row.number("fee", -max_won, max_won) }
+    fee = row.number_or_zero("fee", -max_won, max_won)
     segments.push(Segment { id, code: catalog.code_in(row), kind, start, end, fee })
   }
 

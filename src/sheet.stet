@@ -102,6 +102,10 @@ pub fn Sheet.number(self, column: Str, low: Int, high: Int) -> Int {
   fail @misfit(column, "a whole number from {low.with_commas()} to {high.with_commas()}")
 }
 
+pub fn Sheet.number_or_zero(self, column: Str, low: Int, high: Int) -> Int {
+  if @cell(column).is_empty() { 0 } else { @number(column, low, high) }
+}
+
 pub fn Sheet.time(self, column: Str) -> Stamp {
   if korean_time.parse(@cell(column)) is some(stamp) and stamp.has_time_of_day { return stamp }
   fail @misfit(column, "a time such as 2025-03-04 21:30")

@@ -1,20 +1,21 @@
 // Takes the books from the files to a ranking, and says what it couldn't allow for.
+import ./coverage { Coverage, is_covered }
 import ./forecast { Forecast }
 import ./input { Books, OptionalColumn, margins_file, orders_file, returns_file, schedule_file }
 import ./korean_time { Time, day_of }
-import ./ledger { Figure, Journal, Ledger, Tally }
+import ./ledger { Figure, Journal, Ledger }
 import ./missing_returns
 import ./ranking { Aired, Ranking }
-import ./sales { Code, Order, main_code }
-import ./schedule { Segment, Tail }
+import ./sales { Order, main_code }
+import ./schedule { Tail }
 import ./sheet { Mistake }
 
-// `as_of` is the end of a day, and `now` is when the command is run.
-pub data Settings { now: Time, as_of: Time? = none, tail: Tail, return_days: Size }
+// `now` is when the command is run, and `cutoff` is the end of the day that --as-of names.
+pub data Settings { now: Time, cutoff: Time? = none, tail: Tail, return_days: Size }
 
 pub type Analysis {
   pub readonly books: Books,  // without anything from after `as_of`
-  pub readonly as_of: Time,
+  pub readonly as_of: Time,   // the cutoff, or else the end of the last order's or return's day
   pub readonly tail: Tail,
   pub readonly forecast: Forecast,
   pub readonly ledger: Ledger,
@@ -36,49 +37,6 @@ pub type Analysis {
 
 pub spec fn journal_of(books: Books, tail: Int, forecast: Forecast) -> Journal {
   Journal { orders: books.orders, codes: books.codes, schedule: books.schedule, tail, forecast }
-}
-
-// NOTES.md's rule for which segments are ranked.
-spec fn is_covered(segment: Segment, orders: [Order], settings: Settings) -> Bool {
-  last_second = segment.end + settings.tail - 1
-  orders.any(order => day_of(order.placed) <= day_of(segment.start))
-    and orders.any(order => order.placed < segment.end)
-    and last_second <= min(settings.as_of else settings.now, settings.now)
-    and if settings.as_of is not none and day_of(last_second) < day_of(settings.now) {
-      orders.any(order => day_of(last_second) <= day_of(order.placed))
-    } else {
-      orders.any(order => last_second <= order.placed)
-    }
-}
-
-// The time for which the file is taken to have every order. A schedule usually runs on past that,
-// and a segment whose orders are missing would look like a failure and drag its slot down.
-data Coverage { first_order: Time, until: Time }
-
-fn Coverage.new(orders: [Order], as_of: Time?, now: Time) -> Coverage? {
-  claim (result is not none) == orders.any(order => order.placed <= (as_of else order.placed))
-  claim if result is some(coverage) {
-    every segment: Segment, tail: Tail {
-      coverage.has(segment, tail)
-        == is_covered(segment, orders, Settings { now, as_of, tail, return_days: 0 })
-    }
-  }
-
-  first_order = (try orders.min_by(order => order.placed)).placed
-  last_order = (try orders.max_by(order => order.placed)).placed
-  end = as_of else return Coverage { first_order, until: min(last_order, now) }
-  if end < first_order { return none }
-
-  // A date vouches for the rest of the last order's day, but only once that day is over.
-  is_day_over = korean_time.end_of_day(last_order) < now
-  until = if is_day_over { korean_time.end_of_day(last_order) } else { min(last_order, now) }
-  Coverage { first_order, until: min(until, end) }
-}
-
-fn Coverage.has(self, segment: Segment, tail: Tail) -> Bool {
-  korean_time.day_number(segment.start) >= korean_time.day_number(@first_order)
-    and segment.end > @first_order
-    and segment.end + tail - 1 <= @until
 }
 
 // The end of the last day on which anything was sold or came back.
@@ -110,37 +68,11 @@ fn drop_after(edit orders: List<Order>, as_of: Time) {
   for edit order in orders { order.drop_returns_after(as_of) }
 }
 
-fn Coverage.select(
-  self,
-  segments: [Segment],
-  codes: [Code],
-  tallies: [Tally],
-  tail: Tail,
-) -> List<Aired> {
-  claim result.map(each => Int(each.position))
-    == range_list(0, segments.size).filter(at => @has(segments[at], tail))
-  claim every each in result {
-    segments.get(each.position) == each.segment and tallies.get(each.position) == each.tally
-  }
-
-  claim every each in result { each.product == main_code(codes, each.segment.code) }
-
-  var aired = List<Aired>()
-  for position, segment in segments {
-    if @has(segment, tail) {
-      product = codes[segment.code].same_as else segment.code
-      aired.push(Aired { position, segment, product, tally: tallies[position] })
-    }
-  }
-
-  aired
-}
-
 pub fn analyze(take books: Books, settings: Settings) -> Analysis {
   spec given = old books
 
   // It only refuses books that have no orders by then.
-  claim succeeds == given.orders.any(order => order.placed <= (settings.as_of else order.placed))
+  claim succeeds == given.orders.any(order => order.placed <= (settings.cutoff else order.placed))
   claim if succeeds {
     result.books.codes == given.codes
       and result.books.schedule == given.schedule
@@ -148,11 +80,11 @@ pub fn analyze(take books: Books, settings: Settings) -> Analysis {
   }
 
   // Only what's after --as-of is dropped. Without that, it's as of the last order or return.
-  claim if succeeds and settings.as_of is some(end) {
+  claim if succeeds and settings.cutoff is some(end) {
     result.as_of == end and are_as_of(result.books.orders, given.orders, end)
   }
 
-  claim if succeeds and settings.as_of is none {
+  claim if succeeds and settings.cutoff is none {
     result.books.orders == given.orders
       and given.orders.all(order => not order.is_active_after(day_of(result.as_of)))
       and given.orders.any(order => order.is_active_after(day_of(result.as_of) - 1))
@@ -167,8 +99,9 @@ pub fn analyze(take books: Books, settings: Settings) -> Analysis {
   // Just the segments that the orders cover are ranked, and each of them once.
   spec segments = given.schedule.segments
   claim if succeeds {
-    result.aired.map(each => Int(each.position))
-      == range_list(0, segments.size).filter(at => is_covered(segments[at], given.orders, settings))
+    result.aired.map(each => Int(each.position)) == range_list(0, segments.size).filter(
+      at => is_covered(segments[at], given.orders, settings.tail, settings.cutoff, settings.now)
+    )
   }
 
   // Nothing is judged while it can still earn orders, or today on orders that stop short of it.
@@ -182,16 +115,16 @@ pub fn analyze(take books: Books, settings: Settings) -> Analysis {
     }
   }
 
-  coverage = Coverage(books.orders, settings.as_of, settings.now) else {
-    by_then = if settings.as_of is some(end) { " by {korean_time.date_text(end)}" } else { "" }
+  covered = Coverage(books.orders, settings.cutoff, settings.now) else {
+    by_then = if settings.cutoff is some(end) { " by {korean_time.date_text(end)}" } else { "" }
     fail Mistake { file: orders_file, message: "there are no orders{by_then}" }
   }
 
-  as_of = settings.as_of else last_active(books.orders)
+  as_of = settings.cutoff else last_active(books.orders)
   drop_after(edit books.orders, as_of)
   learned = forecast.learn(books.orders, books.codes.size, as_of, settings.return_days)
   posted = ledger.post(books.orders, books.codes, books.schedule, settings.tail, learned)
-  aired = coverage.select(books.schedule.segments, books.codes, posted.by_segment, settings.tail)
+  aired = covered.select(books.schedule.segments, books.codes, posted.by_segment, settings.tail)
   Analysis {
     books,
     as_of,
@@ -220,9 +153,9 @@ pub proof fn same_as_is_ignored(a: Books, b: Books, settings: Settings) {
   }
 }
 
-fn Analysis.notes_on_unranked(self, as_of: Time?) -> List<Text> {
+fn Analysis.notes_on_unranked(self, cutoff: Time?) -> List<Text> {
   segments = @books.schedule.segments
-  left_out = segments.count(segment => as_of is some(end) and segment.end + @tail - 1 > end)
+  left_out = segments.count(segment => cutoff is some(end) and segment.end + @tail - 1 > end)
   uncovered = segments.size - @ranking.segments.size - left_out
   var notes = List<Text>()
   if uncovered > 0 {
@@ -320,7 +253,7 @@ pub fn Analysis.notes(self, settings: Settings) -> List<Text> {
     result.any(note => note.ends_with("has a gap or stops early, the ranking is wrong"))
   }
 
-  var notes = @notes_on_unranked(settings.as_of)
+  var notes = @notes_on_unranked(settings.cutoff)
   in_gaps = @starts_in_gaps()
   if in_gaps.min() is some(first) {
     segments = in_gaps.size.with_noun("ranked segment", "ranked segments")

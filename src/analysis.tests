@@ -15,7 +15,7 @@ const plain = Settings { now: 1_800_000_000, tail: 1800, return_days: 0 }
 fn at(text: Str) -> Time { (korean_time.parse(text) else panic("that's a time")).at }
 
 fn as_of(date: Str) -> Settings {
-  Settings { ..plain, as_of: korean_time.end_of_day(at(date)) }
+  Settings { ..plain, cutoff: korean_time.end_of_day(at(date)) }
 }
 
 // Sells one pan at each of these times in March 2025, as orders 0, 1 and so on.

@@ -54,12 +54,12 @@ fn main() -> u8 {
   now = korean_time.of_moment(Clock.now()) else panic("the clock is in the years 0 to 9999")
   settings = Settings {
     now,
-    as_of: options.as_of.map(date => korean_time.end_of_date(date)),
+    cutoff: options.as_of.map(date => korean_time.end_of_date(date)),
     tail: Int(options.tail_minutes) * korean_time.minute,
     return_days: options.return_days,
   }
 
-  if settings.as_of is some(end) and end > korean_time.end_of_day(now) {
+  if settings.cutoff is some(end) and end > korean_time.end_of_day(now) {
     return cli.report(cli.invalid("airtime", "--as-of must be today or earlier"))
   }
 

@@ -305,6 +305,6 @@ pub fn World.analyze(self) -> Analysis {
 }
 
 pub fn World.settings(self) -> Settings {
-  as_of = @last_day.map(last => (last + 1) * day - 1)
-  Settings { now: @now, as_of, tail: @tail, return_days: @return_days }
+  cutoff = @last_day.map(last => (last + 1) * day - 1)
+  Settings { now: @now, cutoff, tail: @tail, return_days: @return_days }
 }

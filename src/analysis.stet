@@ -1,10 +1,9 @@
-// Takes the books from the files to a ranking, and says what it couldn't allow for.
+// Takes the books from the files to a ranking.
 import ./coverage { Coverage, is_covered }
 import ./forecast { Forecast }
-import ./input { Books, OptionalColumn, margins_file, orders_file, returns_file, schedule_file }
+import ./input { Books, orders_file }
 import ./korean_time { Time, day_of }
 import ./ledger { Figure, Journal, Ledger }
-import ./missing_returns
 import ./ranking { Aired, Ranking }
 import ./sales { Order, main_code }
 import ./schedule { Tail }
@@ -16,14 +15,14 @@ pub data Settings { now: Time, cutoff: Time? = none, tail: Tail, return_days: Si
 pub type Analysis {
   pub readonly books: Books,  // without anything from after `as_of`
   pub readonly as_of: Time,   // the cutoff, or else the end of the last order's or return's day
-  pub readonly tail: Tail,
+  pub readonly settings: Settings,
   pub readonly forecast: Forecast,
   pub readonly ledger: Ledger,
   pub readonly aired: ProofOnly<List<Aired>>,  // the segments that are ranked
   pub readonly ranking: Ranking,
 }
   // The ledger is that of these books and this forecast.
-  claim @ledger.agrees_with(journal_of(@books, @tail, @forecast))
+  claim @ledger.agrees_with(journal_of(@books, @settings.tail, @forecast))
   // Each segment is ranked by its own tally.
   claim every each in @aired {
     @books.schedule.segments.get(each.position) == each.segment
@@ -76,7 +75,7 @@ pub fn analyze(take books: Books, settings: Settings) -> Analysis {
   claim if succeeds {
     result.books.codes == given.codes
       and result.books.schedule == given.schedule
-      and result.tail == settings.tail
+      and result.settings == settings
   }
 
   // Only what's after --as-of is dropped. Without that, it's as of the last order or return.
@@ -128,7 +127,7 @@ pub fn analyze(take books: Books, settings: Settings) -> Analysis {
   Analysis {
     books,
     as_of,
-    tail: settings.tail,
+    settings,
     forecast: learned,
     ledger: posted,
     aired: proof_only(aired),
@@ -146,181 +145,9 @@ pub proof fn same_as_is_ignored(a: Books, b: Books, settings: Settings) {
       and first.ledger.credits == second.ledger.credits
       and every order in first.books.orders {
         every figure: Figure {
-          journal_of(first.books, first.tail, first.forecast).share(figure, order)
-            == journal_of(second.books, second.tail, second.forecast).share(figure, order)
+          journal_of(first.books, first.settings.tail, first.forecast).share(figure, order)
+            == journal_of(second.books, second.settings.tail, second.forecast).share(figure, order)
         }
       }
   }
-}
-
-fn Analysis.notes_on_unranked(self, cutoff: Time?) -> List<Text> {
-  segments = @books.schedule.segments
-  left_out = segments.count(segment => cutoff is some(end) and segment.end + @tail - 1 > end)
-  uncovered = segments.size - @ranking.segments.size - left_out
-  var notes = List<Text>()
-  if uncovered > 0 {
-    notes.push(not_ranked(uncovered, "{orders_file} doesn't cover the whole airtime and tail"))
-  }
-
-  if left_out > 0 {
-    notes.push(not_ranked(left_out, "--as-of leaves out some of the airtime or tail"))
-  }
-
-  notes
-}
-
-fn not_ranked(segments: Int, reason: Str) -> Text {
-  "{segments.with_noun("segment isn't", "segments aren't")} ranked, as {reason}"
-}
-
-// When each ranked segment began, of those that aired only on days with no orders at all.
-fn Analysis.starts_in_gaps(self) -> List<Time> {
-  var selling_days = Set<Int>()
-  for order in @books.orders { selling_days.add(korean_time.day_number(order.placed)) }
-  @ranking.segments.filter_map(standing => {
-    segment = @books.schedule.segments[standing.id]
-    for day in korean_time.day_number(segment.start)..=korean_time.day_number(segment.end - 1) {
-      if selling_days.has(day) { return none }
-    }
-
-    some(segment.start)
-  })
-}
-
-fn Analysis.notes_on_missing_returns(self, return_days: Size) -> List<Text> {
-  if @books.orders.all(order => order.returns.is_empty()) {
-    return [
-      "none of the orders has come back, so no returns are expected. "
-        + "If {returns_file} is incomplete, the ranking is wrong",
-    ]
-  }
-
-  var notes = List<Text>()
-  signs = missing_returns.find(@books, @forecast, return_days)
-  if signs.gap is some(gap) {
-    notes.push(
-      "nothing came back from {korean_time.date_text(gap.first)} to "
-        + "{korean_time.date_text(gap.last)}, though returns were due. "
-        + "If {returns_file} starts late or has a gap, returns are too low"
-    )
-  }
-
-  if signs.stop is some(stop) {
-    date = korean_time.date_text(stop.day)
-    arrived = if stop.arrived == 0 { "none" } else { "only {stop.arrived.with_commas()}" }
-    notes.push(
-      "about {"{stop.due}".with_commas()} units were due back after {date}, but {arrived} came "
-        + "back within --return-days. If {returns_file} stops there, or a later date is mistyped, "
-        + "returns are too low: use --as-of {date}"
-    )
-  }
-
-  notes
-}
-
-// True if the order is background demand, on a day when nothing is on air at any moment.
-spec fn Analysis.is_off_air(self, order: Order) -> Bool {
-  @books.schedule.earner(order.code, order.placed, @tail) is none
-    and not @books.schedule.segments.any(
-      segment => day_of(segment.start) <= day_of(order.placed) <= day_of(segment.end - 1)
-    )
-}
-
-// The end of each day that has background orders and nothing on air.
-fn Analysis.days_off_air(self) -> Set<Time> {
-  claim every order in @books.orders {
-    if @is_off_air(order) { result.has(korean_time.end_of_day(order.placed)) }
-  }
-
-  claim every day in result {
-    @books.orders.any(order => @is_off_air(order) and day == korean_time.end_of_day(order.placed))
-  }
-
-  var days = Set<Time>()
-  for at, order in @books.orders {
-    if @ledger.credits[at] is none and not @books.schedule.airs_on_day_of(order.placed) {
-      days.add(korean_time.end_of_day(order.placed))
-    }
-  }
-
-  days
-}
-
-// What a scheduler should know before trusting the figures.
-pub fn Analysis.notes(self, settings: Settings) -> List<Text> {
-  // A day with background orders and nothing on air is never passed over.
-  claim if @books.orders.any(order => @is_off_air(order)) {
-    result.any(note => note.ends_with("has a gap or stops early, the ranking is wrong"))
-  }
-
-  var notes = @notes_on_unranked(settings.cutoff)
-  in_gaps = @starts_in_gaps()
-  if in_gaps.min() is some(first) {
-    segments = in_gaps.size.with_noun("ranked segment", "ranked segments")
-    notes.push(
-      "{segments} aired on days with no orders at all, first on {korean_time.date_text(first)}. "
-        + "If {orders_file} has a gap or a mistyped date, the ranking is wrong"
-    )
-  }
-
-  off_air = @days_off_air()
-  if off_air.keys().min() is some(first) {
-    days = off_air.size.with_noun("day has", "days have")
-    notes.push(
-      "{days} orders but no segment on air, first on {korean_time.date_text(first)}. "
-        + "If {schedule_file} has a gap or stops early, the ranking is wrong"
-    )
-
-    // This is the note that the claim asks for.
-    prove notes[notes.size - 1].ends_with("has a gap or stops early, the ranking is wrong")
-  }
-
-  if @ranking.products.size == 1 {
-    notes.push("only one product is ranked, so there's no slot average to rank it against")
-  }
-
-  if not @books.headings.has(:return_cost) {
-    notes.push(
-      "{margins_file} has no return_cost column, so returns are taken to cost nothing to handle"
-    )
-  }
-
-  for column in OptionalColumn.all {
-    heading = @books.headings.near_misses.get(column) else continue
-    notes.push(
-      "{column.file} has a column \"{heading}\" that's ignored. "
-        + "If it's meant as {column.name}, rename it"
-    )
-  }
-
-  if @forecast.days < settings.return_days {
-    age = (@forecast.days + 1).with_noun("day", "days")
-    notes.push(
-      "expected returns are too low: fewer than {forecast.min_orders} orders are {age} "
-        + "old, so returns that take that long can't be forecast"
-    )
-  }
-
-  if korean_time.day_number(@as_of) == korean_time.day_number(settings.now) {
-    yesterday = korean_time.date_text(settings.now - korean_time.day)
-    notes.push("today isn't over, so expected returns may be too low: use --as-of {yesterday}")
-  }
-
-  notes.append(@notes_on_missing_returns(settings.return_days))
-  late =
-    @books.orders.sum(order => order.returns.count(back => back.days_after > settings.return_days))
-  if late > 0 {
-    returns = late.with_noun("return", "returns")
-    notes.push(
-      "{returns} took longer than --return-days {settings.return_days}. "
-        + "Those count as actual returns, but no more like them are expected"
-    )
-  }
-
-  if @books.unmatched_returns > 0 {
-    rows = @books.unmatched_returns.with_noun("row", "rows")
-    notes.push("left out {rows} of {returns_file}, with no matching order in {orders_file}")
-  }
-
-  notes
 }

@@ -1,5 +1,6 @@
 import unicode
-import ./input { Files }
+import ./input { Files, returns_file }
+import ./notes { for_report }
 
 const shows = """
   segment,product,kind,start,end
@@ -79,7 +80,7 @@ test "the notes say what wasn't allowed for" {
   settings = Settings { ..plain, return_days: 7 }
   analysis =
     sell(["04 10:05", "04 12:00"], settings, "0,2025-03-12,1\n1,2025-03-11,1\nx,2025-03-05,1")
-  expect analysis.notes(settings) == [
+  expect for_report(analysis, :products) == [
     "4 segments aren't ranked, as orders.csv doesn't cover the whole airtime and tail",
     "only one product is ranked, so there's no slot average to rank it against",
     "margins.csv has no return_cost column, so returns are taken to cost nothing to handle",
@@ -103,7 +104,7 @@ fn with_margins(margins: Str) -> Analysis {
 }
 
 fn Analysis.has_note_on_return_cost(self) -> Bool {
-  @notes(plain).any(note => note.starts_with("margins.csv has no return_cost column"))
+  for_report(self, :products).any(note => note.starts_with("margins.csv has no return_cost column"))
 }
 
 fn key_of(heading: Str) -> Text {
@@ -205,7 +206,7 @@ test "a column that's all but named fee, from or same_as is never dropped unsaid
     return
   }
 
-  notes = analyze(input.read(files, plain.now), plain).notes(plain)
+  notes = for_report(analyze(input.read(files, plain.now), plain), :products)
   expect notes.filter(note => note.contains("that's ignored")) == expected
 }
 
@@ -241,7 +242,7 @@ fn date(day: Int) -> Text {
 
 fn notes_on_returns(files: Files) -> List<Text> {
   settings = Settings { ..plain, return_days: 7 }
-  notes = analyze(input.read(files, settings.now), settings).notes(settings)
+  notes = for_report(analyze(input.read(files, settings.now), settings), :products)
   notes.filter(note => note.contains(returns_file))
 }
 

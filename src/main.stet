@@ -6,6 +6,7 @@ import time
 import ./analysis { Analysis, Settings }
 import ./input { Files }
 import ./korean_time { Time }
+import ./notes
 import ./report { View }
 import ./sheet { Mistake }
 
@@ -74,7 +75,7 @@ fn main() -> u8 {
     return io.report(3, "airtime: the output is incomplete: {e}")
   }
 
-  for note in report.notes(found, options.show, settings) {
+  for note in notes.for_report(found, options.show) {
     io.print_error("airtime: note: {system.unquoted_line(note)}")
   }
 

@@ -79,10 +79,11 @@ fn worst_gap(arrivals: [Arrival], books: Books, learned: Forecast, until: Time) 
   gaps.filter(gap => gap.due >= min_overdue_units).max_by(gap => gap.due)
 }
 
-pub data Signs { gap: Gap?, stop: Stop? }
+pub data Signs { has_no_returns: Bool = false, gap: Gap? = none, stop: Stop? = none }
 
 // The days after a stop aren't a gap as well.
 pub fn find(books: Books, learned: Forecast, return_days: Size) -> Signs {
+  if books.orders.all(order => order.returns.is_empty()) { return Signs { has_no_returns: true } }
   arrivals = timely_arrivals(books, return_days)
   stop = early_stop(arrivals, books, learned.as_of, return_days)
   Signs { gap: worst_gap(arrivals, books, learned, stop?.day else learned.as_of), stop }

@@ -1,9 +1,9 @@
 // The reports that the command prints.
 import csv
-import ./analysis { Analysis, Settings, journal_of }
+import ./analysis { Analysis, journal_of }
 import ./columns { Column, in_hundredths, two_places }
 import ./forecast { one_unit }
-import ./input { Books, schedule_file }
+import ./input { Books }
 import ./korean_time { minute }
 import ./ledger { Figure, Journal, Tally }
 import ./ranking { Standing }
@@ -240,7 +240,7 @@ proof fn one_more_segment(journal: Journal, figure: Figure, code: Int, source: S
 
 // Returns each code's tallies, in the order of `Source.all`.
 fn by_source(analysis: Analysis) -> List<[Tally; 3]> {
-  spec journal = journal_of(analysis.books, analysis.tail, analysis.forecast)
+  spec journal = journal_of(analysis.books, analysis.settings.tail, analysis.forecast)
   spec all = journal.schedule.segments.size
   claim result.size == journal.codes.size
   claim every code, own in result {
@@ -297,7 +297,8 @@ fn order_row(analysis: Analysis, at: Size) -> List<Text> {
 
   // It names the order, and the segment that earned it.
   claim result[0] == own.id
-  claim if analysis.books.schedule.earner(own.code, own.placed, analysis.tail) is some(earner) {
+  claim if analysis.books.schedule.earner(own.code, own.placed, analysis.settings.tail)
+      is some(earner) {
     result[4] == analysis.books.schedule.segments[earner].id
   } else {
     result[4] == ""
@@ -358,16 +359,4 @@ pub fn for_spreadsheet<E>(analysis: Analysis, view: View, write: fn([u8]) fails 
     sheet.write_row(row)
     write(sheet.take_text())
   })
-}
-
-pub fn notes(analysis: Analysis, view: View, settings: Settings) -> List<Text> {
-  // Every report has all of the analysis's notes.
-  claim every note in analysis.notes(settings) { result.has(note) }
-
-  var all = analysis.notes(settings)
-  if view is :fees and not analysis.books.headings.has(:fee) {
-    all.push("{schedule_file} has no fee column, so no fees are counted")
-  }
-
-  all
 }

@@ -1,6 +1,7 @@
 import ./analysis { Settings }
 import ./input { Files }
 import ./model { Model, Row }
+import ./notes { for_report }
 import ./sheet { Mistake }
 import ./worlds { Change, Few, Item, Recipe, World }
 
@@ -36,7 +37,7 @@ test "every cell of every report is the model's" (recipe: Recipe) {
 test "the notes are the model's" (recipe: Recipe) {
   world = World(recipe)
   expected = (Model(world) else return).notes(world)
-  notes = world.analyze().notes(world.settings())
+  notes = for_report(world.analyze(), :products)
   expect notes.size == expected.size
   for at, note in notes { expect note.starts_with(expected[at]) }
 }

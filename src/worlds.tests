@@ -304,7 +304,7 @@ pub fn World.analyze(self) -> Analysis {
   analysis.analyze(input.read(files, @now), @settings())
 }
 
-pub fn World.settings(self) -> Settings {
+fn World.settings(self) -> Settings {
   cutoff = @last_day.map(last => (last + 1) * day - 1)
   Settings { now: @now, cutoff, tail: @tail, return_days: @return_days }
 }

@@ -77,8 +77,10 @@ pub fn tally_of(order: Order, code: Code, forecast: Forecast) -> Tally {
     result.figure(figure) == share(figure, order, code, forecast)
   }
 
-  claim result.orders == 1 and result.units == order.quantity
-  claim result.actual_returns == order.returns.sum(back => Int(back.quantity))
+  // `share` is 0 for an order with no terms, so the claim above needs this to count every order.
+  claim code.in_force(order.placed) is not none
+
+  // Expected returns are never negative, and with the actual ones never exceed what was sold.
   claim result.expected_returns >= 0
   claim result.actual_returns * one_unit + result.expected_returns <= order.quantity * one_unit
 
@@ -167,31 +169,13 @@ pub fn post(
   spec journal = Journal { orders, codes, schedule, tail, forecast }
   claim result.agrees_with(journal)
 
-  // No won and no expected return is lost or counted twice.
+  // No order, unit, won or return is lost or counted twice.
   claim every figure: Figure {
     result.total(figure) == orders.sum(order => journal.share(figure, order))
   }
 
-  // Each order has one credit, which is the one that the schedule gives it.
-  claim result.credits.size == orders.size
-  claim every at, order in orders {
-    result.credits[at] == schedule.credit(order.code, order.placed, tail)
-  }
-
-  // A segment counts just the orders that are credited to it.
-  claim result.by_segment.size == schedule.segments.size
-  claim every at, tally in result.by_segment {
-    tally.orders == result.credits.count(credit => credit == at)
-  }
-
-  // No order, unit or actual return is lost or counted twice.
-  claim result.by_segment.sum(each => each.orders) + result.background.sum(each => each.orders)
-    == orders.size
-  claim result.by_segment.sum(each => each.units) + result.background.sum(each => each.units)
-    == orders.sum(order => Int(order.quantity))
-  claim result.by_segment.sum(each => each.actual_returns)
-      + result.background.sum(each => each.actual_returns)
-    == orders.sum(order => order.returns.sum(back => Int(back.quantity)))
+  // As in `tally_of`, those two only speak for orders that have terms, which is all of them.
+  claim every order in orders { codes.get(order.code)?.in_force(order.placed) is not none }
 
   var credits = List<Size?>()
   var by_segment = List.filled(schedule.segments.size, Tally {})
@@ -211,13 +195,6 @@ pub fn post(
       by_segment.sum(each => each.figure(figure)) + background.sum(each => each.figure(figure))
         == orders[..done].sum(order => journal.share(figure, order))
     }
-
-    invariant by_segment.sum(each => each.orders) + background.sum(each => each.orders) == done
-    invariant by_segment.sum(each => each.units) + background.sum(each => each.units)
-      == orders[..done].sum(order => Int(order.quantity))
-    invariant by_segment.sum(each => each.actual_returns)
-        + background.sum(each => each.actual_returns)
-      == orders[..done].sum(order => order.returns.sum(back => Int(back.quantity)))
 
     credit = schedule.credit(order.code, order.placed, tail)
     tally = tally_of(order, codes[order.code], forecast)

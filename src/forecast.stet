@@ -1,8 +1,13 @@
 // Learns from older orders how many recent ones will come back.
 //
-// For each day after an order, it finds what share of the units that customers still had came back
-// that day. An order teaches only about the days that it has lived through, so a recent one isn't
-// mistaken for one that was kept.
+// Days are counted from each order's own, which is day 0. An order teaches only about the days that
+// it has lived through, so a recent one isn't mistaken for one that was kept. There are three
+// steps:
+// 1. `Timing` is how the whole channel's units come back. The early days, 0 to 2, each have a plain
+//    rate. The late days are learned apart, as if what came back early had never been sold.
+// 2. `guessed_rates` scales that timing by a code's level, which is how much more or less often it
+//    has come back than the channel. Only late days count toward a level.
+// 3. `chances_by_age` moves each day's rate from that guess to the code's own record, as it grows.
 import ./korean_time { Time, day_of }
 import ./sales { Order }
 
@@ -30,6 +35,10 @@ data Day { settled: Int = 0, held: Int = 0, returned: Int = 0 }
 fn Day.rate(self) -> F64 {
   if @held == 0 { 0.0 } else { F64(@returned) / F64(@held) }
 }
+
+// For a late day, the units of its orders that came back on the late days before it. They're the
+// ones that outlasted the early days, but are no longer held.
+fn Day.earlier_late_returns(self) -> Int { @settled - @held }
 
 pub type Forecast {
   pub readonly as_of: Time,
@@ -100,25 +109,34 @@ fn histories(orders: [Order], codes: Size, as_of: Time, last_day: Size) -> List<
   by_code
 }
 
-// How many times the `usual` returns some units have had. A gap within two standard deviations is
-// put down to chance, and a wider one is believed the more, the wider it is.
-fn credible_level(returned: F64, usual: F64) -> F64 {
+// How many times the `usual` returns some units have had, less what chance could explain.
+fn credible_ratio(returned: F64, usual: F64) -> F64 {
+  // A count of chance events has a variance that's about equal to its mean. Either of these counts
+  // could be the one that's off, so the mean is taken to be halfway between them.
+  variance = (returned + usual) / 2.0
+
+  // This is the square of two standard deviations. A gap within those is put down to chance.
+  noise = 4.0 * variance
   gap = returned - usual
-  noise = 2.0 * (returned + usual)
-  if gap * gap <= noise { 1.0 } else { (returned - noise / gap) / usual }
+  if gap * gap <= noise { return 1.0 }
+
+  // At two standard deviations `noise / gap` is the whole gap, and at four it's a quarter of it.
+  // So taking it off lets the ratio leave 1 without a jump, and a wide gap is believed almost
+  // whole.
+  (returned - noise / gap) / usual
 }
 
 // For each late day, the share of the settled units that comes back on it.
 //
 // Only the older orders have reached the later days, and they may come back more or less often than
-// a launch that fills the first ones. So each day's returns are set against how the same orders did
-// on the late days before it.
+// a launch that fills the first ones. So each day's share is divided by the `bias` of the orders
+// that have reached it: how they did on the late days before it, against those days' shares.
 fn late_shares(late: [Day]) -> List<F64> {
   var shares = List<F64>(), so_far = 0.0
   for day in late {
-    level = credible_level(F64(day.settled - day.held), F64(day.settled) * so_far)
+    bias = credible_ratio(F64(day.earlier_late_returns()), F64(day.settled) * so_far)
     own_share = if day.returned == 0 { 0.0 } else { F64(day.returned) / F64(day.settled) }
-    share = min(own_share / level, 1.0)  // However low the level, a day can't take more than all.
+    share = min(own_share / bias, 1.0)  // However low the bias, a day can't take more than all.
     shares.push(share)
     so_far += share
   }
@@ -150,16 +168,17 @@ fn Timing.new(by_code: [List<Day>], last_day: Size) -> Timing {
   Timing { early_rates, late_shares: late_shares(days[early_rates.size..]) }
 }
 
-// Guesses a code's rate for each day from the channel's timing, scaled by how much more or less
-// often it has come back on late days so far. So a new code's first week tells on its later
-// ones.
+// Guesses a code's rate for each day from the channel's timing, scaled by the code's level. So a
+// new code's first week tells on its later ones.
 fn guessed_rates(days: [Day], channel: Timing) -> List<F64> {
   late = days[channel.early_rates.size..]
   returned = F64(late.sum(day => day.returned))
   usual = usual_returns(late, channel.late_shares)
 
-  // A high level can use up all the units.
+  // Adding the same few returns to both sides draws a code with little history toward 1.
   level = (returned + returns_to_trust_level) / (usual + returns_to_trust_level)
+
+  // A high level can use up all the units.
   var rates = channel.early_rates.map(rate => min(level * rate, 1.0)), kept = 1.0
   for channel_share in channel.late_shares {
     share = min(level * channel_share, kept)

@@ -27,7 +27,7 @@ fn Counts.new(sales: [Sale], today: Int, wait: Int) -> Counts {
 }
 
 // How these orders' returns since day 3 compare with `usual_share`, less what chance could explain.
-fn Counts.level(self, usual_share: F64) -> F64 {
+fn Counts.bias(self, usual_share: F64) -> F64 {
   (gone, usual) = (@on_day_3 - @held, @on_day_3 * usual_share)
   if (gone - usual) * (gone - usual) <= 2.0 * (gone + usual) { return 1.0 }
   (gone - 2.0 * (gone + usual) / (gone - usual)) / usual
@@ -43,7 +43,7 @@ fn shares_of(channel: [Counts]) -> List<F64> {
     } else if counts.wait < 3 {
       shares.push(counts.returned / counts.held)
     } else {
-      share = min(counts.returned / counts.on_day_3 / counts.level(so_far), 1.0)
+      share = min(counts.returned / counts.on_day_3 / counts.bias(so_far), 1.0)
       shares.push(share)
       so_far += share
       returned += counts.returned

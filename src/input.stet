@@ -135,11 +135,11 @@ fn Catalog.join_codes(edit self, links: Links) {
   }
 }
 
-fn Catalog.new(rows: MarginRows, links: Links) -> Catalog {
+fn Catalog.new(take rows_by_code: Map<Text, List<MarginRow>>, links: Links) -> Catalog {
   var catalog = Catalog {}
-  for code, own in rows.by_code {
+  for code, rows in take rows_by_code {
     catalog.ids[code] = catalog.codes.size
-    catalog.codes.push(code_of(code, own))
+    catalog.codes.push(code_of(code, rows))
   }
 
   catalog.join_codes(links)
@@ -155,7 +155,7 @@ fn read_margins(text: Str, edit headings: Headings) -> Catalog {
     links.add(code, row)
   }
 
-  Catalog(rows, links)
+  Catalog(take rows.by_code, links)
 }
 
 fn read_schedule(text: Str, catalog: Catalog, edit headings: Headings) -> Schedule {
